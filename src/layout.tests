@@ -1,0 +1,46 @@
+fn board(width: Length, tail_count: TailCount, ratio: Ratio, min_pin: Length) -> Board {
+  Board { width, tail_count, ratio, min_pin }
+}
+
+test "a board that divides evenly gets its exact ratio" {
+  joint = lay_out(board(384, 4, 3, 8))
+  expect joint.half_pins == [12, 12]
+  expect joint.tails == [72, 72, 72, 72]
+  expect joint.pins == [24, 24, 24]
+}
+
+test "the sixty-fourths that are left over are shared out" {
+  joint = lay_out(board(371, 5, 2.5, 8))
+  expect joint.half_pins == [11, 11]
+  expect joint.tails == [53, 53, 53, 53, 53]
+  expect joint.pins == [21, 21, 21, 21]
+
+  expect lay_out(board(373, 5, 2.5, 8)).tails == [53, 53, 54, 53, 53]
+  expect lay_out(board(380, 5, 2.5, 8)).pins == [22, 22, 21, 22]
+}
+
+test "pins that the ratio would make too small are widened to the minimum" {
+  joint = lay_out(board(384, 4, 15, 16))
+  expect joint.half_pins == [8, 8] and joint.pins == [16, 16, 16]
+  expect joint.tails == [80, 80, 80, 80]
+}
+
+test "a joint with one tail has no full pin, so any minimum will do" {
+  joint = lay_out(board(64, 1, 3, 640))
+  expect joint.half_pins == [8, 8] and joint.tails == [48] and joint.pins.is_empty()
+}
+
+test "a board is refused when it's one sixty-fourth too narrow" {
+  expect lay_out(board(53, 4, 3, 16)) fails TooNarrow { needed: 54 }
+  joint = lay_out(board(54, 4, 3, 16))
+  expect joint.half_pins == [1, 1] and joint.tails == [1, 1, 1, 1] and joint.pins == [16, 16, 16]
+
+  expect lay_out(board(2, 1, 3, 1)) fails TooNarrow { needed: 3 }
+}
+
+test "widths read the same from either edge, unless an odd one has no middle to go in" {
+  (count, extra) = (each(1..=9), each(0..9))
+  if extra >= count or (count % 2 == 0 and extra % 2 == 1) { return }
+  widths = spread(20 * count + extra, count)
+  expect widths == widths.reversed()
+}
