@@ -2,6 +2,7 @@
 //
 // From the left edge, a joint is a half-pin, then tails with a full pin between each two, and then
 // another half-pin.
+part proofs/layout
 
 // These limits are far beyond any furniture, and only keep a request's size in check.
 const max_length = 100 * 12 * 64
@@ -30,8 +31,45 @@ pub spec fn meets_rules(board: Board, half_pins: [Int], tails: [Int], pins: [Int
     }
 }
 
-// Each list runs from left to right. `pins` has the full pins.
-pub data Layout { board: Board, half_pins: List<Length>, tails: List<Length>, pins: List<Length> }
+// The ratio is an aim and not a rule, so it gives way when it would make the pins smaller than the
+// minimum, or the tails smaller than a sixty-fourth.
+pub type Fit = as_asked | pins_widened | tails_widened
+
+// Each list runs from left to right. `pins` has the full pins, and `marks` has the distance from
+// the left edge to each side of each tail.
+pub data Layout {
+  board: Board,
+  fit: Fit,
+  half_pins: List<Length>,
+  tails: List<Length>,
+  pins: List<Length>,
+  marks: List<Length>,
+}
+
+// Whether the wood before, between and after the marks is exactly the pieces, in order.
+spec fn marks_divide_pieces(joint: Layout) -> Bool {
+  marks = joint.marks
+  marks.size == 2 * joint.tails.size
+    and marks[0] == joint.half_pins[0]
+    and joint.board.width - marks[marks.size - 1] == joint.half_pins[1]
+    and every i, tail in joint.tails { marks[2 * i + 1] - marks[2 * i] == tail }
+    and every i, pin in joint.pins { marks[2 * i + 2] - marks[2 * i + 1] == pin }
+}
+
+// Without rounding, a board is `tail_count` tails and as many pins, since the half-pins make one.
+// So a pin's exact width is `width * 1000 / parts`, and a tail's is `width * ratio.units / parts`.
+spec fn parts(board: Board) -> Int { board.tail_count * (board.ratio.units + 1000) }
+
+spec fn is_within_one(width: Int, numerator: Int, denominator: Int) -> Bool {
+  (width - 1) * denominator <= numerator <= (width + 1) * denominator
+}
+
+spec fn keeps_ratio(joint: Layout) -> Bool {
+  board = joint.board
+  joint.half_pins.all(half => is_within_one(half, board.width * 500, parts(board)))
+    and joint.pins.all(pin => is_within_one(pin, board.width * 1000, parts(board)))
+    and joint.tails.all(tail => is_within_one(tail, board.width * board.ratio.units, parts(board)))
+}
 
 pub data TooNarrow { needed: Int }
 
@@ -39,20 +77,43 @@ pub data TooNarrow { needed: Int }
 fn Board.needed_width(self) -> Int { (@tail_count - 1) * @min_pin + @tail_count + 2 }
 
 pub fn lay_out(board: Board) -> Layout {
+  claim never panics
   claim fails == (board.width < board.needed_width())
   claim if succeeds {
     result.board == board and meets_rules(board, result.half_pins, result.tails, result.pins)
   }
 
+  claim if succeeds { marks_divide_pieces(result) }
+
+  // Unless the layout says that the ratio gave way, each piece is within one of its exact width.
+  claim if succeeds and result.fit == :as_asked { keeps_ratio(result) }
+
+  // It gives way exactly when the exact width of a pin, or else of a tail, is too small.
+  spec least_pin = if board.tail_count == 1 { 1 } else { board.min_pin }
+  spec pins_too_small = board.width * 1000 < least_pin * parts(board)
+  spec tails_too_small = board.width * board.ratio.units < parts(board)
+  claim if succeeds { (result.fit == :pins_widened) == pins_too_small }
+  claim if succeeds {
+    (result.fit == :as_asked) == not (pins_too_small or tails_too_small)
+  }
+
+  // Pins are widened no further than the minimum.
+  claim if succeeds and result.fit == :pins_widened { result.pins.all(pin => pin == board.min_pin) }
+
   needed = board.needed_width()
   if board.width < needed { fail TooNarrow { needed } }
 
   shares = board.shares()
+  tails = spread(shares.tails, board.tail_count)
+  pins = spread(shares.pins, board.tail_count - 1)
+  marks = marks_between(shares.half_pin, tails, pins)
   Layout {
     board,
+    fit: board.fit(),
     half_pins: [shares.half_pin, shares.half_pin],
-    tails: spread(shares.tails, board.tail_count),
-    pins: spread(shares.pins, board.tail_count - 1),
+    tails,
+    pins,
+    marks,
   }
 }
 
@@ -65,6 +126,12 @@ pub proof fn refused_only_if_impossible(board: Board, half_pins: [Int], tails: [
   if pins.size > 0 { sum_bounds(pins, pin => pin, board.min_pin, pins[0] + 1) }
 }
 
+fn Board.fit(self) -> Fit {
+  parts = @tail_count * (@ratio.units + 1000)
+  if @width * 1000 < @least_pin() * parts { return :pins_widened }
+  if @width * @ratio.units < parts { :tails_widened } else { :as_asked }
+}
+
 // The width of one half-pin, of all the tails together, and of all the full pins together.
 data Shares { half_pin: Length, tails: Int, pins: Int }
 
@@ -74,20 +141,78 @@ fn Board.shares(self) -> Shares {
   claim result.tails >= @tail_count
   claim result.pins >= (@tail_count - 1) * @min_pin
   claim if @tail_count == 1 { result.pins == 0 }
+  claim if @fit() == :pins_widened { result.pins == (@tail_count - 1) * @min_pin }
+  claim if @fit() == :as_asked { is_within_one(result.half_pin, @width * 500, parts(self)) }
+  claim if @fit() == :as_asked {
+    spreads_well(result.tails, @tail_count, @width * @ratio.units, parts(self))
+  }
 
-  // The two half-pins make one pin, so there's a pin for each tail. A pin takes 1000 of the parts.
-  parts = @ratio.units + 1000
-  pin_count = @tail_count - 1
-  pin = max(@width * 1000 / (@tail_count * parts), @least_pin())
-  ideal_tails = (2 * @width * @ratio.units + parts) / (2 * parts)
+  claim if @fit() == :as_asked and @tail_count > 1 {
+    spreads_well(result.pins, @tail_count - 1, @width * 1000, parts(self))
+  }
 
-  // Each `min` leaves every tail a sixty-fourth, and only matters on a board that's nearly too
-  // narrow.
-  half_pin = min((pin + 1) / 2, 1 + (@width - @needed_width()) / 2)
-  inside = @width - 2 * half_pin
-  pins = (inside - ideal_tails).clamp(pin_count * pin, pin_count * (pin + 1))
+  // The two half-pins make one pin, so there's a pin for each tail.
+  all_pins = max(@width * 1000 / (@ratio.units + 1000), @tail_count * @least_pin())
+  (pin, spare) = (all_pins / @tail_count, all_pins % @tail_count)
+
+  // Half of an odd pin is rounded up, which takes a spare sixty-fourth if there is one, and
+  // otherwise one from the tails.
+  (half_pin, pins) = ((pin + 1) / 2, (@tail_count - 1) * pin + max(spare - pin % 2, 0))
+
+  // The pins give way if that's what it takes to leave every tail a sixty-fourth.
+  fitted_half_pin = min(half_pin, 1 + (@width - @needed_width()) / 2)
+  inside = @width - 2 * fitted_half_pin
   fitted_pins = min(pins, inside - @tail_count)
-  Shares { half_pin, tails: inside - fitted_pins, pins: fitted_pins }
+  tails = inside - fitted_pins
+
+  spec (per_tail, pin_share, tail_share) =
+    (@ratio.units + 1000, @width * 1000, @width * @ratio.units)
+  spec kept = @fit() == :as_asked
+  prove if kept { all_pins * per_tail <= pin_share < (all_pins + 1) * per_tail }
+  prove if kept {
+    (@width - all_pins - 1) * per_tail < tail_share <= (@width - all_pins) * per_tail
+  }
+
+  prove if kept { pin >= @least_pin() and @width - all_pins >= @tail_count }
+  prove if kept { pin * parts(self) <= pin_share <= (pin + 1) * parts(self) } by {
+    scaled(pin * @tail_count, all_pins, per_tail)
+    scaled(all_pins + 1, (pin + 1) * @tail_count, per_tail)
+  }
+
+  // The pins only give way here if a tail's exact width is one, and a pin's is whole.
+  spec gave_way = fitted_half_pin != half_pin or fitted_pins != pins
+  prove if kept and gave_way {
+    spare == 0 and pin % 2 == 1 and @width - all_pins == @tail_count
+  }
+
+  prove if kept and gave_way {
+    pin_share == pin * parts(self) and tail_share == @tail_count * per_tail
+  }
+
+  prove if kept { pin - 1 <= 2 * fitted_half_pin <= pin + 1 }
+  prove if kept { is_within_one(fitted_half_pin, @width * 500, parts(self)) } by {
+    scaled(2 * fitted_half_pin - 2, pin, parts(self))
+    scaled(pin + 1, 2 * fitted_half_pin + 2, parts(self))
+  }
+
+  prove if kept { is_within_one(tails, tail_share, per_tail) } by { cases gave_way }
+  prove if kept { spreads_well(tails, @tail_count, tail_share, parts(self)) } by {
+    close_total_spreads_well(tails, @tail_count, tail_share, per_tail)
+  }
+
+  prove if kept and @tail_count > 1 {
+    spreads_well(fitted_pins, @tail_count - 1, pin_share, parts(self))
+  } by {
+    neighbors_spread_well(
+      fitted_pins,
+      @tail_count - 1,
+      if fitted_pins == pins { pin } else { pin - 1 },
+      pin_share,
+      parts(self),
+    )
+  }
+
+  Shares { half_pin: fitted_half_pin, tails, pins: fitted_pins }
 }
 
 // A joint with one tail has no full pin for the minimum to apply to.
@@ -111,4 +236,26 @@ fn spread(total: Int, count: Int) -> List<Length> {
   left = List<Length>.filled((count - extra) / 2, narrow)
   right = List<Length>.filled(count - extra - left.size, narrow)
   end + left + middle + right + end
+}
+
+fn marks_between(half_pin: Length, tails: [Length], pins: [Length]) -> List<Length> {
+  require tails.size == pins.size + 1
+  proved require half_pin + tails.sum() + pins.sum() <= max_length
+  claim result.size == 2 * tails.size and result[0] == half_pin
+  claim result[result.size - 1] == half_pin + tails.sum() + pins.sum()
+  claim every i, tail in tails { result[2 * i + 1] - result[2 * i] == tail }
+  claim every i, pin in pins { result[2 * i + 2] - result[2 * i + 1] == pin }
+
+  var marks: List<Length> = [half_pin, half_pin + tails[0]]
+  for at, pin in pins {
+    invariant marks.size == 2 * at + 2 and marks[0] == half_pin
+    invariant marks[2 * at + 1] == half_pin + tails[..at + 1].sum() + pins[..at].sum()
+    invariant every i in 0..=at { marks[2 * i + 1] - marks[2 * i] == tails[i] }
+    invariant every i in 0..at { marks[2 * i + 2] - marks[2 * i + 1] == pins[i] }
+
+    tail_start = marks[2 * at + 1] + pin
+    marks.extend([tail_start, tail_start + tails[at + 1]])
+  }
+
+  marks
 }
