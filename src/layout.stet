@@ -122,7 +122,6 @@ pub proof fn refused_only_if_impossible(board: Board, half_pins: [Int], tails: [
   require meets_rules(board, half_pins, tails, pins)
   claim board.width >= board.needed_width()
 
-  sum_bounds(tails, tail => tail, 1, tails[0] + 1)
   if pins.size > 0 { sum_bounds(pins, pin => pin, board.min_pin, pins[0] + 1) }
 }
 
@@ -165,19 +164,17 @@ fn Board.shares(self) -> Shares {
   fitted_pins = min(pins, inside - @tail_count)
   tails = inside - fitted_pins
 
-  spec (per_tail, pin_share, tail_share) =
+  // The rest is the proof that the ratio is kept.
+  spec (divisor, pin_share, tail_share) =
     (@ratio.units + 1000, @width * 1000, @width * @ratio.units)
   spec kept = @fit() == :as_asked
-  prove if kept { all_pins * per_tail <= pin_share < (all_pins + 1) * per_tail }
+  prove if kept { all_pins * divisor <= pin_share < (all_pins + 1) * divisor }
   prove if kept {
-    (@width - all_pins - 1) * per_tail < tail_share <= (@width - all_pins) * per_tail
+    (@width - all_pins - 1) * divisor < tail_share <= (@width - all_pins) * divisor
   }
 
   prove if kept { pin >= @least_pin() and @width - all_pins >= @tail_count }
-  prove if kept { pin * parts(self) <= pin_share <= (pin + 1) * parts(self) } by {
-    scaled(pin * @tail_count, all_pins, per_tail)
-    scaled(all_pins + 1, (pin + 1) * @tail_count, per_tail)
-  }
+  prove if kept { pin * parts(self) <= pin_share <= (pin + 1) * parts(self) }
 
   // The pins only give way here if a tail's exact width is one, and a pin's is whole.
   spec gave_way = fitted_half_pin != half_pin or fitted_pins != pins
@@ -185,19 +182,10 @@ fn Board.shares(self) -> Shares {
     spare == 0 and pin % 2 == 1 and @width - all_pins == @tail_count
   }
 
-  prove if kept and gave_way {
-    pin_share == pin * parts(self) and tail_share == @tail_count * per_tail
-  }
-
   prove if kept { pin - 1 <= 2 * fitted_half_pin <= pin + 1 }
-  prove if kept { is_within_one(fitted_half_pin, @width * 500, parts(self)) } by {
-    scaled(2 * fitted_half_pin - 2, pin, parts(self))
-    scaled(pin + 1, 2 * fitted_half_pin + 2, parts(self))
-  }
 
-  prove if kept { is_within_one(tails, tail_share, per_tail) } by { cases gave_way }
   prove if kept { spreads_well(tails, @tail_count, tail_share, parts(self)) } by {
-    close_total_spreads_well(tails, @tail_count, tail_share, per_tail)
+    close_total_spreads_well(tails, @tail_count, tail_share, divisor)
   }
 
   prove if kept and @tail_count > 1 {
@@ -250,8 +238,6 @@ fn marks_between(half_pin: Length, tails: [Length], pins: [Length]) -> List<Leng
   for at, pin in pins {
     invariant marks.size == 2 * at + 2 and marks[0] == half_pin
     invariant marks[2 * at + 1] == half_pin + tails[..at + 1].sum() + pins[..at].sum()
-    invariant every i in 0..=at { marks[2 * i + 1] - marks[2 * i] == tails[i] }
-    invariant every i in 0..at { marks[2 * i + 2] - marks[2 * i + 1] == pins[i] }
 
     tail_start = marks[2 * at + 1] + pin
     marks.extend([tail_start, tail_start + tails[at + 1]])

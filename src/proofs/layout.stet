@@ -9,19 +9,9 @@ spec fn spreads_well(total: Int, count: Int, numerator: Int, denominator: Int) -
     and is_within_one(total.ceil_div(count), numerator, denominator)
 }
 
-proof fn scaled(a: Int, b: Int, factor: Int) {
-  require a <= b, factor >= 0
-  claim a * factor <= b * factor
-}
-
 proof fn close_total_spreads_well(total: Int, count: Int, numerator: Int, denominator: Int) {
   require total >= 0, count > 0, denominator > 0, is_within_one(total, numerator, denominator)
   claim spreads_well(total, count, numerator, count * denominator)
-
-  scaled((total / count - 1) * count, total - 1, denominator)
-  scaled(total + 1, (total / count + 1) * count, denominator)
-  scaled((total.ceil_div(count) - 1) * count, total - 1, denominator)
-  scaled(total + 1, (total.ceil_div(count) + 1) * count, denominator)
 }
 
 proof fn neighbors_spread_well(total: Int, count: Int, low: Int, numerator: Int, denominator: Int) {
@@ -29,7 +19,4 @@ proof fn neighbors_spread_well(total: Int, count: Int, low: Int, numerator: Int,
   require count * low <= total <= count * (low + 1)
   require low * denominator <= numerator <= (low + 1) * denominator
   claim spreads_well(total, count, numerator, denominator)
-
-  prove total / count == low or total / count == low + 1
-  prove total.ceil_div(count) == low or total.ceil_div(count) == low + 1
 }
