@@ -1,6 +1,8 @@
 // Woodworkers' accounts and sessions.
+import json { Json }
+import server/account { Password }
 import server/auth
-import server/http { Anyone, NoLimit, Request }
+import server/http { Anyone, NoLimit, Request, SignedIn }
 import server/members
 import server/members_sql
 import server/verbs { Verbs }
@@ -14,9 +16,37 @@ pub fn identify(request: http.SignInRequest) -> auth.SignIn<Text> {
 
 // These take NoLimit because server/members limits sign-ups and wrong passwords itself.
 pub fn add_routes(edit router: http.Router<Text>) {
-  router.with(members.slow, group => { group.write("POST /signup", sign_up) })
+  router.with(members.slow, group => {
+    group.write("POST /signup", sign_up)
+    group.write("POST /login", log_in)
+    group.write("POST /password", change_password)
+  })
+
+  router.write("POST /logout", log_out)
 }
 
 fn sign_up(_: Anyone<NoLimit>, request: Request) -> http.Response {
   members.sign_up_by_name(request, accounts)
+}
+
+fn log_in(_: Anyone<NoLimit>, request: Request) -> http.Response {
+  members.log_in_by_name(request, accounts)
+}
+
+fn log_out(caller: SignedIn<Text>, request: Request) -> http.Response {
+  members.log_out(request, caller, accounts)
+}
+
+data NewPassword is Json { old_password: Password, new_password: Password }
+
+// This ends all of the caller's sessions, and the reply begins a new one.
+fn change_password(caller: SignedIn<Text>, request: Request, sent: NewPassword) -> http.Response {
+  members.new_password(
+    request,
+    caller,
+    sent.old_password,
+    sent.new_password,
+    accounts,
+    (_, member) => member.to_response(),
+  )
 }
