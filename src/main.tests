@@ -58,3 +58,52 @@ test "a new password takes the old one, and ends the other sessions" {
     expect anonymous().post("/login", credentials("ann", "quartersawn white oak")).status() == 200
   })
 }
+
+// ## Calculating
+
+const drawer: Str = `{"width":384,"tail_count":4,"ratio":3,"min_pin":8}`
+const crowded: Str = `{"width":53,"tail_count":4,"ratio":3,"min_pin":16}`
+
+test "a member gets every width and mark, and a stranger gets none" {
+  with_server(() => {
+    reply = sign_up("ann").post("/calculate", drawer)
+    expect reply.status() == 200 and reply.text_at("fit") == "as_asked"
+    expect reply.json_at("half_pins") == "[12,12]"
+    expect reply.json_at("tails") == "[72,72,72,72]"
+    expect reply.json_at("pins") == "[24,24,24]"
+    expect reply.json_at("marks") == "[12,84,108,180,204,276,300,372]"
+
+    expect anonymous().post("/calculate", drawer).status() == 401
+  })
+}
+
+test "a board that has no layout is refused with the reason" {
+  with_server(() => {
+    ann = sign_up("ann")
+    reply = ann.post("/calculate", crowded)
+    expect reply.status() == 422 and reply.text_at("code") == "too_narrow"
+    expect reply.text_at("error")
+      == "4 tails with full pins of 16/64 in or more need a board of at least 54/64 in, and this one is 53/64 in. Use fewer tails or a smaller pin."
+
+    expect ann.post("/calculate", `{"width":2,"tail_count":1,"ratio":3,"min_pin":8}`)
+        .text_at("error")
+      == "A tail and two half-pins need a board of at least 3/64 in, and this one is 2/64 in."
+  })
+}
+
+test "a number that's out of range, or finer than its unit, is refused and not rounded" {
+  with_server(() => {
+    ann = sign_up("ann")
+    for (field, good, bad_values) in [
+      ("width", "384", ["0", "-384", "384.5", "76801"]),
+      ("tail_count", "4", ["0", "-1", "2.5", "1001"]),
+      ("ratio", "3", ["0", "-3", "2.0001", "1000.001"]),
+      ("min_pin", "8", ["0", "-8", "7.5", "9223372036854775807"]),
+    ] {
+      for bad in bad_values {
+        reply = ann.post("/calculate", drawer.replace("\"{field}\":{good}", "\"{field}\":{bad}"))
+        expect reply.status() == 400 and reply.text_at("field") == field
+      }
+    }
+  })
+}
