@@ -14,5 +14,29 @@ pub Migrations is db.Schema {
     idempotency_sql.create_table,
     members_sql.create_table,
     session_sql.create_table,
+    // The widths and marks are kept, and not worked out again, so that a layout still matches the
+    // wood that was cut from it if a later version rounds differently.
+    db.step(
+      "create_layout",
+      """
+        create table layout (
+          id bigserial primary key,
+          member_id text not null references st_member on delete cascade,
+          project text not null,
+          name text not null,
+          saved_at timestamptz not null default now(),
+          width integer not null,
+          tail_count integer not null,
+          ratio numeric(7, 3) not null,
+          min_pin integer not null,
+          fit text not null,
+          half_pins integer[] not null,
+          tails integer[] not null,
+          pins integer[] not null,
+          marks integer[] not null);
+        create index layout_by_member on layout (member_id, id);
+        create index layout_by_project on layout (member_id, project, id)
+        """,
+    ),
   ]
 }

@@ -5,6 +5,7 @@
 part proofs/layout
 
 import json { Json }
+import sql { Row }
 
 // These limits are far beyond any furniture, and only keep a request's size in check.
 const max_length = 100 * 12 * 64
@@ -15,7 +16,7 @@ pub type TailCount = Int where 1 <= it <= max_tails
 pub type Ratio = Decimal(3) where 0.001 <= it <= 1000
 
 // What a member asks for. `ratio` is a tail's width divided by a full pin's.
-pub data Board is Json { width: Length, tail_count: TailCount, ratio: Ratio, min_pin: Length }
+pub data Board is Json, Row { width: Length, tail_count: TailCount, ratio: Ratio, min_pin: Length }
 
 // The rules of SPEC.md, for any widths that someone might propose.
 pub spec fn meets_rules(board: Board, half_pins: [Int], tails: [Int], pins: [Int]) -> Bool {
@@ -36,11 +37,11 @@ pub spec fn meets_rules(board: Board, half_pins: [Int], tails: [Int], pins: [Int
 // The ratio is an aim and not a rule, so it gives way when it would make the pins smaller than the
 // minimum, or the tails smaller than a sixty-fourth.
 pub type Fit = as_asked | pins_widened | tails_widened
-pub Fit is Json
+pub Fit is Json, Row
 
 // Each list runs from left to right. `pins` has the full pins, and `marks` has the distance from
 // the left edge to each side of each tail.
-pub data Layout is Json {
+pub data Layout is Json, Row {
   board: Board,
   fit: Fit,
   half_pins: List<Length>,

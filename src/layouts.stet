@@ -1,10 +1,22 @@
-// The routes that work out a layout.
+// The routes that work out a member's layouts, save them and reopen them.
 import error
-import server/http { SignedIn }
+import json { Json }
+import sql { Row }
+import unicode
+import server/db { Tx }
+import server/http { Created, SignedIn }
+import server/row
+import server/row_ids { Id }
 import server/verbs { Verbs }
+import ./access { Layouts }
 import ./layout { Board, Layout }
 
-pub fn add_routes(edit router: http.Router<Text>) { router.read("POST /calculate", calculate) }
+pub fn add_routes(edit router: http.Router<Text>) {
+  router.read("POST /calculate", calculate)
+  router.change("POST /layouts", save)
+  router.query("GET /layouts/:id", reopen)
+  router.change("DELETE /layouts/:id", delete)
+}
 
 fn calculate(_: SignedIn<Text>, board: Board) -> Layout { lay_out_or_refuse(board) }
 
@@ -20,4 +32,50 @@ fn reason(board: Board, needed: Int) -> error.Sentence {
   }
 
   "{board.tail_count} tails with full pins of {board.min_pin}/64 in or more need a board of at least {needed}/64 in, and this one is {board.width}/64 in. Use fewer tails or a smaller pin."
+}
+
+pub type Name = Text
+  where 1 <= it.char_count() <= 200, not unicode.trim(it).is_empty(), "can't be blank"
+
+const max_layouts_per_member = 10_000
+
+// A member sends the board and not the widths, so only a layout that meets the rules can be saved.
+data NewLayout is Json { project: Name, name: Name, board: Board }
+
+pub data Saved is Json, Row {
+  id: Id<Layouts>,
+  project: Text,
+  name: Text,
+  saved_at: Moment,
+  layout: Layout,
+}
+
+fn save(member: SignedIn<Text>, edit tx: Tx, new: NewLayout) -> Created<Saved> {
+  joint = lay_out_or_refuse(new.board)
+  layouts = access.own_layouts(member)
+  if row.required(tx.one<Int>("select count(*) from {layouts}")) >= max_layouts_per_member {
+    fail error.conflict(
+      "You can keep {max_layouts_per_member} layouts, so delete one first.",
+      code: "too_many_layouts",
+    )
+  }
+
+  board = joint.board
+  Created(row.required(tx.execute_one<Saved>("""
+    insert into {layouts}
+      (project, name, width, tail_count, ratio, min_pin, fit, half_pins, tails, pins, marks)
+    values ({new.project}, {new.name}, {board.width}, {board.tail_count}, {board.ratio},
+      {board.min_pin}, {joint.fit}, {joint.half_pins}::int[], {joint.tails}::int[],
+      {joint.pins}::int[], {joint.marks}::int[])
+    returning *
+    """)))
+}
+
+// Someone else's layout gets 404, as if it didn't exist.
+fn reopen(member: SignedIn<Text>, edit tx: Tx, id: Int) -> Saved {
+  error.found(tx.find<Saved>(access.own_layouts(member), id))
+}
+
+fn delete(member: SignedIn<Text>, edit tx: Tx, id: Int) {
+  tx.must_change("delete from {access.own_layouts(member)} where id = {id}")
 }

@@ -1,8 +1,9 @@
 // These tests run the real server beside an empty database, on a simulated network and clock.
 import json
 import keys { FakeKeys }
+import tasks
 import server/db { Schema }
-import server/scenarios { TestClient, anonymous, as_user }
+import server/scenarios { Reply, TestClient, anonymous, as_user, kill, start }
 import server/test_db
 
 with scenarios
@@ -105,5 +106,85 @@ test "a number that's out of range, or finer than its unit, is refused and not r
         expect reply.status() == 400 and reply.text_at("field") == field
       }
     }
+  })
+}
+
+// ## Saving
+
+fn save(member: TestClient, project: Str, name: Str, board: Str = drawer) -> Reply {
+  member.post(
+    "/layouts",
+    "\{\"project\":{json.quote(project)},\"name\":{json.quote(name)},\"board\":{board}}",
+  )
+}
+
+test "a saved layout reopens as it was calculated, even after a crash" {
+  with_server(() => {
+    ann = sign_up("ann")
+    boards = [
+      `{"width":373,"tail_count":5,"ratio":1.618,"min_pin":8}`,
+      `{"width":384,"tail_count":4,"ratio":1000,"min_pin":16}`,
+      `{"width":64,"tail_count":1,"ratio":0.001,"min_pin":76800}`,
+    ]
+
+    replies = boards.map(board => save(ann, "Tool chest", "Sides", board))
+    kill()
+    start([])
+    for at, saved in replies {
+      reopened = ann.get("/layouts/{saved.int_at("id")}")
+      expect saved.status() == 201 and reopened.body == saved.body
+      expect reopened.text_at("project") == "Tool chest" and reopened.text_at("name") == "Sides"
+      expect reopened.json_at("layout") == ann.post("/calculate", boards[at]).body
+    }
+  })
+}
+
+test "nothing is saved for a board that's refused, or without a project and a name" {
+  with_server(() => {
+    ann = sign_up("ann")
+    expect save(ann, "Tool chest", "Sides", crowded).text_at("code") == "too_narrow"
+    expect save(ann, " ", "Sides").status() == 400
+    expect save(ann, "Tool chest", "").status() == 400
+    expect save(ann, "Tool chest", "x".repeat(201)).status() == 400
+    expect save(ann, "Tool\u{0}chest", "Sides").status() == 400
+    expect test_db.rows("select id from layout").is_empty()
+  })
+}
+
+test "only its owner can reopen or delete a layout" {
+  with_server(() => {
+    (ann, bo) = (sign_up("ann"), sign_up("bo"))
+    path = "/layouts/{save(ann, "Tool chest", "Sides").int_at("id")}"
+    expect bo.get(path).status() == 404 and bo.delete(path).status() == 404
+    expect ann.delete(path).status() == 204
+    expect ann.get(path).status() == 404
+  })
+}
+
+test "a retry doesn't save twice, even if a reply is lost" {
+  with_server(() => {
+    ann = sign_up("ann").with_header("idempotency-key", "k")
+    _ = simulate(only: [:lost_reply], () => save(ann, "Tool chest", "Sides"))
+    expect save(ann, "Tool chest", "Sides").status() == 201
+    expect test_db.rows("select id from layout").size == 1
+  })
+}
+
+test "when two saves race for a member's last place, only one gets it" {
+  with_server(() => {
+    ann = sign_up("ann")
+    _ = save(ann, "Tool chest", "Sides")
+    with db.Pool = db.new_pool(), db.Db = test_db.of_scene() {
+      db.transaction(tx => tx.execute("""
+        insert into layout
+          (member_id, project, name, width, tail_count, ratio, min_pin, fit, half_pins, tails, pins, marks)
+        select member_id, project, name, width, tail_count, ratio, min_pin, fit, half_pins, tails, pins, marks
+        from layout, generate_series(1, 9998)
+        """))
+    }
+
+    statuses = tasks.map_index(2, _ => save(ann, "Tool chest", "Till").status())
+    expect statuses.sorted() == [201, 409]
+    expect save(sign_up("bo"), "Stool", "Top").status() == 201
   })
 }
