@@ -3,8 +3,9 @@ import error
 import json { Json }
 import sql { Row }
 import unicode
-import server/db { Tx }
+import server/db { Page, Tx }
 import server/http { Created, SignedIn }
+import server/owned
 import server/row
 import server/row_ids { Id }
 import server/verbs { Verbs }
@@ -14,6 +15,8 @@ import ./layout { Board, Layout }
 pub fn add_routes(edit router: http.Router<Text>) {
   router.read("POST /calculate", calculate)
   router.change("POST /layouts", save)
+  router.query("GET /layouts", list)
+  router.query("GET /projects", list_projects)
   router.query("GET /layouts/:id", reopen)
   router.change("DELETE /layouts/:id", delete)
 }
@@ -69,6 +72,26 @@ fn save(member: SignedIn<Text>, edit tx: Tx, new: NewLayout) -> Created<Saved> {
       {joint.pins}::int[], {joint.marks}::int[])
     returning *
     """)))
+}
+
+// Reads a list's `after` and `limit` from the query string.
+pub type Paging = owned.Wanted<100>
+
+data Filter is http.Query { project: Name? = none }
+data Summary is Json, Row { id: Int, project: Text, name: Text, saved_at: Moment, board: Board }
+
+fn list(member: SignedIn<Text>, edit tx: Tx, filter: Filter, paging: Paging) -> Page<Summary> {
+  var layouts = access.own_layouts(member).read_only()
+  if filter.project is some(project) { layouts = layouts.where("project = {project}") }
+  tx.page<Summary>(layouts, "id desc", paging.page())
+}
+
+data Project is Json, Row { project: Text, layouts: Int }
+
+fn list_projects(member: SignedIn<Text>, edit tx: Tx, paging: Paging) -> Page<Project> {
+  projects: sql.Rows<Project> =
+    "select project, count(*) as layouts from {access.own_layouts(member)} group by project"
+  tx.page<Project>(projects, "project", paging.page())
 }
 
 // Someone else's layout gets 404, as if it didn't exist.

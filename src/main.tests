@@ -2,6 +2,7 @@
 import json
 import keys { FakeKeys }
 import tasks
+import server/access_test { Customer }
 import server/db { Schema }
 import server/scenarios { Reply, TestClient, anonymous, as_user, kill, start }
 import server/test_db
@@ -187,4 +188,46 @@ test "when two saves race for a member's last place, only one gets it" {
     expect statuses.sorted() == [201, 409]
     expect save(sign_up("bo"), "Stool", "Top").status() == 201
   })
+}
+
+// ## Listing
+
+// Returns one field of each item on a page.
+fn column(page: Reply, field: Str) -> List<Text> {
+  List.filled_by(page.int_at("items.size"), at => page.text_at("items.{at}.{field}"))
+}
+
+test "a member lists their layouts, newest first, by page and by project" {
+  with_server(() => {
+    ann = sign_up("ann")
+    for (project, name) in [("Tool chest", "Sides"), ("Desk", "Drawer"), ("Tool chest", "Till")] {
+      _ = save(ann, project, name)
+    }
+
+    _ = save(sign_up("bo"), "Tool chest", "Skirt")
+
+    first = ann.get("/layouts?limit=2")
+    expect column(first, "name") == ["Till", "Drawer"]
+      and first.int_at("items.0.board.width") == 384
+    expect column(ann.get("/layouts?after={first.text_at("next")}"), "name") == ["Sides"]
+    expect column(ann.get("/layouts?project=Tool%20chest"), "name") == ["Till", "Sides"]
+
+    projects = ann.get("/projects")
+    expect column(projects, "project") == ["Desk", "Tool chest"]
+    expect column(projects, "layouts") == ["1", "2"]
+  })
+}
+
+// ## Keeping members apart
+
+fn set_up_member(name: Str) -> Customer {
+  member = sign_up(name)
+  for part in ["sides", "drawer"] { _ = save(member, "{name}'s chest {part}", "{name}'s {part}") }
+  Customer { people: [member, log_in(name)] }
+}
+
+// This finds each route by itself, and fails if one member can see or change another's data.
+test "each route keeps strangers apart" {
+  set_time_limit(5m)
+  access_test.run(with_server, set_up_member)
 }
