@@ -6,11 +6,13 @@ import unicode
 import server/db { Page, Tx }
 import server/http { Created, SignedIn }
 import server/owned
+import server/page
 import server/row
 import server/row_ids { Id }
 import server/verbs { Verbs }
 import ./access { Layouts }
 import ./layout { Board, Layout }
+import ./sheet
 
 pub fn add_routes(edit router: http.Router<Text>) {
   router.read("POST /calculate", calculate)
@@ -18,6 +20,7 @@ pub fn add_routes(edit router: http.Router<Text>) {
   router.query("GET /layouts", list)
   router.query("GET /projects", list_projects)
   router.query("GET /layouts/:id", reopen)
+  router.query("GET /layouts/:id/sheet", print)
   router.change("DELETE /layouts/:id", delete)
 }
 
@@ -97,6 +100,14 @@ fn list_projects(member: SignedIn<Text>, edit tx: Tx, paging: Paging) -> Page<Pr
 // Someone else's layout gets 404, as if it didn't exist.
 fn reopen(member: SignedIn<Text>, edit tx: Tx, id: Int) -> Saved {
   error.found(tx.find<Saved>(access.own_layouts(member), id))
+}
+
+fn print(member: SignedIn<Text>, edit tx: Tx, id: Int) -> http.Response {
+  reopen(member, edit tx, id).marking_sheet()
+}
+
+pub fn Saved.marking_sheet(self) -> http.Response {
+  page.html(200, sheet.page(@project, @name, @layout))
 }
 
 fn delete(member: SignedIn<Text>, edit tx: Tx, id: Int) {

@@ -218,6 +218,19 @@ test "a member lists their layouts, newest first, by page and by project" {
   })
 }
 
+// ## Printing
+
+test "a saved layout's sheet is a web page, for its owner" {
+  with_server(() => {
+    ann = sign_up("ann")
+    path = "/layouts/{save(ann, "Tool chest", "Sides").int_at("id")}/sheet"
+    reply = ann.get(path)
+    expect reply.status() == 200 and reply.header("content-type").starts_with("text/html")
+    expect reply.body.contains("<h1>Tool chest: Sides</h1>") and reply.body.contains("4 11/16")
+    expect sign_up("bo").get(path).status() == 404
+  })
+}
+
 // ## Keeping members apart
 
 fn set_up_member(name: Str) -> Customer {

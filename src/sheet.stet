@@ -1,0 +1,174 @@
+// The full-size marking sheet. In each drawing one unit is a sixty-fourth of an inch, and x is the
+// distance from the board's left edge, so a mark is drawn at its own number.
+import decimal
+import markup
+import ./inches { sixty_fourths_per_inch }
+import ./layout { Layout }
+
+const style: Html = embed "style.html"
+
+// A wide board is drawn in strips. With its padding, one fits upright on both Letter and A4, so a
+// browser has no cause to shrink the page.
+const strip_length = 7 * sixty_fourths_per_inch
+const padding = 8
+
+// A strip has a row of labels, then the end of the board, and then another row of labels.
+const board_top = 48
+const board_bottom = 96
+const strip_height = 144
+const label_size = 8
+
+pub fn page(project: Str, name: Str, joint: Layout) -> Html {
+  board = joint.board
+  pieces = pieces_of(joint)
+  strips = List.filled_by(strip_count(joint), at => strip(joint, pieces, at))
+  """
+    <!doctype html>
+    <html lang="en">
+    <meta charset="utf-8">
+    <title>{project}: {name}</title>
+    {style}
+    <h1>{project}: {name}</h1>
+    <p>A board of {inches.text(board.width)} in with {board.tail_count.with_noun("tail", "tails")}.
+    The ratio asked for is {board.ratio.text().without_trailing_zeros()}:1, and the smallest pin {inches.text(board.min_pin)} in.
+    Pins are shaded, and are the waste on the tail board. Marks are in inches from the left edge.</p>
+    {warning(joint)}
+    {scale_check()}
+    {strips}
+    {table_of(pieces)}
+    </html>
+    """
+}
+
+fn warning(joint: Layout) -> Html {
+  match joint.fit {
+    :as_asked => ""
+    :pins_widened => "<p class='warning'>That ratio would make the pins too small. They have been widened, and the tails narrowed.</p>"
+    :tails_widened => "<p class='warning'>That ratio would make the tails too small. They have been widened, and the pins narrowed.</p>"
+  }
+}
+
+// ## Pieces
+
+table Kind | title: Str | class: Str {
+  half_pin | "Half-pin" | "pin"
+  tail     | "Tail"     | "tail"
+  pin      | "Pin"      | "pin"
+}
+
+data Piece { kind: Kind, from: Size, to: Size }
+
+fn pieces_of(joint: Layout) -> List<Piece> {
+  last = joint.marks.size
+  List.filled_by(last + 1, at => Piece {
+    kind: if at == 0 or at == last { :half_pin } else if at % 2 == 1 { :tail } else { :pin },
+    from: if at == 0 { 0 } else { joint.marks[at - 1] },
+    to: if at == last { joint.board.width } else { joint.marks[at] },
+  })
+}
+
+fn table_of(pieces: [Piece]) -> Html {
+  var rows = List<Html>()
+  for piece in pieces {
+    width = piece.to - piece.from
+    rows.push("""
+      <tr><td>{piece.kind.title}</td><td>{inches.text(piece.from)}</td><td>{inches.text(piece.to)}</td><td>{inches.text(width)}</td><td>{width}</td></tr>
+      """)
+  }
+
+  """
+    <table>
+    <thead><tr><th>Piece</th><th>From (in)</th><th>To (in)</th><th>Width (in)</th><th>Width (64ths)</th></tr></thead>
+    <tbody>{rows}</tbody>
+    </table>
+    """
+}
+
+// ## Drawings
+
+// Shows `strip_length` units from `start`, at full size.
+fn drawing(start: Int, height: Int, shapes: [Html]) -> Html {
+  width = strip_length + 2 * padding
+  """
+    <svg width="{css_inches(width)}" height="{css_inches(height)}" viewBox="{start - padding} 0 {width} {height}">{shapes}</svg>
+    """
+}
+
+// A sixty-fourth is exactly 0.015625 in.
+fn css_inches(sixty_fourths: Int) -> Text {
+  "{decimal.text(sixty_fourths * 15_625, 6).without_trailing_zeros()}in"
+}
+
+fn upright_line(class: Str, x: Int, top: Int, bottom: Int) -> Html {
+  "<line class='{class}' x1='{x}' y1='{top}' x2='{x}' y2='{bottom}'/>"
+}
+
+fn level_line(from: Int, to: Int, y: Int) -> Html {
+  "<line x1='{from}' y1='{y}' x2='{to}' y2='{y}'/>"
+}
+
+fn scale_check() -> Html {
+  var shapes: List<Html> = [level_line(0, 6 * sixty_fourths_per_inch, 1)]
+  for inch in 0..=6 {
+    x = inch * sixty_fourths_per_inch
+    shapes.push(upright_line("inch", x, 1, 10))
+    shapes.push("<text x='{x}' y='16' text-anchor='middle'>{inch}</text>")
+  }
+
+  """
+    <figure>
+    <figcaption>Print at 100%, and not "fit to page". Before you mark any wood, check that this line is 6 in long.</figcaption>
+    {drawing(0, 24, shapes)}
+    </figure>
+    """
+}
+
+fn strip_count(joint: Layout) -> Size { joint.board.width.ceil_div(strip_length) }
+
+fn strip(joint: Layout, pieces: [Piece], at: Size) -> Html {
+  start = at * strip_length
+  end = min(start + strip_length, joint.board.width)
+
+  var shapes = List<Html>()
+  for piece in pieces {
+    (from, to) = (max(piece.from, start), min(piece.to, end))
+    if from >= to { continue }
+    shapes.push(
+      "<rect class='{piece.kind.class}' x='{from}' y='{board_top}' width='{to - from}' height='{board_bottom - board_top}'/>"
+    )
+  }
+
+  for y in [board_top, board_bottom] { shapes.push(level_line(start, end, y)) }
+  for x in [start, end] {
+    is_edge = x == 0 or x == joint.board.width
+    shapes.push(
+      upright_line(if is_edge { "edge" } else { "join" }, x, board_top - 16, board_bottom + 16)
+    )
+  }
+
+  for index, mark in joint.marks {
+    if not (start <= mark <= end) { continue }
+    shapes.push(upright_line("mark", mark, board_top - 4, board_bottom + 4))
+    if has_room_for_label(joint.marks, index) { shapes.push(label(mark, is_above: index % 2 == 0)) }
+  }
+
+  caption: Html = if strip_count(joint) == 1 {
+    "Lay the long line at the left on the board's left edge."
+  } else {
+    "Strip {at + 1} of {strip_count(joint)}, from {inches.text(start)} to {inches.text(end)} in. Join the strips at their dashed lines."
+  }
+
+  "<figure><figcaption>{caption}</figcaption>{drawing(start, strip_height, shapes)}</figure>"
+}
+
+// Labels go above and below in turn, so a label's neighbor is two marks back. The table still has
+// any that are left off.
+fn has_room_for_label(marks: [Int], index: Size) -> Bool {
+  index < 2 or marks[index] - marks[index - 2] >= label_size
+}
+
+// A label reads upward, in line with its mark.
+fn label(mark: Size, is_above: Bool) -> Html {
+  (y, anchor) = if is_above { (board_top - 6, "start") } else { (board_bottom + 6, "end") }
+  "<text transform='translate({mark} {y}) rotate(-90)' text-anchor='{anchor}'>{inches.text(mark)}</text>"
+}
