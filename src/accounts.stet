@@ -33,6 +33,16 @@ fn log_in(_: Anyone<NoLimit>, request: Request) -> http.Response {
   members.log_in_by_name(request, accounts)
 }
 
+// For a browser's form.
+pub fn log_in_and_go_to(request: Request, next: Href) -> http.Response {
+  members.log_in(
+    request,
+    members.login_in(request, "name"),
+    accounts,
+    (_, _) => http.redirect(next),
+  )
+}
+
 fn log_out(caller: SignedIn<Text>, request: Request) -> http.Response {
   members.log_out(request, caller, accounts)
 }

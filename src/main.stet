@@ -12,10 +12,12 @@ import server/session_sql
 import ./accounts
 import ./database
 import ./layouts
+import ./sign_in_page
 
 fn add_routes(edit router: http.Router<Text>) {
   accounts.add_routes(edit router)
   layouts.add_routes(edit router)
+  sign_in_page.add_routes(edit router)
   router.health("/healthz", () => true)
 }
 
@@ -36,7 +38,9 @@ fn main() {
 
   cores.each(config.core_count(port), _ => {
     with Db = opened, session.Sessions = session_sql.in_db() {
-      http.serve(host, port, http_config, accounts.identify, http.json_errors, add_routes)
+      http.serve(
+        host, port, http_config, accounts.identify, sign_in_page.respond_to_error, add_routes,
+      )
     }
   })
 }

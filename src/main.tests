@@ -231,6 +231,25 @@ test "a saved layout's sheet is a web page, for its owner" {
   })
 }
 
+const login_form: Str = "name=ann&password=sharp+chisels+only"
+
+test "a browser that isn't signed in gets a form, which leads to the sheet" {
+  with_server(() => {
+    path = "/layouts/{save(sign_up("ann"), "Tool chest", "Sides").int_at("id")}/sheet"
+    var browser = anonymous().with_cookies()
+    form = browser.get(path)
+    expect form.status() == 401 and form.body.contains("<form") and not form.contains("Tool chest")
+    expect not form.contains("is wrong")
+
+    wrong = browser.post(path, "name=ann&password=blunt+chisels")
+    expect wrong.status() == 401 and wrong.body.contains("<form") and wrong.contains("is wrong")
+    expect browser.post_cross_site(path, login_form).status() == 403
+
+    expect browser.post(path, login_form).body.contains("<h1>Tool chest: Sides</h1>")
+    expect browser.path == path
+  })
+}
+
 // ## Keeping members apart
 
 fn set_up_member(name: Str) -> Customer {

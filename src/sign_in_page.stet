@@ -1,0 +1,52 @@
+// Lets someone who opens a marking sheet in a browser sign in there. The form posts to the sheet's
+// own address, and a right password is sent back to it.
+import error
+import markup
+import server/http { Anyone, NoLimit, Request }
+import server/members
+import server/page
+import server/verbs { Verbs }
+import ./accounts
+
+const style: Html = embed "style.html"
+
+pub fn add_routes(edit router: http.Router<Text>) {
+  router.with(members.slow, group => {
+    group.write("POST /layouts/:id/sheet", (_: Anyone<NoLimit>, request: Request, id: Int) => {
+      accounts.log_in_and_go_to(request, "/layouts/{id}/sheet")
+    })
+  })
+}
+
+// Every other failure is JSON.
+pub fn respond_to_error(request: Request, e: error.Error) -> http.Response {
+  if e.status != 401 or not request.route().ends_with("/sheet") {
+    return http.json_errors(request, e)
+  }
+
+  page.html(401, form(was_wrong: request.method == "POST"))
+}
+
+fn form(was_wrong: Bool) -> Html {
+  warning: Html = if was_wrong {
+    "<p class='warning'>That name or password is wrong.</p>"
+  } else {
+    ""
+  }
+
+  """
+    <!doctype html>
+    <html lang="en">
+    <meta charset="utf-8">
+    <title>Sign in</title>
+    {style}
+    <h1>Sign in to see this marking sheet</h1>
+    {warning}
+    <form method="post">
+    <p><label>Name <input name="name" autocomplete="username" required></label></p>
+    <p><label>Password <input name="password" type="password" autocomplete="current-password" required></label></p>
+    <p><button>Sign in</button></p>
+    </form>
+    </html>
+    """
+}
