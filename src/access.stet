@@ -1,10 +1,19 @@
 // Which rows a caller may reach. A statement takes each table from one of these functions, and the
 // library adds the owner's condition, so a handler can't forget it.
 
-import sql
+import error
+import json { Json }
+import sha256
+import sql { Row }
+import server/db { Tx }
 import server/http { SignedIn }
+import server/members_sql
+import server/owned
 import server/row_ids
-import server/tables
+import server/tables { Admits, OfTenant }
+import server/verbs
+
+// ## Layouts
 
 pub type Layouts {}
 
@@ -20,4 +29,78 @@ pub Layouts is row_ids.Table {
 
 pub fn own_layouts(member: SignedIn<Text>) -> sql.Writable<Layouts> {
   Layouts.writable(member.owner())
+}
+
+// ## Clubs
+
+pub type Clubs {}
+
+Clubs is tables.OfTenant {
+  name = "club"
+  tenant_column = "id"
+}
+
+pub Clubs is row_ids.Table {
+  fn column() -> row_ids.Column { Clubs.whole().ids_in("id") }
+}
+
+// Whoever starts a club is its one organizer.
+pub type Role = organizer | member
+pub Role is Json, Row
+
+data Seat is Row { role: Role }
+type Seats = tables.Seats<Seat>
+
+// A caller who is in the club that the path names. Anyone else gets 404.
+pub check InClub { club: owned.Tenant, id: Text, role: Role }
+
+data ClubPath { club: Text }
+
+pub InClub is verbs.Caller<Text> {
+  checks = ["in club"]
+  fn admit(take by: SignedIn<Text>, path: ClubPath, edit tx: Tx) -> InClub {
+    (club, seat) = Seats.admit_in(edit tx, by.owner(), path.club)
+    InClub { club, id: by.id, role: seat.role }
+  }
+}
+
+fn InClub.check_organizer(self) {
+  if @role != :organizer {
+    fail error.forbidden("Only the club's organizer can do that.")
+  }
+}
+
+pub fn own_clubs(member: SignedIn<Text>) -> sql.Rows<Clubs> {
+  Clubs.readable_in(Seats.tenants_of(member.owner()))
+}
+
+// Makes the caller the organizer of a new club, whose row is then added through the result.
+pub fn new_club(member: SignedIn<Text>, edit tx: Tx) -> sql.Writable<Clubs> {
+  Clubs.writable(owned.create_tenant(edit tx, member.owner(), Role.organizer.name))
+}
+
+pub fn club_for_organizer(caller: InClub) -> sql.Writable<Clubs> {
+  caller.check_organizer()
+  Clubs.writable(caller.club)
+}
+
+// Adds the caller to the club that has this code, unless they're in it already, and returns that
+// club's row. Nobody can add someone else, since joining shows the club their layouts.
+pub fn join_club(member: SignedIn<Text>, edit tx: Tx, code: Str) -> sql.Rows<Clubs> {
+  club = owned.owner_by_row_in(edit tx, Clubs.whole(), "code_hash", sha256.sha256(code))
+    else fail error.not_found("No club has that code.")
+  tx.execute("""
+    insert into {Seats.writable(club)} (who, role) values ({member.id}, {Role.member})
+    on conflict (tenant, who) do nothing
+    """)
+  Clubs.readable(club)
+}
+
+pub data ClubMember is Json, Row { id: Text, name: Text, role: Role }
+
+pub fn club_members(caller: InClub) -> sql.Rows<ClubMember> {
+  """
+    select person.id, person.name, seat.role from {Seats.readable(caller.club)} seat
+    join {members_sql.member_names()} person on person.id = seat.who
+    """
 }

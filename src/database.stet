@@ -2,6 +2,7 @@
 import server/db
 import server/idempotency_sql
 import server/members_sql
+import server/owned
 import server/session_sql
 
 pub type Migrations {}
@@ -37,6 +38,11 @@ pub Migrations is db.Schema {
         create index layout_by_member on layout (member_id, id);
         create index layout_by_project on layout (member_id, project, id)
         """,
+    ),
+    owned.create_memberships_table,
+    db.step(
+      "create_club",
+      "create table club (id text primary key, name text not null, code_hash bytea unique)",
     ),
   ]
 }

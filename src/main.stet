@@ -10,6 +10,7 @@ import server/http
 import server/session
 import server/session_sql
 import ./accounts
+import ./clubs
 import ./database
 import ./layouts
 import ./sign_in_page
@@ -17,6 +18,7 @@ import ./sign_in_page
 fn add_routes(edit router: http.Router<Text>) {
   accounts.add_routes(edit router)
   layouts.add_routes(edit router)
+  clubs.add_routes(edit router)
   sign_in_page.add_routes(edit router)
   router.health("/healthz", () => true)
 }

@@ -250,16 +250,79 @@ test "a browser that isn't signed in gets a form, which leads to the sheet" {
   })
 }
 
+// ## Clubs
+
+// Returns the new club's path.
+fn start_club(organizer: TestClient, name: Str) -> Text {
+  "/clubs/{organizer.post("/clubs", json.object().put("name", name).finish()).text_at("id")}"
+}
+
+fn new_code(organizer: TestClient, club: Str) -> Text {
+  organizer.post("{club}/code", "").text_at("code")
+}
+
+fn join(member: TestClient, code: Str) -> Reply {
+  member.post("/clubs/join", json.object().put("code", code).finish())
+}
+
+test "a member joins a club with its latest code, which only the organizer can make" {
+  with_server(() => {
+    (ann, bo) = (sign_up("ann"), sign_up("bo"))
+    club = start_club(ann, "Guild")
+    expect join(bo, "").status() == 404
+
+    (old_code, code) = (new_code(ann, club), new_code(ann, club))
+    expect join(bo, old_code).status() == 404
+    expect bo.get("{club}/members").status() == 404 and column(bo.get("/clubs"), "name").is_empty()
+
+    expect join(bo, code).text_at("name") == "Guild"
+    expect column(bo.get("/clubs"), "name") == ["Guild"]
+    expect bo.post("{club}/code", "").status() == 403
+
+    // Joining again changes nothing, even for the organizer.
+    expect join(bo, code).status() == 200 and join(ann, code).status() == 200
+    people = bo.get("{club}/members")
+    expect column(people, "name") == ["ann", "bo"]
+      and column(people, "role") == ["organizer", "member"]
+  })
+}
+
+test "several members can join at once" {
+  with_server(() => {
+    ann = sign_up("ann")
+    club = start_club(ann, "Guild")
+    (code, people) = (new_code(ann, club), ["bo", "cy", "di"].map(name => sign_up(name)))
+    expect tasks
+      .map_index(6, at => join(people[at % 3], code).status())
+      .all(status => status == 200)
+    expect column(ann.get("{club}/members"), "name") == ["ann", "bo", "cy", "di"]
+  })
+}
+
+test "a member can be in a hundred clubs, and no more" {
+  with_server(() => {
+    (ann, bo) = (sign_up("ann"), sign_up("bo"))
+    clubs = List.filled_by(100, at => start_club(ann, "Guild {at}"))
+    expect ann.post("/clubs", `{"name":"One more"}`).text_at("code") == "too_many_clubs"
+    expect join(ann, new_code(bo, start_club(bo, "One more"))).text_at("code") == "too_many_clubs"
+    expect join(ann, new_code(ann, clubs[0])).status() == 200
+    expect test_db.rows("select 1 from st_seat").size == 101
+  })
+}
+
 // ## Keeping members apart
 
 fn set_up_member(name: Str) -> Customer {
   member = sign_up(name)
   for part in ["sides", "drawer"] { _ = save(member, "{name}'s chest {part}", "{name}'s {part}") }
+  _ = join(member, new_code(member, start_club(member, "{name}'s guild")))
   Customer { people: [member, log_in(name)] }
 }
 
 // This finds each route by itself, and fails if one member can see or change another's data.
 test "each route keeps strangers apart" {
   set_time_limit(5m)
-  access_test.run(with_server, set_up_member)
+  access_test.run(with_server, set_up_member, [
+    :shared_input("POST /clubs/join", "code"),  // A code works for whoever is given it.
+  ])
 }
