@@ -104,3 +104,8 @@ pub fn club_members(caller: InClub) -> sql.Rows<ClubMember> {
     join {members_sql.member_names()} person on person.id = seat.who
     """
 }
+
+// The layouts of whoever is in the club now, to read.
+pub fn club_layouts<Columns: Row + record of Row>(caller: InClub) -> sql.Rows<Columns> {
+  Layouts.readable_of_members(Seats.members_of(caller.club))
+}

@@ -9,13 +9,17 @@ import server/row
 import server/row_ids { Id }
 import server/verbs { Verbs }
 import ./access { ClubMember, Clubs, InClub }
-import ./layouts { Name, Paging }
+import ./layout { Board }
+import ./layouts { Name, Paging, Saved }
 
 pub fn add_routes(edit router: http.Router<Text>) {
   router.change("POST /clubs", start)
   router.query("GET /clubs", list)
   router.change("POST /clubs/join", join)
   router.query("GET /clubs/:club/members", list_members)
+  router.query("GET /clubs/:club/layouts", list_layouts)
+  router.query("GET /clubs/:club/layouts/:id", open_layout)
+  router.query("GET /clubs/:club/layouts/:id/sheet", print_layout)
 
   // A code is never stored, so a retry can't be sent the same one. It gets a new one.
   router.change("POST /clubs/:club/code", replace_code, key: :ignored)
@@ -67,4 +71,40 @@ fn check_quota(member: SignedIn<Text>, edit tx: Tx) {
 
 fn list_members(caller: InClub, edit tx: Tx, paging: Paging) -> Page<ClubMember> {
   tx.page<ClubMember>(access.club_members(caller), "name, id", paging.page())
+}
+
+// ## The members' layouts
+
+data OwnedSummary is Row {
+  id: Int,
+  member_id: Text,
+  project: Text,
+  name: Text,
+  saved_at: Moment,
+  board: Board,
+}
+
+data SharedSummary is Json, Row {
+  id: Int,
+  saved_by: Text,
+  project: Text,
+  name: Text,
+  saved_at: Moment,
+  board: Board,
+}
+
+fn list_layouts(caller: InClub, edit tx: Tx, paging: Paging) -> Page<SharedSummary> {
+  summaries: sql.Rows<SharedSummary> = """
+    select saved.*, person.name as saved_by from {access.club_layouts<OwnedSummary>(caller)} saved
+    join {access.club_members(caller)} person on person.id = saved.member_id
+    """
+  tx.page<SharedSummary>(summaries, "id desc", paging.page())
+}
+
+fn open_layout(caller: InClub, edit tx: Tx, id: Int) -> Saved {
+  error.found(tx.find<Saved>(access.club_layouts<Saved>(caller), id))
+}
+
+fn print_layout(caller: InClub, edit tx: Tx, id: Int) -> http.Response {
+  open_layout(caller, edit tx, id).marking_sheet()
 }

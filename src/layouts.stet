@@ -24,7 +24,7 @@ pub fn add_routes(edit router: http.Router<Text>) {
   router.change("DELETE /layouts/:id", delete)
 }
 
-fn calculate(_: SignedIn<Text>, board: Board) -> Layout { lay_out_or_refuse(board) }
+fn calculate(_: SignedIn<Text>, board: Board) -> Layout uses nothing { lay_out_or_refuse(board) }
 
 fn lay_out_or_refuse(board: Board) -> Layout {
   layout.lay_out(board) catch e {

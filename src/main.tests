@@ -287,6 +287,52 @@ test "a member joins a club with its latest code, which only the organizer can m
   })
 }
 
+test "a club's members can see and print each other's layouts, but not delete them" {
+  with_server(() => {
+    (ann, bo, cy) = (sign_up("ann"), sign_up("bo"), sign_up("cy"))
+    saved = save(bo, "Desk", "Drawer")
+    id = saved.int_at("id")
+    club = start_club(ann, "Guild")
+    expect ann.get("{club}/layouts/{id}").status() == 404
+
+    _ = join(bo, new_code(ann, club))
+    _ = save(ann, "Tool chest", "Sides")
+    for member in [ann, bo] {
+      listed = member.get("{club}/layouts")
+      expect column(listed, "name") == ["Sides", "Drawer"]
+        and column(listed, "saved_by") == ["ann", "bo"]
+    }
+
+    expect ann.get("{club}/layouts/{id}").body == saved.body
+    expect ann.delete("/layouts/{id}").status() == 404
+
+    var browser = anonymous().with_cookies()
+    expect browser.get("{club}/layouts/{id}/sheet").body.contains("<form")
+    expect browser.post("{club}/layouts/{id}/sheet", login_form).body
+      == bo.get("/layouts/{id}/sheet").body
+
+    expect cy.get("{club}/layouts").status() == 404
+      and cy.get("{club}/layouts/{id}").status() == 404
+  })
+}
+
+test "someone who is in two clubs doesn't open one to the other" {
+  with_server(() => {
+    (ann, bo, cy) = (sign_up("ann"), sign_up("bo"), sign_up("cy"))
+    (guild, school) = (start_club(ann, "Guild"), start_club(cy, "School"))
+    _ = join(bo, new_code(ann, guild))
+    _ = join(bo, new_code(cy, school))
+    _ = save(bo, "Desk", "Drawer")
+    id = save(cy, "Stool", "Top").int_at("id")
+
+    expect column(ann.get("{guild}/layouts"), "name") == ["Drawer"]
+    expect column(cy.get("{school}/layouts"), "name") == ["Top", "Drawer"]
+    for path in ["{guild}/layouts/{id}", "{school}/layouts/{id}", "{guild}/layouts/{id}/sheet"] {
+      expect ann.get(path).status() == 404
+    }
+  })
+}
+
 test "several members can join at once" {
   with_server(() => {
     ann = sign_up("ann")
@@ -312,17 +358,24 @@ test "a member can be in a hundred clubs, and no more" {
 
 // ## Keeping members apart
 
-fn set_up_member(name: Str) -> Customer {
-  member = sign_up(name)
-  for part in ["sides", "drawer"] { _ = save(member, "{name}'s chest {part}", "{name}'s {part}") }
-  _ = join(member, new_code(member, start_club(member, "{name}'s guild")))
-  Customer { people: [member, log_in(name)] }
+// Each customer is a club of two.
+fn set_up_club(name: Str) -> Customer {
+  (organizer, member) = (sign_up(name), sign_up("{name}-friend"))
+  club = start_club(organizer, "{name}'s guild")
+  _ = join(member, new_code(organizer, club))
+  for person in [organizer, member] {
+    for part in ["sides", "drawer"] { _ = save(person, "{name}'s chest {part}", "{name}'s {part}") }
+  }
+
+  Customer { people: [organizer, member] }
 }
 
-// This finds each route by itself, and fails if one member can see or change another's data.
+// This finds each route by itself, and fails if one club's members can see or change another's
+// data.
 test "each route keeps strangers apart" {
   set_time_limit(5m)
-  access_test.run(with_server, set_up_member, [
+  access_test.run(with_server, set_up_club, [
     :shared_input("POST /clubs/join", "code"),  // A code works for whoever is given it.
+    :shared("/calculate"),                      // It reads nothing but its request.
   ])
 }

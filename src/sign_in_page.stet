@@ -12,10 +12,22 @@ const style: Html = embed "style.html"
 
 pub fn add_routes(edit router: http.Router<Text>) {
   router.with(members.slow, group => {
-    group.write("POST /layouts/:id/sheet", (_: Anyone<NoLimit>, request: Request, id: Int) => {
-      accounts.log_in_and_go_to(request, "/layouts/{id}/sheet")
-    })
+    group.write("POST /layouts/:id/sheet", log_in_for_own_sheet)
+    group.write("POST /clubs/:club/layouts/:id/sheet", log_in_for_club_sheet)
   })
+}
+
+fn log_in_for_own_sheet(_: Anyone<NoLimit>, request: Request, id: Int) -> http.Response {
+  accounts.log_in_and_go_to(request, "/layouts/{id}/sheet")
+}
+
+fn log_in_for_club_sheet(
+  _: Anyone<NoLimit>,
+  request: Request,
+  club: Str,
+  id: Int,
+) -> http.Response {
+  accounts.log_in_and_go_to(request, "/clubs/{club}/layouts/{id}/sheet")
 }
 
 // Every other failure is JSON.
