@@ -96,6 +96,25 @@ pub fn join_club(member: SignedIn<Text>, edit tx: Tx, code: Str) -> sql.Rows<Clu
   Clubs.readable(club)
 }
 
+// A member may leave, and the organizer may remove anyone else. The club's code ends too, or
+// whoever has left could come back with it unasked.
+pub fn remove_from_club(caller: InClub, edit tx: Tx, member_id: Str) {
+  if member_id != caller.id {
+    caller.check_organizer()
+  } else if caller.role == :organizer {
+    fail error.conflict("The organizer can't leave, but can close the club.", code: "is_organizer")
+  }
+
+  tx.must_change("update {Clubs.writable(caller.club)} set code_hash = null")
+  tx.must_change("delete from {Seats.writable(caller.club)} where who = {member_id}")
+}
+
+// Its members keep their accounts and their layouts.
+pub fn close_club(caller: InClub, edit tx: Tx) {
+  tx.must_change("delete from {club_for_organizer(caller)}")
+  members_sql.remove_tenant(edit tx, caller.club)
+}
+
 pub data ClubMember is Json, Row { id: Text, name: Text, role: Role }
 
 pub fn club_members(caller: InClub) -> sql.Rows<ClubMember> {

@@ -17,6 +17,8 @@ pub fn add_routes(edit router: http.Router<Text>) {
   router.query("GET /clubs", list)
   router.change("POST /clubs/join", join)
   router.query("GET /clubs/:club/members", list_members)
+  router.change("DELETE /clubs/:club/members/:id", remove_member)
+  router.change("DELETE /clubs/:club", access.close_club)
   router.query("GET /clubs/:club/layouts", list_layouts)
   router.query("GET /clubs/:club/layouts/:id", open_layout)
   router.query("GET /clubs/:club/layouts/:id/sheet", print_layout)
@@ -71,6 +73,10 @@ fn check_quota(member: SignedIn<Text>, edit tx: Tx) {
 
 fn list_members(caller: InClub, edit tx: Tx, paging: Paging) -> Page<ClubMember> {
   tx.page<ClubMember>(access.club_members(caller), "name, id", paging.page())
+}
+
+fn remove_member(caller: InClub, edit tx: Tx, id: Str) {
+  access.remove_from_club(caller, edit tx, id)
 }
 
 // ## The members' layouts

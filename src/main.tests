@@ -333,6 +333,89 @@ test "someone who is in two clubs doesn't open one to the other" {
   })
 }
 
+fn member_path(asker: TestClient, club: Str, name: Str) -> Text {
+  people = asker.get("{club}/members")
+  at = column(people, "name").find(name) else panic("not in the club")
+  "{club}/members/{people.text_at("items.{at}.id")}"
+}
+
+test "whoever leaves or is removed stops seeing and being seen, and can't come back unasked" {
+  with_server(() => {
+    (ann, bo) = (sign_up("ann"), sign_up("bo"))
+    club = start_club(ann, "Guild")
+    code = new_code(ann, club)
+    _ = join(bo, code)
+    (anns, bos) =
+      (save(ann, "Tool chest", "Sides").int_at("id"), save(bo, "Desk", "Drawer").int_at("id"))
+
+    remover = if each(true, false) { ann } else { bo }
+    expect remover.delete(member_path(ann, club, "bo")).status() == 204
+    expect bo.get("{club}/layouts/{anns}").status() == 404
+    expect ann.get("{club}/layouts/{bos}").status() == 404
+    expect column(ann.get("{club}/layouts"), "name") == ["Sides"]
+    expect bo.get("/layouts/{bos}").status() == 200
+
+    expect join(bo, code).status() == 404
+    expect join(bo, new_code(ann, club)).status() == 200
+  })
+}
+
+test "only the organizer removes others or closes the club, and can't leave it" {
+  with_server(() => {
+    (ann, bo, cy) = (sign_up("ann"), sign_up("bo"), sign_up("cy"))
+    club = start_club(ann, "Guild")
+    code = new_code(ann, club)
+    _ = join(bo, code)
+    id = save(bo, "Desk", "Drawer").int_at("id")
+
+    expect bo.delete(member_path(bo, club, "ann")).status() == 403
+      and bo.delete(club).status() == 403
+    expect ann.delete(member_path(ann, club, "ann")).text_at("code") == "is_organizer"
+    expect ann.delete("{club}/members/nobody").status() == 404
+    expect join(cy, code).status() == 200  // None of those ended the code.
+
+    expect ann.delete(club).status() == 204
+    expect ann.get("{club}/layouts/{id}").status() == 404 and join(cy, code).status() == 404
+    expect column(bo.get("/clubs"), "name").is_empty() and bo.get("/layouts/{id}").status() == 200
+  })
+}
+
+test "a member who joins again just as they're removed ends up outside" {
+  with_server(() => {
+    (ann, bo) = (sign_up("ann"), sign_up("bo"))
+    club = start_club(ann, "Guild")
+    code = new_code(ann, club)
+    _ = join(bo, code)
+    path = member_path(ann, club, "bo")
+    statuses = simulate(
+      only: [],
+      () => tasks.map_index(
+        2,
+        at => (if at == 0 { ann.delete(path) } else { join(bo, code) }).status(),
+      ),
+    )
+    expect statuses == [204, 200] or statuses == [204, 404]
+    expect column(ann.get("{club}/members"), "name") == ["ann"]
+  })
+}
+
+test "nobody is left in a club that closes as they join" {
+  with_server(() => {
+    (ann, bo) = (sign_up("ann"), sign_up("bo"))
+    club = start_club(ann, "Guild")
+    code = new_code(ann, club)
+    statuses = simulate(
+      only: [],
+      () => tasks.map_index(
+        2,
+        at => (if at == 0 { ann.delete(club) } else { join(bo, code) }).status(),
+      ),
+    )
+    expect statuses == [204, 200] or statuses == [204, 404]
+    expect test_db.rows("select 1 from st_seat").is_empty()
+  })
+}
+
 test "several members can join at once" {
   with_server(() => {
     ann = sign_up("ann")
@@ -358,16 +441,23 @@ test "a member can be in a hundred clubs, and no more" {
 
 // ## Keeping members apart
 
-// Each customer is a club of two.
+// Each customer is a club, with a spare member for the test to remove.
 fn set_up_club(name: Str) -> Customer {
-  (organizer, member) = (sign_up(name), sign_up("{name}-friend"))
+  (organizer, member, spare) = (sign_up(name), sign_up("{name}-friend"), sign_up("{name}-spare"))
   club = start_club(organizer, "{name}'s guild")
-  _ = join(member, new_code(organizer, club))
+  code = new_code(organizer, club)
+  for person in [member, spare] { _ = join(person, code) }
   for person in [organizer, member] {
     for part in ["sides", "drawer"] { _ = save(person, "{name}'s chest {part}", "{name}'s {part}") }
   }
 
-  Customer { people: [organizer, member] }
+  Customer {
+    people: [organizer, member],
+    refused: [(member, "POST /clubs/:club/code"), (member, "DELETE /clubs/:club")],
+    leavers: [
+      (spare, organizer.new_request("DELETE", member_path(organizer, club, "{name}-spare"), "")),
+    ],
+  }
 }
 
 // This finds each route by itself, and fails if one club's members can see or change another's
