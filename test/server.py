@@ -1,0 +1,126 @@
+#!/usr/bin/env python3
+# Drives the built server over a real socket, with the largest boards that it accepts. It checks
+# each reply against the words of SPEC.md, and measures the sheet as a printer would draw it.
+import http.client
+import json
+import os
+import random
+import re
+import socket
+import subprocess
+import time
+import xml.etree.ElementTree as xml
+from concurrent.futures import ThreadPoolExecutor
+from fractions import Fraction
+from itertools import accumulate
+
+PORT = int(os.environ["PORT"])
+LARGEST = {"width": 76800, "tail_count": 1000, "ratio": 2.345, "min_pin": 8}
+
+
+def start():
+    server = subprocess.Popen([os.environ["PROGRAM"]])
+    while server.poll() is None:
+        try:
+            socket.create_connection(("127.0.0.1", PORT)).close()
+            return server
+        except ConnectionRefusedError:
+            time.sleep(0.05)
+    raise AssertionError("the server didn't start")
+
+
+class Member:
+    def __init__(self, name):
+        self.cookie = ""
+        self.call("POST", "/signup", {"name": name, "password": "sharp chisels only"})
+
+    def call(self, method, path, body=None, status=200):
+        connection = http.client.HTTPConnection("127.0.0.1", PORT, timeout=60)
+        headers = {"Content-Type": "application/json", "Cookie": self.cookie}
+        connection.request(method, path, None if body is None else json.dumps(body), headers)
+        response = connection.getresponse()
+        text = response.read().decode()
+        connection.close()
+        assert response.status == status, (method, path, body, response.status, text)
+        self.cookie = response.getheader("Set-Cookie", self.cookie).split(";")[0]
+        return json.loads(text) if "json" in response.getheader("Content-Type", "") else text
+
+
+def check_layout(board, layout):
+    (left, right), tails, pins = layout["half_pins"], layout["tails"], layout["pins"]
+    assert layout["board"] == board
+    assert len(tails) == board["tail_count"] == len(pins) + 1
+    pieces = [left] + [width for pair in zip(tails, pins + [right]) for width in pair]
+    assert sum(pieces) == board["width"] and min(pieces) >= 1
+    assert left == right and max(tails) - min(tails) <= 1
+    assert not pins or (max(pins) - min(pins) <= 1 and min(pins) >= board["min_pin"])
+    assert layout["marks"] == list(accumulate(pieces))[:-1]
+
+    ratio = Fraction(str(board["ratio"]))
+    pin = board["width"] / (len(tails) * (1 + ratio))
+    can_keep_ratio = pin >= (board["min_pin"] if pins else 1) and pin * ratio >= 1
+    assert (layout["fit"] == "as_asked") == can_keep_ratio
+    if can_keep_ratio:
+        for widths, exact in [([left], pin / 2), (pins, pin), (tails, pin * ratio)]:
+            assert all(abs(width - exact) <= 1 for width in widths)
+
+
+def check_sheet(layout, sheet):
+    """Lays the strips end to end, and measures from the left edge to each mark and each label."""
+    marks, labels, offset = set(), {}, 0
+    for source in re.findall(r"<svg.*?</svg>", sheet, re.S)[1:]:
+        strip = xml.fromstring(source)
+        inches_per_unit = Fraction(strip.get("width").removesuffix("in")) / int(strip.get("viewBox").split()[2])
+        start, end = [int(line.get("x1")) for line in strip if line.get("class") in ("edge", "join")]
+        for shape in strip:
+            if shape.get("class") == "mark":
+                marks.add(offset + (int(shape.get("x1")) - start) * inches_per_unit)
+            elif shape.tag == "text":
+                x = int(re.match(r"translate\((\d+) ", shape.get("transform"))[1])
+                labels[offset + (x - start) * inches_per_unit] = sum(map(Fraction, shape.text.split()))
+        offset += (end - start) * inches_per_unit
+    assert offset == Fraction(layout["board"]["width"], 64)
+    assert sorted(marks) == [Fraction(mark, 64) for mark in layout["marks"]]
+    assert labels == {mark: mark for mark in marks}
+
+
+server = start()
+try:
+    ann, bo = Member("ann"), Member("bo")
+
+    rng = random.Random(1)
+    boards = [{**LARGEST, "ratio": ratio, "min_pin": pin} for ratio in (0.001, 1, 1000) for pin in (1, 75, 76)]
+    for _ in range(500):
+        boards.append({
+            "width": rng.randint(1, 1500),
+            "tail_count": rng.randint(1, 24),
+            "ratio": rng.randint(1, 8000) / 1000,
+            "min_pin": rng.randint(1, 24),
+        })
+    for board in boards:
+        smallest_pieces = [1, 1] + [1] * board["tail_count"] + [board["min_pin"]] * (board["tail_count"] - 1)
+        if sum(smallest_pieces) <= board["width"]:
+            check_layout(board, ann.call("POST", "/calculate", board))
+        else:
+            assert ann.call("POST", "/calculate", board, 422)["code"] == "too_narrow"
+
+    # Two members save the largest layout several times at once.
+    new = {"project": "é" * 200, "name": "&" * 200, "board": LARGEST}
+    with ThreadPoolExecutor(8) as pool:
+        saved = list(pool.map(lambda member: member.call("POST", "/layouts", new, 201), [ann, bo] * 8))
+    check_layout(LARGEST, saved[0]["layout"])
+
+    club = "/clubs/" + ann.call("POST", "/clubs", {"name": "Guild"}, 201)["id"]
+    bo.call("POST", "/clubs/join", ann.call("POST", club + "/code", status=201))
+
+    # The sessions, the club and the layouts all outlast a crash.
+    server.kill()
+    server.wait()
+    server = start()
+    assert len(bo.call("GET", club + "/layouts")["items"]) == 16
+    for path, member in [(f"/layouts/{saved[0]['id']}", ann), (f"{club}/layouts/{saved[0]['id']}", bo)]:
+        assert member.call("GET", path) == saved[0]
+        check_sheet(saved[0]["layout"], member.call("GET", path + "/sheet"))
+finally:
+    server.kill()
+    server.wait()
