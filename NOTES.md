@@ -12,3 +12,15 @@
 4. I'm refused, with the reason, exactly when no layout can meet those rules. If my ratio had to give way, I'm told.
 5. A layout that I saved reopens just as it was, and its sheet prints at full size.
 6. Only I and the people who are now in a club with me can see my layouts, and only I can delete them.
+
+## Other rules
+- A board's width and the minimum pin may each be up to 100 feet, and a joint may have up to 1,000 tails. A ratio is from 0.001 to 1000, with at most three decimal places. Anything else gets 400, and is never rounded.
+- The wider tails and pins go in pairs at the two ends, with an odd one in the middle. If there's no middle one, the joint is a sixty-fourth off being the same from either edge, so always mark from the left.
+- A saved layout keeps its widths, and is never worked out again. To change one, save another and delete the first.
+- A project is just the name that layouts are saved under, matched exactly. Names of projects, layouts and clubs have 1 to 200 characters, can't be blank, and needn't be unique.
+- A member may keep 10,000 layouts and be in 100 clubs.
+- Only a saved layout has a marking sheet. It shows square marks across the board, since SPEC.md gives no slope. A board of over 7 in is drawn in strips to join. A mark that's too near its neighbor has no label, but is still in the sheet's table.
+- A club has one code at a time, which any number of people can use. It ends when the organizer makes another, and when anyone leaves or is removed, so that they can't come back unasked.
+- A club's organizer can't leave it or hand it on. Closing a club leaves everyone's layouts alone.
+- A layout or a club that isn't yours to see gets 404, as if it didn't exist.
+- Anyone may sign up. A session lasts 30 days. A forgotten password can't be reset, since the service has no addresses to write to.

@@ -1,3 +1,65 @@
 # Dovetail Layout Calculator
 
-An HTTP service on Postgres that lays out hand-cut dovetails in whole sixty-fourths of an inch.
+An HTTP service that lays out hand-cut dovetails in whole sixty-fourths of an inch. Members save layouts by project, print full-size marking sheets, and see the layouts of the others in their clubs. SPEC.md is the brief, and NOTES.md has the open questions and the smaller rules.
+
+## Running it
+Build it with `stet build`, which writes tmp/main, or `stet release`, which writes a release to out/. It needs Postgres 14 or later, and creates its tables as it starts.
+
+    DATABASE_URL=postgres://localhost/dovetails tmp/main
+
+To try it on a development database instead, run `kit/bin/with-database tmp/main`.
+
+It listens on 127.0.0.1:8080, unless you set `HOST` or `PORT`. In production, set `HOSTS` to its host names, and put it behind a TLS proxy with `STET_BEHIND_PROXY=https`.
+
+## Using it
+**Every length is in sixty-fourths,** so a 6 in board is 384 and a 1/8 in pin is 8. `ratio` is a tail's width divided by a full pin's. Sign up, and lay out a board:
+
+    curl -c cookies 127.0.0.1:8080/signup --json '{"name": "ann", "password": "sharp chisels only"}'
+    curl -b cookies 127.0.0.1:8080/calculate --json '{"width": 384, "tail_count": 4, "ratio": 3, "min_pin": 8}'
+
+```json
+{"board": {"width": 384, "tail_count": 4, "ratio": 3.000, "min_pin": 8}, "fit": "as_asked",
+ "half_pins": [12, 12], "tails": [72, 72, 72, 72], "pins": [24, 24, 24],
+ "marks": [12, 84, 108, 180, 204, 276, 300, 372]}
+```
+
+Each list runs from left to right, and `marks` are measured from the left edge. `fit` is `pins_widened` if the ratio would have made the pins too small, and `tails_widened` if it would have made the tails less than a sixty-fourth. A board that has no layout gets 422, with the code `too_narrow` and the width that it would need.
+
+Save it, and then open http://127.0.0.1:8080/layouts/1/sheet in a browser, sign in there and print at 100%.
+
+    curl -b cookies 127.0.0.1:8080/layouts --json '{"project": "Tool chest", "name": "Sides", "board": {"width": 384, "tail_count": 4, "ratio": 3, "min_pin": 8}}'
+
+| Route | JSON body | What it does |
+|-|-|-|
+| `POST /signup`, `POST /login` | `name`, `password` | Begins a session, which is kept in a cookie |
+| `POST /logout` | | Ends it |
+| `POST /password` | `old_password`, `new_password` | Changes your password, and ends your other sessions |
+| `POST /calculate` | `width`, `tail_count`, `ratio`, `min_pin` | Lays out a board, and saves nothing |
+| `POST /layouts` | `project`, `name`, `board` | Lays out a board, and saves the layout |
+| `GET /layouts`, `GET /layouts?project=Desk` | | Lists your layouts, newest first |
+| `GET /projects` | | Lists your projects, and counts their layouts |
+| `GET /layouts/:id`, `GET /layouts/:id/sheet` | | Reopens one of yours, or shows its marking sheet |
+| `DELETE /layouts/:id` | | Deletes it |
+| `POST /clubs` | `name` | Starts a club, with you as its organizer |
+| `POST /clubs/:club/code` | | Gives the organizer a new code to hand out |
+| `POST /clubs/join` | `code` | Joins a club, **whose members can then see all of your layouts** |
+| `GET /clubs`, `GET /clubs/:club/members` | | Lists your clubs, or the members of one |
+| `GET /clubs/:club/layouts` | | Lists its members' layouts, newest first |
+| `GET /clubs/:club/layouts/:id`, `GET /clubs/:club/layouts/:id/sheet` | | Opens one, or shows its marking sheet |
+| `DELETE /clubs/:club/members/:id` | | Leaves the club, or lets the organizer remove someone |
+| `DELETE /clubs/:club` | | Lets the organizer close the club |
+| `GET /healthz` | | Says whether the server is up |
+
+A list is `{"items": […], "next": "…"}`. For its next page, pass `next` as `?after=`. To retry a save without saving twice, send the same `Idempotency-Key` header.
+
+## What's proved, and what's tested
+These are proved of the calculation, in src/layout.stet, for every board within the limits:
+- The tails, the pins and both half-pins add up to exactly the board's width, and each is at least a sixty-fourth.
+- The half-pins are equal. No two tails differ by more than a sixty-fourth, and nor do any two full pins.
+- Every full pin is at least the minimum.
+- The marks fall exactly between the pieces.
+- A board is refused exactly when no widths at all could meet those rules.
+- When `fit` is `as_asked`, every piece is within a sixty-fourth of the exact width that the ratio gives it. It's `as_asked` exactly when those exact widths are large enough. When it's `pins_widened`, every full pin is exactly the minimum.
+- The calculation never panics.
+
+The rest is only tested: reading requests and writing replies, the wording of a refusal, saving and reopening, accounts, the quotas, who can see and delete what, and the marking sheet. The tests measure the sheet's drawing, and not a printed page, so check its 6 in line against your rule. The limits on each number are checked as a request is read.
