@@ -104,6 +104,13 @@ pub fn lay_out(board: Board) -> Layout {
   // Pins are widened no further than the minimum.
   claim if succeeds and result.fit == :pins_widened { result.pins.all(pin => pin == board.min_pin) }
 
+  // Tails are widened no further than a sixty-fourth. A lone tail on a board of even width needs
+  // two, or the half-pins couldn't match.
+  spec least_tail = if board.tail_count == 1 and board.width % 2 == 0 { 2 } else { 1 }
+  claim if succeeds and result.fit == :tails_widened {
+    result.tails.all(tail => tail == least_tail)
+  }
+
   needed = board.needed_width()
   if board.width < needed { fail TooNarrow { needed } }
 
@@ -145,6 +152,10 @@ fn Board.shares(self) -> Shares {
   claim result.pins >= (@tail_count - 1) * @min_pin
   claim if @tail_count == 1 { result.pins == 0 }
   claim if @fit() == :pins_widened { result.pins == (@tail_count - 1) * @min_pin }
+  claim if @fit() == :tails_widened {
+    result.tails == if @tail_count == 1 and @width % 2 == 0 { 2 } else { @tail_count }
+  }
+
   claim if @fit() == :as_asked { is_within_one(result.half_pin, @width * 500, parts(self)) }
   claim if @fit() == :as_asked {
     spreads_well(result.tails, @tail_count, @width * @ratio.units, parts(self))
@@ -165,7 +176,10 @@ fn Board.shares(self) -> Shares {
   // The pins give way if that's what it takes to leave every tail a sixty-fourth.
   fitted_half_pin = min(half_pin, 1 + (@width - @needed_width()) / 2)
   inside = @width - 2 * fitted_half_pin
-  fitted_pins = min(pins, inside - @tail_count)
+
+  // Tails that had to be widened get no more than that, so the full pins take all the rest.
+  tails_are_least = @fit() == :tails_widened and @tail_count > 1
+  fitted_pins = if tails_are_least { inside - @tail_count } else { min(pins, inside - @tail_count) }
   tails = inside - fitted_pins
 
   // The rest is the proof that the ratio is kept.

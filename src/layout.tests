@@ -39,6 +39,16 @@ test "tails that the ratio would make vanish get a sixty-fourth" {
   expect joint.half_pins == [16, 16] and joint.tails == [1, 1] and joint.pins == [30]
 }
 
+test "a sixty-fourth that the half-pins can't share goes to a pin, and not to a widened tail" {
+  joint = lay_out(board(9, 2, 0.001, 4))
+  expect joint.fit == :tails_widened
+  expect joint.half_pins == [1, 1] and joint.tails == [1, 1] and joint.pins == [5]
+
+  // With one tail, there's no pin to give it to.
+  expect lay_out(board(64, 1, 0.001, 4)).tails == [2]
+  expect lay_out(board(65, 1, 0.001, 4)).tails == [1]
+}
+
 test "a joint with one tail has no full pin, so any minimum will do" {
   joint = lay_out(board(64, 1, 3, 640))
   expect joint.half_pins == [8, 8] and joint.tails == [48] and joint.pins.is_empty()
