@@ -15,6 +15,8 @@
 
 ## Other rules
 - A board's width and the minimum pin may each be up to 100 feet, and a joint may have up to 1,000 tails. A ratio is from 0.001 to 1000, with at most three decimal places. Anything else gets 400, and is never rounded.
+- Pins or tails that have to be widened get no more than they need. A lone tail on a board of even width needs two sixty-fourths, so that the half-pins can match.
+- A half-pin is half a full pin, to within a sixty-fourth, unless the board has no room for that. Then it's as wide as there's room for.
 - The wider tails and pins go in pairs at the two ends, with an odd one in the middle. If there's no middle one, the joint is a sixty-fourth off being the same from either edge, so always mark from the left.
 - A saved layout keeps its widths, and is never worked out again. To change one, save another and delete the first.
 - A project is just the name that layouts are saved under, matched exactly. Names of projects, layouts and clubs have 1 to 200 characters, can't be blank, and needn't be unique.

@@ -75,6 +75,11 @@ spec fn keeps_ratio(joint: Layout) -> Bool {
     and joint.tails.all(tail => is_within_one(tail, board.width * board.ratio.units, parts(board)))
 }
 
+// Whether half-pins this wide leave each full pin its minimum, and each tail a sixty-fourth.
+spec fn has_room_for(board: Board, half_pin: Int) -> Bool {
+  2 * half_pin + (board.tail_count - 1) * board.min_pin + board.tail_count <= board.width
+}
+
 pub data TooNarrow { needed: Int }
 
 // The narrowest board that has room for the full pins, and a sixty-fourth for each other piece.
@@ -109,6 +114,20 @@ pub fn lay_out(board: Board) -> Layout {
   spec least_tail = if board.tail_count == 1 and board.width % 2 == 0 { 2 } else { 1 }
   claim if succeeds and result.fit == :tails_widened {
     result.tails.all(tail => tail == least_tail)
+  }
+
+  // Whatever the fit, a half-pin is within one of half of each full pin. It's only narrower than
+  // that if the board has no room for wider ones.
+  claim if succeeds { result.pins.all(pin => 2 * result.half_pins[0] <= pin + 2) }
+  claim if succeeds and has_room_for(board, half_pin: result.half_pins[0] + 1) {
+    result.pins.all(pin => 2 * result.half_pins[0] >= pin - 2)
+  }
+
+  // Beside widened pins, it's half the minimum rounded up, or as near as there's room for.
+  claim if succeeds and result.fit == :pins_widened {
+    half_pin = result.half_pins[0]
+    half_pin == least_pin.ceil_div(2)
+      or (half_pin < least_pin.ceil_div(2) and not has_room_for(board, half_pin + 1))
   }
 
   needed = board.needed_width()
@@ -156,6 +175,15 @@ fn Board.shares(self) -> Shares {
     result.tails == if @tail_count == 1 and @width % 2 == 0 { 2 } else { @tail_count }
   }
 
+  claim result.pins >= (@tail_count - 1) * (2 * result.half_pin - 2)
+  claim if has_room_for(self, result.half_pin + 1) {
+    result.pins <= (@tail_count - 1) * (2 * result.half_pin + 2)
+  }
+
+  claim if @fit() == :pins_widened {
+    result.half_pin == min((@least_pin() + 1) / 2, 1 + (@width - @needed_width()) / 2)
+  }
+
   claim if @fit() == :as_asked { is_within_one(result.half_pin, @width * 500, parts(self)) }
   claim if @fit() == :as_asked {
     spreads_well(result.tails, @tail_count, @width * @ratio.units, parts(self))
@@ -165,8 +193,10 @@ fn Board.shares(self) -> Shares {
     spreads_well(result.pins, @tail_count - 1, @width * 1000, parts(self))
   }
 
-  // The two half-pins make one pin, so there's a pin for each tail.
-  all_pins = max(@width * 1000 / (@ratio.units + 1000), @tail_count * @least_pin())
+  // The two half-pins make one pin, so there's a pin for each tail. What widened tails take comes
+  // out of all the pins alike, and not just the full ones.
+  by_ratio = @width * 1000 / (@ratio.units + 1000)
+  all_pins = max(min(by_ratio, @width - @tail_count), @tail_count * @least_pin())
   (pin, spare) = (all_pins / @tail_count, all_pins % @tail_count)
 
   // Half of an odd pin is rounded up, which takes a spare sixty-fourth if there is one, and

@@ -49,6 +49,19 @@ test "a sixty-fourth that the half-pins can't share goes to a pin, and not to a 
   expect lay_out(board(65, 1, 0.001, 4)).tails == [1]
 }
 
+test "the half-pins give up their share to widened tails" {
+  joint = lay_out(board(7, 2, 0.001, 1))
+  expect joint.half_pins == [1, 1] and joint.tails == [1, 1] and joint.pins == [3]
+  joint_with_room = lay_out(board(11, 2, 0.001, 1))
+  expect joint_with_room.half_pins == [2, 2] and joint_with_room.pins == [5]
+}
+
+test "half-pins beside widened pins are half the minimum, or as wide as there's room for" {
+  expect lay_out(board(384, 4, 15, 15)).half_pins == [8, 8]
+  expect lay_out(board(68, 4, 3, 16)).half_pins == [8, 8]
+  expect lay_out(board(67, 4, 3, 16)).half_pins == [7, 7]
+}
+
 test "a joint with one tail has no full pin, so any minimum will do" {
   joint = lay_out(board(64, 1, 3, 640))
   expect joint.half_pins == [8, 8] and joint.tails == [48] and joint.pins.is_empty()
