@@ -88,6 +88,7 @@ fn Board.needed_width(self) -> Int { (@tail_count - 1) * @min_pin + @tail_count 
 pub fn lay_out(board: Board) -> Layout {
   claim never panics
   claim fails == (board.width < board.needed_width())
+  claim if fails TooNarrow(refusal) { refusal.needed == board.needed_width() }
   claim if succeeds {
     result.board == board and meets_rules(board, result.half_pins, result.tails, result.pins)
   }
