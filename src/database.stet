@@ -1,5 +1,6 @@
 // The tables.
 import server/db
+import server/db_rules
 import server/idempotency_sql
 import server/members_sql
 import server/owned
@@ -43,6 +44,46 @@ pub Migrations is db.Schema {
     db.step(
       "create_club",
       "create table club (id text primary key, name text not null, code_hash bytea unique)",
+    ),
+    // The database checks the rules of SPEC.md at each commit, whoever wrote the row. Some would
+    // fit a check constraint, but breaking that gets 400, as if it were the member's mistake.
+    db_rules.always(
+      "layout_has_every_piece",
+      "layout",
+      """
+        cardinality(half_pins) = 2 and cardinality(tails) = tail_count
+          and cardinality(pins) = tail_count - 1 and 1 <= all(half_pins || tails || pins)
+        """,
+    ),
+    db_rules.always(
+      "layout_adds_up",
+      "layout",
+      "width = (select sum(piece) from unnest(half_pins || tails || pins) piece)",
+    ),
+    db_rules.always("layout_half_pins_match", "layout", "half_pins[1] = all(half_pins)"),
+    db_rules.always(
+      "layout_is_even",
+      "layout",
+      """
+        (select max(tail) - 1 from unnest(tails) tail) <= all(tails)
+          and (select max(pin) - 1 from unnest(pins) pin) <= all(pins)
+        """,
+    ),
+    db_rules.always("layout_pins_can_be_chopped", "layout", "min_pin <= all(pins)"),
+    // This doesn't index the long arrays, since Postgres would unpack a stored one for each item.
+    db_rules.always(
+      "layout_marks_divide_pieces",
+      "layout",
+      """
+        marks = array(
+          select unnest(array[tail.right_side - tail.width, tail.right_side])
+          from (
+            select pair.tail as width,
+              (sum(pair.pin + pair.tail) over (order by pair.place))::integer as right_side
+            from unnest(layout.half_pins[1] || layout.pins, layout.tails)
+              with ordinality pair (pin, tail, place)
+            order by pair.place) tail)
+        """,
     ),
   ]
 }

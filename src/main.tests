@@ -1,11 +1,13 @@
 // These tests run the real server beside an empty database, on a simulated network and clock.
 import json
 import keys { FakeKeys }
+import sql
 import tasks
 import server/access_test { Customer }
 import server/db { Schema }
 import server/scenarios { Reply, TestClient, anonymous, as_user, kill, start }
 import server/test_db
+import ./layout
 
 with scenarios
 
@@ -187,6 +189,91 @@ test "when two saves race for a member's last place, only one gets it" {
     statuses = tasks.map_index(2, _ => save(ann, "Tool chest", "Till").status())
     expect statuses.sorted() == [201, 409]
     expect save(sign_up("bo"), "Stool", "Top").status() == 201
+  })
+}
+
+// ## The database's rules
+
+// Sends a statement as another program might, and returns why it was refused, if it was.
+fn refusal_of(statement: sql.Statement) -> Text? {
+  with db.Pool = db.new_pool(), db.Db = test_db.of_scene() {
+    _ = db.transaction(tx => tx.execute(statement)) catch e { return "{e}" }
+  }
+
+  none
+}
+
+// Adds a row for a board of 40/64 in, with three tails and a minimum pin of 4.
+fn refusal_of_row(half_pins: Str, tails: Str, pins: Str, marks: Str) -> Text? {
+  refusal_of("""
+    insert into layout
+      (member_id, project, name, width, tail_count, ratio, min_pin, fit, half_pins, tails, pins, marks)
+    select id, 'Desk', 'Drawer', 40, 3, 2, 4, 'as_asked', string_to_array({half_pins}, ' ', '?')::int[],
+      string_to_array({tails}, ' ', '?')::int[], string_to_array({pins}, ' ', '?')::int[],
+      string_to_array({marks}, ' ', '?')::int[]
+    from st_member
+    """)
+}
+
+test "the database refuses a layout that breaks any one rule" {
+  with_server(() => {
+    _ = sign_up("ann")
+    for (half_pins, tails, pins, marks, rule) in [
+      ("2 2", "13 13", "10", "2 15 25 38", "layout_has_every_piece"),
+      ("0 0", "10 10 10", "5 5", "0 10 15 25 30 40", "layout_has_every_piece"),
+      ("2 2", "0 0 0", "18 18", "2 2 20 20 38 38", "layout_has_every_piece"),
+      ("2 2", "14 ? 14", "4 4", "2 16 20 20 24 38", "layout_has_every_piece"),
+      ("2 2", "9 9 9", "4 4", "2 11 15 24 28 37", "layout_adds_up"),
+      ("2 2", "9 9 9", "5 5", "2 11 16 25 30 39", "layout_adds_up"),
+      ("2 3", "9 9 9", "4 4", "2 11 15 24 28 37", "layout_half_pins_match"),
+      ("2 2", "10 8 10", "4 4", "2 12 16 24 28 38", "layout_is_even"),
+      ("3 3", "8 8 8", "4 6", "3 11 15 23 29 37", "layout_is_even"),
+      ("3 3", "9 9 9", "4 3", "3 12 16 25 28 37", "layout_pins_can_be_chopped"),
+      ("2 2", "9 9 9", "4 5", "3 12 16 25 30 39", "layout_marks_divide_pieces"),
+      ("2 2", "9 9 9", "4 5", "2 11 16 25 29 38", "layout_marks_divide_pieces"),
+      ("2 2", "9 9 9", "4 5", "2 11 15 24 29 39", "layout_marks_divide_pieces"),
+      ("2 2", "9 9 9", "4 5", "2 11 15 24 29 ?", "layout_marks_divide_pieces"),
+      ("2 2", "9 9 9", "4 5", "2 11 15 24 29 38 40", "layout_marks_divide_pieces"),
+    ] {
+      expect (refusal_of_row(half_pins, tails, pins, marks) else "saved").contains(rule)
+    }
+
+    expect refusal_of_row("2 2", "9 9 9", "4 5", "2 11 15 24 29 38") is none
+    expect test_db.rows("select id from layout").size == 1
+  })
+}
+
+// A database that refused everything would keep the rules too.
+fn check_saves_as_calculated(member: TestClient, board: layout.Board) {
+  saved = save(member, "Desk", "Drawer", json.encode(board))
+  joint = layout.lay_out(board) catch _ {
+    expect saved.status() == 422
+    return
+  }
+
+  expect saved.status() == 201
+  expect member.get("/layouts/{saved.int_at("id")}").json_at("layout") == json.encode(joint)
+}
+
+type Boards = List<layout.Board> where it.size <= 20
+
+test "any board that has a layout is saved, and reopens as it was calculated" (boards: Boards) {
+  with_server(() => {
+    ann = sign_up("ann")
+    for board in boards { check_saves_as_calculated(ann, board) }
+  })
+}
+
+test "the most crowded boards are saved, and reopen as they were calculated" {
+  with_server(() => {
+    ann = sign_up("ann")
+    for tail_count in 1..=3 {
+      for width in 2..=16 {
+        for ratio in [layout.Ratio(0.001), 1, 1000] {
+          check_saves_as_calculated(ann, layout.Board { width, tail_count, ratio, min_pin: 4 })
+        }
+      }
+    }
   })
 }
 
