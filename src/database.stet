@@ -85,5 +85,6 @@ pub Migrations is db.Schema {
             order by pair.place) tail)
         """,
     ),
+    db_rules.on_update("layout_never_changes", "layout", "false"),
   ]
 }

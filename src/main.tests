@@ -243,6 +243,54 @@ test "the database refuses a layout that breaks any one rule" {
   })
 }
 
+test "the database refuses to change a saved layout, even to another that meets the rules" {
+  with_server(() => {
+    (ann, _) = (sign_up("ann"), sign_up("bo"))
+    saved = save(ann, "Tool chest", "Sides")
+    for refusal in [
+      refusal_of("update layout set name = 'Ends'"),
+      refusal_of("update layout set member_id = (select id from st_member where name = 'bo')"),
+      refusal_of("""
+        update layout set half_pins = array[16, 16], tails = array[70, 70, 70, 70],
+          marks = array[16, 86, 110, 180, 204, 274, 298, 368]
+        """),
+    ] {
+      expect (refusal else "changed").contains("layout_never_changes")
+    }
+
+    expect ann.get("/layouts/{saved.int_at("id")}").body == saved.body
+  })
+}
+
+// The first release made these two layouts, and this one rounds both boards differently.
+const first_release_rows: [Sql] = [
+  "insert into st_member (id, name, login_name, stamp) values ('old', 'old', 'old', '')",
+  """
+    insert into layout
+      (member_id, project, name, width, tail_count, ratio, min_pin, fit, half_pins, tails, pins, marks)
+    values
+      ('old', 'Box', 'Sides', 9, 2, 0.001, 4, 'tails_widened', array[1, 1], array[2, 1], array[4],
+        array[1, 3, 7, 8]),
+      ('old', 'Box', 'Ends', 7, 2, 0.001, 1, 'tails_widened', array[2, 2], array[1, 1], array[1],
+        array[2, 3, 4, 5])
+    """,
+]
+
+test "layouts that the first release saved are kept, and never worked out again" {
+  test_db.run(main, database.Migrations.steps[..7], inserts: first_release_rows, () => {
+    ann = sign_up("ann")
+    club = start_club(ann, "Guild")
+    expect refusal_of(
+      "insert into st_seat (tenant, who, role) select id, 'old', 'member' from club"
+    ) is none
+
+    expect ann.get("{club}/layouts/1").json_at("layout.tails") == "[2,1]"
+    expect ann.get("{club}/layouts/2").json_at("layout.half_pins") == "[2,2]"
+    expect ann.get("{club}/layouts/2/sheet").body
+      .contains("<td>Half-pin</td><td>0</td><td>1/32</td>")
+  })
+}
+
 // A database that refused everything would keep the rules too.
 fn check_saves_as_calculated(member: TestClient, board: layout.Board) {
   saved = save(member, "Desk", "Drawer", json.encode(board))
