@@ -9,9 +9,12 @@ import server/db { Tx }
 import server/http { SignedIn }
 import server/members_sql
 import server/owned
+import server/row
 import server/row_ids
 import server/tables { Admits, OfTenant }
 import server/verbs
+import ./layout { Layout }
+import ./layouts { Saved }
 
 // ## Layouts
 
@@ -27,8 +30,31 @@ pub Layouts is row_ids.Table {
   fn column() -> row_ids.Column { Layouts.whole().ids_in("id") }
 }
 
-pub fn own_layouts(member: SignedIn<Text>) -> sql.Writable<Layouts> {
-  Layouts.writable(member.owner())
+pub fn own_layouts(member: SignedIn<Text>) -> sql.Rows<Layouts> { Layouts.readable(member.owner()) }
+
+pub fn add_layout(
+  member: SignedIn<Text>,
+  edit tx: Tx,
+  project: Str,
+  name: Str,
+  joint: Layout,
+) -> Saved {
+  proved require layout.meets_rules(joint.board, joint.half_pins, joint.tails, joint.pins)
+  proved require layout.marks_divide_pieces(joint)
+
+  board = joint.board
+  row.required(tx.execute_one<Saved>("""
+    insert into {Layouts.writable(member.owner())}
+      (project, name, width, tail_count, ratio, min_pin, fit, half_pins, tails, pins, marks)
+    values ({project}, {name}, {board.width}, {board.tail_count}, {board.ratio},
+      {board.min_pin}, {joint.fit}, {joint.half_pins}::int[], {joint.tails}::int[],
+      {joint.pins}::int[], {joint.marks}::int[])
+    returning *
+    """))
+}
+
+pub fn delete_layout(member: SignedIn<Text>, edit tx: Tx, id: Int) {
+  tx.must_change("delete from {Layouts.writable(member.owner())} where id = {id}")
 }
 
 // ## Clubs

@@ -51,7 +51,7 @@ pub data Layout is Json, Row {
 }
 
 // Whether the wood before, between and after the marks is exactly the pieces, in order.
-spec fn marks_divide_pieces(joint: Layout) -> Bool {
+pub spec fn marks_divide_pieces(joint: Layout) -> Bool {
   marks = joint.marks
   marks.size == 2 * joint.tails.size
     and marks[0] == joint.half_pins[0]

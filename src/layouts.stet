@@ -21,7 +21,7 @@ pub fn add_routes(edit router: http.Router<Text>) {
   router.query("GET /projects", list_projects)
   router.query("GET /layouts/:id", reopen)
   router.query("GET /layouts/:id/sheet", print)
-  router.change("DELETE /layouts/:id", delete)
+  router.change("DELETE /layouts/:id", access.delete_layout)
 }
 
 fn calculate(_: SignedIn<Text>, board: Board) -> Layout uses nothing { lay_out_or_refuse(board) }
@@ -57,6 +57,13 @@ pub data Saved is Json, Row {
 }
 
 fn save(member: SignedIn<Text>, edit tx: Tx, new: NewLayout) -> Created<Saved> {
+  // What's saved is what the calculation gave for the board that was sent.
+  claim before access.add_layout(_, _, project, name, saved) {
+    project == new.project and name == new.name and layout.lay_out(board: new.board) returned saved
+  }
+
+  claim if succeeds { access.add_layout returned _ }
+
   joint = lay_out_or_refuse(new.board)
   layouts = access.own_layouts(member)
   if row.required(tx.one<Int>("select count(*) from {layouts}")) >= max_layouts_per_member {
@@ -66,15 +73,7 @@ fn save(member: SignedIn<Text>, edit tx: Tx, new: NewLayout) -> Created<Saved> {
     )
   }
 
-  board = joint.board
-  Created(row.required(tx.execute_one<Saved>("""
-    insert into {layouts}
-      (project, name, width, tail_count, ratio, min_pin, fit, half_pins, tails, pins, marks)
-    values ({new.project}, {new.name}, {board.width}, {board.tail_count}, {board.ratio},
-      {board.min_pin}, {joint.fit}, {joint.half_pins}::int[], {joint.tails}::int[],
-      {joint.pins}::int[], {joint.marks}::int[])
-    returning *
-    """)))
+  Created(access.add_layout(member, edit tx, new.project, new.name, joint))
 }
 
 // Reads a list's `after` and `limit` from the query string.
@@ -84,7 +83,7 @@ data Filter is http.Query { project: Name? = none }
 data Summary is Json, Row { id: Int, project: Text, name: Text, saved_at: Moment, board: Board }
 
 fn list(member: SignedIn<Text>, edit tx: Tx, filter: Filter, paging: Paging) -> Page<Summary> {
-  var layouts = access.own_layouts(member).read_only()
+  var layouts = access.own_layouts(member)
   if filter.project is some(project) { layouts = layouts.where("project = {project}") }
   tx.page<Summary>(layouts, "id desc", paging.page())
 }
@@ -108,8 +107,4 @@ fn print(member: SignedIn<Text>, edit tx: Tx, id: Int) -> http.Response {
 
 pub fn Saved.marking_sheet(self) -> http.Response {
   page.html(200, sheet.page(@project, @name, @layout))
-}
-
-fn delete(member: SignedIn<Text>, edit tx: Tx, id: Int) {
-  tx.must_change("delete from {access.own_layouts(member)} where id = {id}")
 }

@@ -9,11 +9,16 @@ import server/db { Db }
 import server/http
 import server/session
 import server/session_sql
+import server/tables
+import ./access
 import ./accounts
 import ./clubs
 import ./database
 import ./layouts
 import ./sign_in_page
+
+// A route can only add a layout or delete one.
+claim never uses tables.OfMember.writable except [access.add_layout, access.delete_layout]
 
 fn add_routes(edit router: http.Router<Text>) {
   accounts.add_routes(edit router)
