@@ -8,3 +8,7 @@ limits src/main.stet
   // One file says which rows a statement can reach. Plain SQL can reach any.
   only src/access may use server/tables
   nobody may use db.unchecked
+
+  // These find a club by its code, and the names of its members.
+  only src/access may use owned.owner_by_row_in, members_sql.member_names
+  nobody may use other opt-outs

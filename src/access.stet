@@ -85,6 +85,13 @@ data ClubPath { club: Text }
 pub InClub is verbs.Caller<Text> {
   checks = ["in club"]
   fn admit(take by: SignedIn<Text>, path: ClubPath, edit tx: Tx) -> InClub {
+    // Nobody is let in unless their own seat was found, in the club that they named.
+    claim before Admits.admit_in<Seats>(_, member, club, _) {
+      club == path.club and any SignedIn<Text>.owner(_) returned own { identical(own, member) }
+    }
+
+    claim if succeeds { Admits.admit_in returned _ }
+
     (club, seat) = Seats.admit_in(edit tx, by.owner(), path.club)
     InClub { club, id: by.id, role: seat.role }
   }
@@ -106,6 +113,8 @@ pub fn new_club(member: SignedIn<Text>, edit tx: Tx) -> sql.Writable<Clubs> {
 }
 
 pub fn club_for_organizer(caller: InClub) -> sql.Writable<Clubs> {
+  claim if succeeds { caller.role == :organizer }
+
   caller.check_organizer()
   Clubs.writable(caller.club)
 }
@@ -125,6 +134,8 @@ pub fn join_club(member: SignedIn<Text>, edit tx: Tx, code: Str) -> sql.Rows<Clu
 // A member may leave, and the organizer may remove anyone else. The club's code ends too, or
 // whoever has left could come back with it unasked.
 pub fn remove_from_club(caller: InClub, edit tx: Tx, member_id: Str) {
+  claim if succeeds { (member_id == caller.id) != (caller.role == :organizer) }
+
   if member_id != caller.id {
     caller.check_organizer()
   } else if caller.role == :organizer {

@@ -4,9 +4,11 @@
 import cores
 import settings
 import system
+import server/auth
 import server/config
 import server/db { Db }
 import server/http
+import server/owned
 import server/session
 import server/session_sql
 import server/tables
@@ -17,8 +19,35 @@ import ./database
 import ./layouts
 import ./sign_in_page
 
+// ## Who can reach a layout
+// These claims cover every route, including any that's added later.
+
 // A route can only add a layout or delete one.
 claim never uses tables.OfMember.writable except [access.add_layout, access.delete_layout]
+
+// The layouts that a request writes, or reads outside a club, are its signed-in caller's own.
+claim before tables.OfMember.writable(owner) inside http.run_route { is_caller(owner) }
+claim before tables.OfMember.readable(owner) inside http.run_route { is_caller(owner) }
+
+spec fn is_caller(owner: auth.Owner) -> Bool {
+  any http.SignedIn<Text>.owner(_) returned caller { identical(caller, owner) }
+}
+
+// Other people's are only read through a club that let the caller in during the same transaction.
+claim never uses tables.OfMember.readable_of_members except [access.club_layouts]
+
+claim before access.club_layouts(caller) inside db.snapshot, db.change {
+  any access.InClub.admit(_, _, _) returned admitted { identical(admitted, caller) }
+}
+
+// A code is the only way to a club that the caller has no seat in, and it's only for joining.
+claim never uses owned.owner_by_row_in except [access.join_club]
+
+// The table has no other way in. Its `column` only tells the library where the ids are.
+claim never uses tables.OfMember.whole except [access.Layouts.column]
+claim never uses tables.OfMember.as_parents
+
+// ## Serving
 
 fn add_routes(edit router: http.Router<Text>) {
   accounts.add_routes(edit router)
