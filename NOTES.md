@@ -4,6 +4,7 @@
 - **Is the ratio a rule, or an aim?** SPEC.md refuses a board "when no layout meets these rules", and the ratio isn't one of them. So when the ratio would make the pins smaller than the minimum, the pins are widened to the minimum, the tails take what's left, and the layout says so. On a crowded board that can leave tails that are narrower than the pins. The other reading is to refuse such a board.
 - **How small may a tail or a half-pin be?** SPEC.md gives a minimum only for full pins, so the others need just one sixty-fourth. A joint with one tail has no full pin, so the minimum plays no part in it.
 - **Who gets into a club, and what do they see?** SPEC.md doesn't say. Here a member joins with a code from the club's organizer, and joining shows the club all of their saved layouts, including the earlier ones. There are no private layouts.
+- **May members learn how busy the service is?** Everyone's layouts are numbered from one counter, so the gaps between a member's own ids show how many the others have saved in all. They don't show whose, or what. Hiding that would take random ids, and so a new form of address for a sheet.
 
 ## Rules that must always hold
 1. My pins, tails and half-pins add up to exactly my board's width, and the marks fall exactly between them.

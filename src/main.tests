@@ -7,6 +7,7 @@ import server/access_test { Customer }
 import server/db { Schema }
 import server/scenarios { Reply, TestClient, anonymous, as_user, kill, start }
 import server/test_db
+import server/two_worlds
 import ./layout
 
 with scenarios
@@ -732,6 +733,57 @@ test "whatever people do, each sees just their own layouts and their clubs', as 
     for action in actions { model.act(action) }
     model.check_every_view()
   })
+}
+
+// Cy has left Ann's club, and each of them is still in a club with Bo. Then Ann saves a secret.
+fn keep_from_cy(save_secret: fn(TestClient, [TestClient]) -> Reply) {
+  (ann, bo, cy) = (sign_up("ann"), sign_up("bo"), sign_up("cy"))
+  (guild, school) = (start_club(ann, "Guild"), start_club(cy, "School"))
+  code = new_code(ann, guild)
+  for person in [bo, cy] { _ = join(person, code) }
+  _ = join(bo, new_code(cy, school))
+  expect cy.delete(member_path(cy, guild, "cy")).status() == 204
+  _ = save(cy, "Desk", "Drawer")
+
+  id = save_secret(ann, [cy, anonymous()]).int_at("id")
+
+  // The requests that two_worlds makes up don't try one person's layout in another's club.
+  for prefix in ["", guild[..], school[..]] {
+    for ending in ["", "/{id}", "/{id}/sheet", "?limit=1"] {
+      _ = cy.get("{prefix}/layouts{ending}")
+    }
+  }
+
+  _ = cy.get("/layouts?project=Desk")
+  _ = cy.delete("/layouts/{id}")
+}
+
+test "no reply to an outsider depends on what's in a layout" {
+  set_time_limit(5m)
+  two_worlds.run(
+    with_server,
+    worlds => keep_from_cy(
+      (ann, outsiders) => worlds.secretly_either(
+        owner: ann,
+        outsiders,
+        () => save(ann, "Desk", "Drawer"),
+        () => save(ann, "Cradle", "Hood", `{"width":373,"tail_count":5,"ratio":2,"min_pin":8}`),
+      )
+    ),
+  )
+}
+
+// Everyone's layouts are numbered from one counter, so a new one's id shows that someone else has
+// saved one. NOTES.md has that as an open question.
+test "no reply to an outsider shows that a layout exists, apart from the id of their own next one" {
+  set_time_limit(5m)
+  two_worlds.run(
+    with_server,
+    worlds => keep_from_cy(
+      (ann, outsiders) => worlds.secretly(owner: ann, outsiders, () => save(ann, "Desk", "Drawer"))
+    ),
+    except: ["POST /layouts"],
+  )
 }
 
 // Each customer is a club, with a spare member for the test to remove.
