@@ -1,4 +1,5 @@
 import ./layout { Board }
+import ./printout
 
 fn sheet_of(board: Board) -> Text { page("Desk", "Drawer", layout.lay_out(board)).into_text() }
 
@@ -40,6 +41,27 @@ test "names can't add markup" {
   expect not sheet.contains("<script>") and not sheet.contains("<b>")
 }
 
+test "the line to check the print by is 6 in long, with a numbered tick at each inch" {
+  sheet = sheet_of(Board { width: each(3, 384, 1024), tail_count: 1, ratio: 3, min_pin: 8 })
+  expect between(sheet, "<figcaption>", "</figcaption>")[0].ends_with("this line is 6 in long.")
+
+  drawings = printout.drawings_of(sheet)
+  scale = drawings[0]
+  [(from, to)] = scale.lines("") else panic("there should be one line")
+  expect to.x - from.x == 6.0 and to.y == from.y
+
+  ticks = scale.uprights("inch")
+  expect ticks.map(x => x - from.x) == [0.0, 1.0, 2.0, 3.0, 4.0, 5.0, 6.0]
+  expect scale.lines("inch").all(((top, _)) => top.y == from.y)
+
+  numbers = scale.shapes.filter(shape => shape.name == "text")
+  expect numbers.map(text => text.text_after) == ["0", "1", "2", "3", "4", "5", "6"]
+  expect numbers.map(text => scale.point(text.get("x"), text.get("y")).x) == ticks
+
+  // It only vouches for the strips if whatever shrinks them would shrink it as much.
+  expect drawings.all(it => it.width == scale.width and it.units_per_inch == scale.units_per_inch)
+}
+
 // Measures the strips as someone would who printed them and laid them end to end.
 fn check_full_size(board: Board) {
   joint = layout.lay_out(board) catch _ { return }
@@ -60,6 +82,39 @@ fn check_full_size(board: Board) {
 
   marked.dedup()  // A mark that falls on a join is on both strips.
   expect marked == joint.marks
+
+  for at, strip in printout.drawings_of(sheet_of(board))[1..] {
+    check_strip(joint, strip, at * 7 * 64)
+  }
+}
+
+// Measures each line, shading and label from the strip's first line, which is `start` from the
+// edge.
+fn check_strip(joint: Layout, strip: printout.Drawing, start: Int) {
+  end = min(start + 7 * 64, joint.board.width)
+  [left, right] =
+    (strip.uprights("edge") + strip.uprights("join")).sorted() else panic("a strip has two ends")
+  expect (right - left) * 64.0 == F64(end - start)
+  expect strip.uprights("mark").map(x => (x - left) * 64.0)
+    == joint.marks.filter(mark => start <= mark <= end).map(mark => F64(mark - start))
+
+  // Shading a tail as waste would ruin the board. A pin has an even number of marks before it.
+  var reached = start
+  for shape in strip.shapes.filter(shape => shape.name == "rect") {
+    expect (strip.point(shape.get("x"), shape.get("y")).x - left) * 64.0 == F64(reached - start)
+    marks_before = joint.marks.count(mark => mark <= reached)
+    expect shape.get("class") == if marks_before % 2 == 0 { "pin" } else { "tail" }
+    reached += shape.get("width").to_int() else panic("not a number")
+    expect reached == min(joint.marks.get(marks_before) else end, end)
+  }
+
+  expect reached == end
+
+  for label in strip.shapes.filter(shape => shape.name == "text") {
+    (x, y) = between(label.get("transform"), "translate(", ")")[0].cut(' ')
+    place = F64(start) + (strip.point(x, y else "").x - left) * 64.0
+    expect joint.marks.any(mark => F64(mark) == place and inches.text(mark) == label.text_after)
+  }
 }
 
 test "every mark is drawn at full size, however the board falls across the strips" {
