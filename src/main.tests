@@ -9,6 +9,7 @@ import server/scenarios { Reply, TestClient, anonymous, as_user, kill, start }
 import server/test_db
 import server/two_worlds
 import ./layout
+import ./sheet
 
 with scenarios
 
@@ -364,6 +365,20 @@ test "a saved layout's sheet is a web page, for its owner" {
     expect reply.status() == 200 and reply.header("content-type").starts_with("text/html")
     expect reply.body.contains("<h1>Tool chest: Sides</h1>") and reply.body.contains("4 11/16")
     expect sign_up("bo").get(path).status() == 404
+  })
+}
+
+test "the sheet that's served is the one that was measured, and a browser will apply its style" {
+  with_server(() => {
+    ann = sign_up("ann")
+    reply = ann.get("/layouts/{save(ann, "Tool chest", "Sides").int_at("id")}/sheet")
+    joint = layout.lay_out(json.decode<layout.Board>(drawer))
+    expect reply.body == sheet.page("Tool chest", "Sides", joint).into_text()
+    policy = reply.header("content-security-policy")
+    expect not policy.contains("style-src") and not policy.contains("default-src")
+
+    // Nothing on the way may keep it, to show after its reader has left the club.
+    expect reply.header("cache-control").contains("no-store")
   })
 }
 

@@ -73,3 +73,146 @@ pub fn Drawing.uprights(self, class: Str) -> List<F64> {
     top.x
   })
 }
+
+// ## The page
+// This isn't a browser. It knows what the sheet's few elements and styles do, and refuses any
+// other, so that whoever adds one has to decide here whether it can move or shrink a drawing.
+
+pub type Misprint =
+  | not_understood(Text)
+  | is_missing(Text)
+  | too_near_edge
+  | too_wide
+  | too_tall
+  | hard_to_read
+
+table known_attributes(element: Str) -> Str? {
+  "!doctype" or "html" or "meta"    => "html lang charset"
+  "title" or "style" or "h1" or "p" => "class"
+  "figure" or "figcaption"          => ""
+  "table" or "thead" or "tbody" or "tr" or "th" or "td" => ""
+  "svg"                             => "width height viewBox"
+  "line"                            => "class x1 y1 x2 y2"
+  "rect"                            => "class x y width height"
+  "text"                            => "x y transform text-anchor"
+  else                              => none
+}
+
+table known_properties(selector: Str) -> Str {
+  "@page"                   => "margin"
+  "body"                    => "margin max-width overflow-wrap font color background"
+  "figure"                  => "margin break-inside"
+  "svg"                     => "display"
+  "svg line"                => "stroke stroke-width"
+  "svg text"                => "font-size dominant-baseline"
+  "svg .pin" or "svg .tail" => "fill"
+  "svg .join"               => "stroke-dasharray"
+  "h1"                      => "margin font-size"
+  ".warning"                => "border padding font-weight"
+  "table"                   => "border-collapse font-variant-numeric"
+  "th, td"                  => "border-bottom padding text-align"
+  "tr"                      => "break-inside"
+  else                      => ""
+}
+
+// Each drawing has to be in a figure of its own, with nothing else around it.
+fn check_elements(sheet: Str) {
+  var open = List<Text>()
+  for tag in tags_of(sheet) {
+    if tag.name.starts_with("/") {
+      _ = open.pop()
+      continue
+    }
+
+    known = known_attributes(tag.name) else fail Misprint.not_understood(tag.name)
+    for attribute, _ in tag.attributes {
+      if not known.words().has(attribute) { fail Misprint.not_understood(attribute) }
+    }
+
+    if tag.name == "svg" and open != ["html", "figure"] {
+      fail Misprint.not_understood(open.join(" "))
+    }
+
+    if not "!doctype meta line rect".words().has(tag.name) { open.push(tag.name) }
+  }
+}
+
+// The value that each selector's property has in print, where the last one wins.
+data Style { values: Map<(Text, Text), Text> = Map() }
+
+fn style_of(sheet: Str) -> Style {
+  var style = Style {}
+  css = tags_of(sheet).filter(tag => tag.name == "style").map(tag => tag.text_after).join("")
+  for rule in css.replace("@media print \{", "").split('}') {
+    (selector, declarations) = rule.trim().cut('{')
+    for declaration in (declarations else "").split(';') {
+      if declaration.is_blank() { continue }
+      (property, value) = declaration.trim().cut(':')
+      if not known_properties(selector.trim()).words().has(property) or declaration.has('!') {
+        fail Misprint.not_understood("{selector.trim()} {property}")
+      }
+
+      style.values[(selector.trim(), property)] = (value else "").trim()
+    }
+  }
+
+  style
+}
+
+// A browser's defaults won't do: they'd indent a figure, and leave a line with no ink.
+fn Style.get(self, selector: Str, property: Str) -> Str {
+  @values.get((selector, property)) else fail Misprint.is_missing("{selector} {property}")
+}
+
+// Returns the top, right, bottom and left margins, in inches. An `auto` only takes spare room.
+fn Style.margins(self, selector: Str) -> [F64; 4] {
+  given = @get(selector, "margin").words().map(it => if it == "auto" { 0.0 } else { inches_of(it) })
+  if given.any(margin => margin < 0.0) { fail Misprint.too_near_edge }
+  right = given.get(1) else given[0]
+  [given[0], right, given.get(2) else given[0], given.get(3) else right]
+}
+
+pub table Paper | width: F64 | height: F64 {
+  letter        | 8.5        | 11.0
+  a4            | 8.267      | 11.692
+}
+
+// Most printers can't reach the last quarter inch.
+const least_margin = 0.25
+const caption_height = 1.0
+
+// Fails unless each drawing fits whole on upright paper, and its lines can be seen. A browser
+// shrinks the whole print if any of it is too wide.
+pub fn check_prints_whole(sheet: Str, paper: Paper) {
+  check_elements(sheet)
+  style = style_of(sheet)
+  for (selector, property, value) in [
+    ("body", "overflow-wrap", "anywhere"),  // Or a long name would widen the page.
+    ("figure", "break-inside", "avoid"),
+    ("svg", "display", "block"),
+    ("svg line", "stroke", "#000"),
+    ("svg .tail", "fill", "none"),
+    ("svg .pin", "fill", "#ddd"),
+  ] {
+    if style.get(selector, property) != value { fail Misprint.is_missing("{selector} {property}") }
+  }
+
+  (page, body, figure) = (style.margins("@page"), style.margins("body"), style.margins("figure"))
+  if page.any(margin => margin < least_margin) { fail Misprint.too_near_edge }
+  _ = style.margins("h1")  // A negative one would widen the page.
+  body_width = min(
+    paper.width - page[1] - page[3] - body[1] - body[3],
+    inches_of(style.get("body", "max-width")),
+  )
+  room_across = body_width - figure[1] - figure[3]
+  room_down = paper.height - page[0] - page[2] - figure[0] - figure[2] - caption_height
+
+  for drawing in drawings_of(sheet) {
+    if drawing.width > room_across { fail Misprint.too_wide }
+    if drawing.height > room_down { fail Misprint.too_tall }
+
+    // Marks can be a sixty-fourth apart, and mustn't run together.
+    line_width = number(style.get("svg line", "stroke-width")) / drawing.units_per_inch
+    if not (1.0 / 300.0 <= line_width <= 1.0 / 128.0) { fail Misprint.hard_to_read }
+  }
+}

@@ -1,5 +1,5 @@
 import ./layout { Board }
-import ./printout
+import ./printout { Paper }
 
 fn sheet_of(board: Board) -> Text { page("Desk", "Drawer", layout.lay_out(board)).into_text() }
 
@@ -136,4 +136,42 @@ test "every mark of any board is drawn at full size" (
   min_pin: Few,
 ) {
   check_full_size(Board { width, tail_count, ratio, min_pin })
+}
+
+test "every drawing prints whole and at full size, on Letter and on A4" {
+  joint = layout.lay_out(Board {
+    width: each(64, 448, 76_800),
+    tail_count: 4,
+    ratio: each(0.001, 3, 1000),
+    min_pin: 2,
+  })
+
+  sheet = page("W".repeat(200), "W".repeat(200), joint).into_text()
+  for paper in Paper.all { expect printout.check_prints_whole(sheet, paper) succeeds }
+}
+
+fn check_edited_sheet(from: Str, to: Str, paper: Paper = :a4) {
+  sheet = sheet_of(Board { width: 384, tail_count: 4, ratio: 3, min_pin: 8 })
+  printout.check_prints_whole(sheet.replace(from, to), paper)
+}
+
+fn check_with_style(css: Str, paper: Paper = :a4) {
+  check_edited_sheet("</style>", "{css}</style>", paper)
+}
+
+test "that check notices a change that would spoil the print" {
+  expect check_with_style(`@page { margin: 0.6in; }`, :letter) succeeds
+  expect check_with_style(`@page { margin: 0.6in; }`, :a4) fails :too_wide
+  expect check_with_style(`@page { margin: 5in 0.4in; }`) fails :too_tall
+  expect check_with_style(`@page { margin: 0; }`) fails :too_near_edge
+  expect check_with_style(`body { margin: 0.4in; }`) fails :too_wide
+  expect check_with_style(`body { max-width: 7in; }`) fails :too_wide
+  expect check_with_style(`figure { margin: 0 0 0 10pt; }`) fails :too_wide
+  expect check_with_style(`figure { break-inside: auto; }`) fails :is_missing(_)
+  expect check_with_style(`svg line { stroke-width: 2; }`) fails :hard_to_read
+  expect check_with_style(`svg { max-width: 100%; }`) fails :not_understood(_)
+  expect check_with_style(`html { zoom: 0.9; }`) fails :not_understood(_)
+  expect check_with_style(`@media screen { body { margin: 0; } }`) fails :not_understood(_)
+  expect check_edited_sheet("<svg ", "<svg style='width: 90%' ") fails :not_understood(_)
+  expect check_edited_sheet("<figure>", "<figure><figure>") fails :not_understood(_)
 }
