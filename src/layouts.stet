@@ -24,7 +24,12 @@ pub fn add_routes(edit router: http.Router<Text>) {
   router.change("DELETE /layouts/:id", access.delete_layout)
 }
 
-fn calculate(_: SignedIn<Text>, board: Board) -> Layout uses nothing { lay_out_or_refuse(board) }
+fn calculate(_: SignedIn<Text>, board: Board) -> Layout uses nothing {
+  claim if succeeds { layout.lay_out(board: board) returned result }
+  claim if fails { layout.lay_out(board: board) failed _ }
+
+  lay_out_or_refuse(board)
+}
 
 fn lay_out_or_refuse(board: Board) -> Layout {
   layout.lay_out(board) catch e {
