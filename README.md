@@ -53,13 +53,35 @@ Save it, and then open http://127.0.0.1:8080/layouts/1/sheet in a browser, sign 
 A list is `{"items": […], "next": "…"}`. For its next page, pass `next` as `?after=`. To retry a save without saving twice, send the same `Idempotency-Key` header.
 
 ## What's proved, and what's tested
-These are proved of the calculation, in src/layout.stet, for every board within the limits:
+The numbers are those of the rules in NOTES.md.
+
+### The calculation (1 to 4)
+These are proved in src/layout.stet, for every board within the limits:
 - The tails, the pins and both half-pins add up to exactly the board's width, and each is at least a sixty-fourth.
 - The half-pins are equal. No two tails differ by more than a sixty-fourth, and nor do any two full pins.
 - Every full pin is at least the minimum.
 - The marks fall exactly between the pieces.
-- A board is refused exactly when no widths at all could meet those rules.
-- When `fit` is `as_asked`, every piece is within a sixty-fourth of the exact width that the ratio gives it. It's `as_asked` exactly when those exact widths are large enough. When it's `pins_widened`, every full pin is exactly the minimum.
+- A board is refused exactly when no widths at all could meet those rules, and the width that it's said to need is the least that would do.
+- When `fit` is `as_asked`, every piece is within a sixty-fourth of the exact width that the ratio gives it. It's `as_asked` exactly when those exact widths are large enough.
+- When it's `pins_widened`, every full pin is exactly the minimum. A half-pin is half of that, rounded up, or as near as the board has room for. With one tail, it's a sixty-fourth.
+- When it's `tails_widened`, every tail is one sixty-fourth, except that a lone tail on a board of even width is two.
+- Whatever the fit, a half-pin is within a sixty-fourth of half of each full pin. It's only narrower if the board has no room for wider ones.
 - The calculation never panics.
 
-The rest is only tested: reading requests and writing replies, the wording of a refusal, saving and reopening, accounts, the quotas, who can see and delete what, and the marking sheet. The tests measure the sheet's drawing, and not a printed page, so check its 6 in line against your rule. The limits on each number are checked as a request is read.
+It's also proved that /calculate's handler returns that result, and refuses only when the calculation does. Reading the request, writing the JSON and the wording of a refusal are only tested. The limits on each number are checked as a request is read.
+
+### Saved layouts (1 to 3, and 5)
+It's proved that only two functions in src/access.stet get layouts to write, one to add and one to delete. Whichever route calls it, the first is only given a layout that meets rules 1 to 3. `POST /layouts` gives it what the calculation made of the board that was sent.
+
+The proofs can't see what a SQL statement does. So **the database checks at each commit** that every stored layout meets rules 1 to 3, and it refuses any update to one, even from another program (src/database.stet). That those checks refuse bad rows and accept good ones is tested, and so is that a layout reopens as it was saved.
+
+### Who sees and deletes a layout (6)
+These are proved for every route, in src/main.stet and src/access.stet:
+- The layouts that a request may add to or delete from are its signed-in caller's own. So are those that it reads, unless it reads through a club.
+- It only reads through a club once the caller has been found among its members, in the same transaction.
+- Only a club's organizer gets past the check for making its code, closing it or removing someone else.
+
+They stop at the server library, which is trusted to say who is signed in, to find a membership, and to limit each statement to the rows that were asked for. They also go by the one declaration of the layout table in src/access.stet. That joining, leaving and closing change the right memberships is only tested, against a plain model and in races. So is that no reply to an outsider depends on a hidden layout, apart from the counter of ids (see NOTES.md).
+
+### Only tested
+Accounts, the quotas, the lists and the marking sheet (5) are only tested. The tests measure the sheet's 6 in line, marks, shading and labels, and work out from its style that each drawing fits whole on Letter and A4. They fail on any element or style that src/printout.tests doesn't know. They don't run a browser or a printer, so still check the 6 in line against your rule.
