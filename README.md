@@ -79,7 +79,7 @@ The proofs can't see what a SQL statement does. So **the database checks at each
 These are proved for every route, in src/main.stet and src/access.stet:
 - The layouts that a request may add to or delete from are its signed-in caller's own. So are those that it reads, unless it reads through a club.
 - It only reads through a club once the caller has been found among its members, in the same transaction.
-- Only a club's organizer gets past the check for making its code, closing it or removing someone else.
+- Making a club's code, closing it and removing someone else all need a caller who was let in as its organizer, in the same transaction. That a caller is let in with their own role is only tested.
 
 They stop at the server library, which is trusted to say who is signed in, to find a membership, and to limit each statement to the rows that were asked for. They also go by the one declaration of the layout table in src/access.stet. That joining, leaving and closing change the right memberships is only tested, against a plain model and in races. So is that no reply to an outsider depends on a hidden layout, apart from the counter of ids (see NOTES.md).
 

@@ -91,6 +91,7 @@ pub InClub is verbs.Caller<Text> {
     }
 
     claim if succeeds { Admits.admit_in returned _ }
+    claim if succeeds { result.id == by.id }
 
     (club, seat) = Seats.admit_in(edit tx, by.owner(), path.club)
     InClub { club, id: by.id, role: seat.role }
@@ -148,6 +149,8 @@ pub fn remove_from_club(caller: InClub, edit tx: Tx, member_id: Str) {
 
 // Its members keep their accounts and their layouts.
 pub fn close_club(caller: InClub, edit tx: Tx) {
+  claim before members_sql.remove_tenant(_, _) { caller.role == :organizer }
+
   tx.must_change("delete from {club_for_organizer(caller)}")
   members_sql.remove_tenant(edit tx, caller.club)
 }

@@ -8,6 +8,7 @@ import server/auth
 import server/config
 import server/db { Db }
 import server/http
+import server/members_sql
 import server/owned
 import server/session
 import server/session_sql
@@ -36,7 +37,9 @@ spec fn is_caller(owner: auth.Owner) -> Bool {
 // Other people's are only read through a club that let the caller in during the same transaction.
 claim never uses tables.OfMember.readable_of_members except [access.club_layouts]
 
-claim before access.club_layouts(caller) inside db.snapshot, db.change {
+claim before access.club_layouts(caller) inside db.snapshot, db.change { was_admitted(caller) }
+
+spec fn was_admitted(caller: access.InClub) -> Bool {
   any access.InClub.admit(_, _, _) returned admitted { identical(admitted, caller) }
 }
 
@@ -46,6 +49,23 @@ claim never uses owned.owner_by_row_in except [access.join_club]
 // The table has no other way in. Its `column` only tells the library where the ids are.
 claim never uses tables.OfMember.whole except [access.Layouts.column]
 claim never uses tables.OfMember.as_parents
+
+// ## Who can change a club
+
+// Anyone may start a club or join one. The other functions have claims about the caller's role.
+claim never uses tables.OfTenant.writable except [
+  access.new_club,
+  access.join_club,
+  access.club_for_organizer,
+  access.remove_from_club,
+]
+
+claim never uses members_sql.remove_tenant except [access.close_club]
+
+// The role that those go by is the one that was found in the same transaction.
+claim before access.club_for_organizer(caller) inside db.change { was_admitted(caller) }
+claim before access.remove_from_club(caller, _, _) inside db.change { was_admitted(caller) }
+claim before access.close_club(caller, _) inside db.change { was_admitted(caller) }
 
 // ## Serving
 
