@@ -1,0 +1,31 @@
+# Reviews
+
+## 2027-01-07: independent review
+**No bug was found.** One thing that README.md called proved was only partly so (see Claims).
+
+### What was tried
+All of it ran against the real server and Postgres.
+- **Numbers:** about 7,400 ordinary boards for their symmetry, crowded and one-tail boards, the largest board, and odd JSON numbers.
+- **Text:** names of 200 emoji, control characters, quotes and look-alikes, through saving, filtering, paging and the sheet. Odd ids, codes and paths.
+- **Strangers and browsers:** another member's layout, a removed member, a stale cookie, another site's POST and link, and redirects from the sign-in form.
+- **Repeats and races:** 16 saves with one key, keys repeated after a delete or a removal, 40 members saving, joining and leaving at once, and races for the last place in both quotas.
+- **Failures:** 400 saves, each retried under its key while the database's connections were being cut. Each was saved exactly once.
+- **Size:** 10,000 of the largest layouts in one account, and a small club among 300,000 layouts. The slowest page of a list took 0.17 s.
+- **Not tried:** a browser or a printer, since there was none. Nobody has yet seen the sheet on paper.
+
+### Claims
+Slips were planted to see what the claims permit.
+- Closing a club without the organizer's check left every claim true. New claims now refuse that.
+- Letting every member in as an organizer still leaves them true. Tests catch it, and README.md says so.
+- Reading a club's layouts outside the transaction that let the caller in was refused.
+
+### For the owner to decide
+SPEC.md allows each of these, so they were left as they are. The likeliest to hurt someone come first.
+1. **A crowded board gets tails that can't be cut.** A 2 in board with 8 tails, a ratio of 3 and a smallest pin of 1/4 in gets tails of 1/64 in. It's marked `pins_widened`, and the sheet says only that the tails were narrowed. It could be refused instead, or tails could have a minimum.
+2. **A half-pin can be far smaller than the smallest pin, with no warning.** A 1 in board with one tail, a ratio of 31 and a smallest pin of 1/4 in gets half-pins of 1/64 in, marked `as_asked`. They could be held to half the minimum.
+3. **A browser can't sign out.** Whoever prints from a shared computer leaves it signed in for 30 days. The next person can read their layouts, and gets a 404 in JSON for a sheet of their own. The sheet could have a button to sign out, or its form could begin a shorter session.
+4. **Anyone who gets hold of a club's code can look and leave.** They can read every member's layouts, and once they've left, the club's lists don't show that they came. Leaving also ends the code for those who were invited. The organizer could approve each member instead.
+5. **Many joints are a sixty-fourth off being symmetrical.** That was 44% of boards from 2 to 24 in with 2 to 8 tails, such as 382/64 with 5 tails at a ratio of 2.5, whose pins are 22, 22, 21 and 22. It matters to someone who marks from the other edge. The odd sixty-fourth could go to the middle piece, a little further from the ratio.
+6. **The quota doesn't bound the disk that one account uses.** The reply to a save with an `Idempotency-Key` is kept for a day, even if the layout is deleted. Saving and deleting the largest layout added 1 MB a second, where a full quota is about 120 MB. Anyone may sign up, so a public service needs a rate limit, here or in its proxy.
+7. **The first start after upgrading from the first release can be slow.** It checks every stored layout before it serves, which took 135 s for 300,000 ordinary layouts and 20,000 of the largest.
+8. **Layouts' ids show how many the others have saved in all,** as NOTES.md says.
