@@ -4,6 +4,9 @@
 - **Is the ratio a rule, or an aim?** SPEC.md refuses a board "when no layout meets these rules", and the ratio isn't one of them. So when the ratio would make the pins smaller than the minimum, the pins are widened to the minimum, the tails take what's left, and the layout says so. On a crowded board that can leave tails that are narrower than the pins. The other reading is to refuse such a board.
 - **How small may a tail or a half-pin be?** SPEC.md gives a minimum only for full pins, so the others need just one sixty-fourth. A joint with one tail has no full pin, so the minimum plays no part in it.
 - **Who gets into a club, and what do they see?** SPEC.md doesn't say. Here a member joins with a code from the club's organizer, and joining shows the club all of their saved layouts, including the earlier ones. There are no private layouts.
+- **Should a browser be able to sign out?** Signing in at a marking sheet begins an ordinary session, and no page ends it. So a shared computer stays signed in as whoever last printed from it.
+- **Should a joint read the same from either edge?** SPEC.md only has the half-pins match. Here the ratio comes first, which leaves many joints a sixty-fourth off.
+- **Should saves have a rate limit?** There's none. A reply that's kept for a retry takes room for a day, and doesn't count toward the member's quota.
 - **May members learn how busy the service is?** Everyone's layouts are numbered from one counter, so the gaps between a member's own ids show how many the others have saved in all. They don't show whose, or what. Hiding that would take random ids, and so a new form of address for a sheet.
 
 ## Rules that must always hold
@@ -26,4 +29,4 @@
 - A club has one code at a time, which any number of people can use. It ends when the organizer makes another, and when anyone leaves or is removed, so that they can't come back unasked.
 - A club's organizer can't leave it or hand it on. Closing a club leaves everyone's layouts alone.
 - A layout or a club that isn't yours to see gets 404, as if it didn't exist.
-- Anyone may sign up. A session lasts 30 days. A forgotten password can't be reset, since the service has no addresses to write to.
+- Anyone may sign up. A session lasts 30 days, and a member may have 20, after which a new one ends the one that was used longest ago. A forgotten password can't be reset, since the service has no addresses to write to.
