@@ -8,7 +8,7 @@ All of it ran against the real server and Postgres.
 - **Numbers:** about 7,400 ordinary boards for their symmetry, crowded and one-tail boards, the largest board, and odd JSON numbers.
 - **Text:** names of 200 emoji, control characters, quotes and look-alikes, through saving, filtering, paging and the sheet. Odd ids, codes and paths.
 - **Strangers and browsers:** another member's layout, a removed member, a stale cookie, another site's POST and link, and redirects from the sign-in form.
-- **Repeats and races:** 16 saves with one key, keys repeated after a delete or a removal, 40 members saving, joining and leaving at once, and races for the last place in both quotas.
+- **Repeats and races:** 16 saves with one key, keys repeated after a delete or a removal, 40 members saving, joining and leaving at once, and races for the last place in both quotas. Joining was raced 1,000 times against a removal and 1,000 against the club's closing, since the tests try few orders. Nobody was left inside.
 - **Failures:** 400 saves, each retried under its key while the database's connections were being cut. Each was saved exactly once.
 - **Size:** 10,000 of the largest layouts in one account, and a small club among 300,000 layouts. The slowest page of a list took 0.17 s.
 - **Not tried:** a browser or a printer, since there was none. Nobody has yet seen the sheet on paper.
