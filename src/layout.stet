@@ -18,24 +18,25 @@ pub type Ratio = Decimal(3) where 0.001 <= it <= 1000
 // What a member asks for. `ratio` is a tail's width divided by a full pin's.
 pub data Board is Json, Row { width: Length, tail_count: TailCount, ratio: Ratio, min_pin: Length }
 
-// The rules of SPEC.md, for any widths that someone might propose.
+// The rules of SPEC.md and the smallest sizes of NOTES.md, for any widths that someone might
+// propose.
 pub spec fn meets_rules(board: Board, half_pins: [Int], tails: [Int], pins: [Int]) -> Bool {
   half_pins.size == 2
     and tails.size == board.tail_count
     and pins.size == board.tail_count - 1
     and half_pins[0] + tails.sum() + pins.sum() + half_pins[1] == board.width
     and half_pins[0] == half_pins[1]
-    and half_pins[0] >= 1
+    and 2 * half_pins[0] >= board.min_pin
     and every tail in tails {
-      tail >= 1 and every other in tails { tail - other <= 1 }
+      tail >= board.min_pin and every other in tails { tail - other <= 1 }
     }
     and every pin in pins {
       pin >= board.min_pin and every other in pins { pin - other <= 1 }
     }
 }
 
-// The ratio is an aim and not a rule, so it gives way when it would make the pins smaller than the
-// minimum, or the tails smaller than a sixty-fourth.
+// The ratio is an aim and not a rule, so it gives way when it would make the pins or the tails
+// smaller than the minimum.
 pub type Fit = as_asked | pins_widened | tails_widened
 pub Fit is Json, Row
 
@@ -75,15 +76,12 @@ spec fn keeps_ratio(joint: Layout) -> Bool {
     and joint.tails.all(tail => is_within_one(tail, board.width * board.ratio.units, parts(board)))
 }
 
-// Whether half-pins this wide leave each full pin its minimum, and each tail a sixty-fourth.
-spec fn has_room_for(board: Board, half_pin: Int) -> Bool {
-  2 * half_pin + (board.tail_count - 1) * board.min_pin + board.tail_count <= board.width
-}
-
 pub data TooNarrow { needed: Int }
 
-// The narrowest board that has room for the full pins, and a sixty-fourth for each other piece.
-fn Board.needed_width(self) -> Int { (@tail_count - 1) * @min_pin + @tail_count + 2 }
+// The narrowest board that has room for every piece at its smallest.
+fn Board.needed_width(self) -> Int { (2 * @tail_count - 1) * @min_pin + 2 * @least_half_pin() }
+
+fn Board.least_half_pin(self) -> Length { (@min_pin + 1) / 2 }
 
 pub fn lay_out(board: Board) -> Layout {
   claim never panics
@@ -98,37 +96,27 @@ pub fn lay_out(board: Board) -> Layout {
   // Unless the layout says that the ratio gave way, each piece is within one of its exact width.
   claim if succeeds and result.fit == :as_asked { keeps_ratio(result) }
 
-  // It gives way exactly when the exact width of a pin, or else of a tail, is too small.
-  spec least_pin = if board.tail_count == 1 { 1 } else { board.min_pin }
-  spec pins_too_small = board.width * 1000 < least_pin * parts(board)
-  spec tails_too_small = board.width * board.ratio.units < parts(board)
+  // It gives way exactly when the exact width of a pin, or of a tail, is too small.
+  spec pins_too_small = board.width * 1000 < board.min_pin * parts(board)
+  spec tails_too_small = board.width * board.ratio.units < board.min_pin * parts(board)
   claim if succeeds { (result.fit == :pins_widened) == pins_too_small }
-  claim if succeeds {
-    (result.fit == :as_asked) == not (pins_too_small or tails_too_small)
-  }
+  claim if succeeds { (result.fit == :tails_widened) == tails_too_small }
 
-  // Pins are widened no further than the minimum.
-  claim if succeeds and result.fit == :pins_widened { result.pins.all(pin => pin == board.min_pin) }
-
-  // Tails are widened no further than a sixty-fourth. A lone tail on a board of even width needs
-  // two, or the half-pins couldn't match.
-  spec least_tail = if board.tail_count == 1 and board.width % 2 == 0 { 2 } else { 1 }
-  claim if succeeds and result.fit == :tails_widened {
-    result.tails.all(tail => tail == least_tail)
-  }
-
-  // Whatever the fit, a half-pin is within one of half of each full pin. It's only narrower than
-  // that if the board has no room for wider ones.
-  claim if succeeds { result.pins.all(pin => 2 * result.half_pins[0] <= pin + 2) }
-  claim if succeeds and has_room_for(board, half_pin: result.half_pins[0] + 1) {
-    result.pins.all(pin => 2 * result.half_pins[0] >= pin - 2)
-  }
-
-  // Beside widened pins, it's half the minimum rounded up, or as near as there's room for.
+  // Pins are widened no further than the minimum, and half-pins than half of it, rounded up.
   claim if succeeds and result.fit == :pins_widened {
-    half_pin = result.half_pins[0]
-    half_pin == least_pin.ceil_div(2)
-      or (half_pin < least_pin.ceil_div(2) and not has_room_for(board, half_pin + 1))
+    result.pins.all(pin => pin == board.min_pin)
+      and result.half_pins[0] == board.min_pin.ceil_div(2)
+  }
+
+  // Nor are tails. A lone tail may need a sixty-fourth more, or the half-pins couldn't match.
+  spec odd_one = if board.tail_count == 1 { (board.width - board.min_pin) % 2 } else { 0 }
+  claim if succeeds and result.fit == :tails_widened {
+    result.tails.all(tail => tail == board.min_pin + odd_one)
+  }
+
+  // Whatever the fit, a half-pin is within one of half of each full pin.
+  claim if succeeds {
+    result.pins.all(pin => pin - 2 <= 2 * result.half_pins[0] <= pin + 2)
   }
 
   needed = board.needed_width()
@@ -153,13 +141,14 @@ pub proof fn refused_only_if_impossible(board: Board, half_pins: [Int], tails: [
   require meets_rules(board, half_pins, tails, pins)
   claim board.width >= board.needed_width()
 
+  sum_bounds(tails, tail => tail, board.min_pin, tails[0] + 1)
   if pins.size > 0 { sum_bounds(pins, pin => pin, board.min_pin, pins[0] + 1) }
 }
 
 fn Board.fit(self) -> Fit {
   parts = @tail_count * (@ratio.units + 1000)
-  if @width * 1000 < @least_pin() * parts { return :pins_widened }
-  if @width * @ratio.units < parts { :tails_widened } else { :as_asked }
+  if @width * 1000 < @min_pin * parts { return :pins_widened }
+  if @width * @ratio.units < @min_pin * parts { :tails_widened } else { :as_asked }
 }
 
 // The width of one half-pin, of all the tails together, and of all the full pins together.
@@ -168,22 +157,21 @@ data Shares { half_pin: Length, tails: Int, pins: Int }
 fn Board.shares(self) -> Shares {
   require @width >= @needed_width()
   claim 2 * result.half_pin + result.tails + result.pins == @width
-  claim result.tails >= @tail_count
+  claim 2 * result.half_pin >= @min_pin
+  claim result.tails >= @tail_count * @min_pin
   claim result.pins >= (@tail_count - 1) * @min_pin
   claim if @tail_count == 1 { result.pins == 0 }
-  claim if @fit() == :pins_widened { result.pins == (@tail_count - 1) * @min_pin }
+  claim if @fit() == :pins_widened {
+    result.half_pin == @least_half_pin() and result.pins == (@tail_count - 1) * @min_pin
+  }
+
   claim if @fit() == :tails_widened {
-    result.tails == if @tail_count == 1 and @width % 2 == 0 { 2 } else { @tail_count }
+    result.tails
+      == @tail_count * @min_pin + if @tail_count == 1 { (@width - @min_pin) % 2 } else { 0 }
   }
 
   claim result.pins >= (@tail_count - 1) * (2 * result.half_pin - 2)
-  claim if has_room_for(self, result.half_pin + 1) {
-    result.pins <= (@tail_count - 1) * (2 * result.half_pin + 2)
-  }
-
-  claim if @fit() == :pins_widened {
-    result.half_pin == min((@least_pin() + 1) / 2, 1 + (@width - @needed_width()) / 2)
-  }
+  claim result.pins <= (@tail_count - 1) * (2 * result.half_pin + 2)
 
   claim if @fit() == :as_asked { is_within_one(result.half_pin, @width * 500, parts(self)) }
   claim if @fit() == :as_asked {
@@ -197,20 +185,18 @@ fn Board.shares(self) -> Shares {
   // The two half-pins make one pin, so there's a pin for each tail. What widened tails take comes
   // out of all the pins alike, and not just the full ones.
   by_ratio = @width * 1000 / (@ratio.units + 1000)
-  all_pins = max(min(by_ratio, @width - @tail_count), @tail_count * @least_pin())
+  least = @tail_count * @min_pin
+  all_pins = max(min(by_ratio, @width - least), least)
   (pin, spare) = (all_pins / @tail_count, all_pins % @tail_count)
 
   // Half of an odd pin is rounded up, which takes a spare sixty-fourth if there is one, and
   // otherwise one from the tails.
   (half_pin, pins) = ((pin + 1) / 2, (@tail_count - 1) * pin + max(spare - pin % 2, 0))
 
-  // The pins give way if that's what it takes to leave every tail a sixty-fourth.
-  fitted_half_pin = min(half_pin, 1 + (@width - @needed_width()) / 2)
+  // The pins give way if that's what it takes to leave every tail the minimum.
+  fitted_half_pin = min(half_pin, @least_half_pin() + (@width - @needed_width()) / 2)
   inside = @width - 2 * fitted_half_pin
-
-  // Tails that had to be widened get no more than that, so the full pins take all the rest.
-  tails_are_least = @fit() == :tails_widened and @tail_count > 1
-  fitted_pins = if tails_are_least { inside - @tail_count } else { min(pins, inside - @tail_count) }
+  fitted_pins = min(pins, inside - least)
   tails = inside - fitted_pins
 
   // The rest is the proof that the ratio is kept.
@@ -222,14 +208,12 @@ fn Board.shares(self) -> Shares {
     (@width - all_pins - 1) * divisor < tail_share <= (@width - all_pins) * divisor
   }
 
-  prove if kept { pin >= @least_pin() and @width - all_pins >= @tail_count }
+  prove if kept { pin >= @min_pin and @width - all_pins >= least }
   prove if kept { pin * parts(self) <= pin_share <= (pin + 1) * parts(self) }
 
-  // The pins only give way here if a tail's exact width is one, and a pin's is whole.
+  // The pins only give way here if a tail's exact width is the minimum, and a pin's is whole.
   spec gave_way = fitted_half_pin != half_pin or fitted_pins != pins
-  prove if kept and gave_way {
-    spare == 0 and pin % 2 == 1 and @width - all_pins == @tail_count
-  }
+  prove if kept and gave_way { spare == 0 and pin % 2 == 1 and @width - all_pins == least }
 
   prove if kept { pin - 1 <= 2 * fitted_half_pin <= pin + 1 }
 
@@ -250,11 +234,6 @@ fn Board.shares(self) -> Shares {
   }
 
   Shares { half_pin: fitted_half_pin, tails, pins: fitted_pins }
-}
-
-// A joint with one tail has no full pin for the minimum to apply to.
-fn Board.least_pin(self) -> Length {
-  if @tail_count == 1 { 1 } else { @min_pin }
 }
 
 // Divides `total` into `count` widths that differ by at most one. The wider ones go in pairs at the

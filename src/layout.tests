@@ -33,20 +33,24 @@ test "pins that the ratio would make too small are widened to the minimum" {
   expect lay_out(board(384, 4, 5, 16)).fit == :as_asked
 }
 
-test "tails that the ratio would make vanish get a sixty-fourth" {
-  joint = lay_out(board(64, 2, 0.01, 4))
+test "tails that the ratio would make too small are widened to the minimum" {
+  joint = lay_out(board(384, 3, 0.1, 16))
   expect joint.fit == :tails_widened
-  expect joint.half_pins == [16, 16] and joint.tails == [1, 1] and joint.pins == [30]
+  expect joint.half_pins == [56, 56] and joint.tails == [16, 16, 16] and joint.pins == [112, 112]
+
+  // At this ratio a tail is exactly the minimum.
+  expect lay_out(board(384, 4, 0.2, 16)).fit == :as_asked
+  expect lay_out(board(383, 4, 0.2, 16)).fit == :tails_widened
 }
 
 test "a sixty-fourth that the half-pins can't share goes to a pin, and not to a widened tail" {
-  joint = lay_out(board(9, 2, 0.001, 4))
+  joint = lay_out(board(17, 2, 0.001, 4))
   expect joint.fit == :tails_widened
-  expect joint.half_pins == [1, 1] and joint.tails == [1, 1] and joint.pins == [5]
+  expect joint.half_pins == [2, 2] and joint.tails == [4, 4] and joint.pins == [5]
 
   // With one tail, there's no pin to give it to.
-  expect lay_out(board(64, 1, 0.001, 4)).tails == [2]
-  expect lay_out(board(65, 1, 0.001, 4)).tails == [1]
+  expect lay_out(board(64, 1, 0.001, 4)).tails == [4]
+  expect lay_out(board(65, 1, 0.001, 4)).tails == [5]
 }
 
 test "the half-pins give up their share to widened tails" {
@@ -56,24 +60,36 @@ test "the half-pins give up their share to widened tails" {
   expect joint_with_room.half_pins == [2, 2] and joint_with_room.pins == [5]
 }
 
-test "half-pins beside widened pins are half the minimum, or as wide as there's room for" {
+test "half-pins beside widened pins are half the minimum, rounded up" {
   expect lay_out(board(384, 4, 15, 15)).half_pins == [8, 8]
-  expect lay_out(board(68, 4, 3, 16)).half_pins == [8, 8]
-  expect lay_out(board(67, 4, 3, 16)).half_pins == [7, 7]
+  expect lay_out(board(121, 4, 3, 15)).half_pins == [8, 8]
+  expect lay_out(board(120, 4, 3, 15)) fails TooNarrow { needed: 121 }
 }
 
-test "a joint with one tail has no full pin, so any minimum will do" {
-  joint = lay_out(board(64, 1, 3, 640))
+test "the minimum holds for a joint with one tail too" {
+  joint = lay_out(board(64, 1, 31, 16))
+  expect joint.fit == :pins_widened
   expect joint.half_pins == [8, 8] and joint.tails == [48] and joint.pins.is_empty()
   expect joint.marks == [8, 56]
+
+  // Its pin is the two half-pins together, which here are exactly the minimum.
+  expect lay_out(board(64, 1, 3, 16)).fit == :as_asked
+  expect lay_out(board(31, 1, 3, 16)) fails TooNarrow { needed: 32 }
+  expect lay_out(board(2, 1, 3, 1)) fails TooNarrow { needed: 3 }
 }
 
-test "a board is refused when it's one sixty-fourth too narrow" {
-  expect lay_out(board(53, 4, 3, 16)) fails TooNarrow { needed: 54 }
-  joint = lay_out(board(54, 4, 3, 16))
-  expect joint.half_pins == [1, 1] and joint.tails == [1, 1, 1, 1] and joint.pins == [16, 16, 16]
+test "a board is refused until it has room for every tail and pin" {
+  expect lay_out(board(each(128, 255), 8, 3, 16)) fails TooNarrow { needed: 256 }
+  joint = lay_out(board(256, 8, 3, 16))
+  expect joint.fit == :pins_widened and joint.half_pins == [8, 8]
+  expect joint.tails == List.filled(8, 16) and joint.pins == List.filled(7, 16)
+}
 
-  expect lay_out(board(2, 1, 3, 1)) fails TooNarrow { needed: 3 }
+test "an odd minimum needs a sixty-fourth more, for the half-pins" {
+  expect lay_out(board(20, 2, 1, 5)) fails TooNarrow { needed: 21 }
+  joint = lay_out(board(21, 2, 1, 5))
+  expect joint.fit == :as_asked
+  expect joint.half_pins == [3, 3] and joint.tails == [5, 5] and joint.pins == [5]
 }
 
 test "widths read the same from either edge, unless an odd one has no middle to go in" {

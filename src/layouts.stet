@@ -39,10 +39,10 @@ fn lay_out_or_refuse(board: Board) -> Layout {
 
 fn reason(board: Board, needed: Int) -> error.Sentence {
   if board.tail_count == 1 {
-    return "A tail and two half-pins need a board of at least {needed}/64 in, and this one is {board.width}/64 in."
+    return "A tail needs the minimum of {board.min_pin}/64 in too, and each half-pin half of it. That takes a board of at least {needed}/64 in, and this one is {board.width}/64 in. Use a smaller pin."
   }
 
-  "{board.tail_count} tails with full pins of {board.min_pin}/64 in or more need a board of at least {needed}/64 in, and this one is {board.width}/64 in. Use fewer tails or a smaller pin."
+  "Tails need the minimum of {board.min_pin}/64 in too, like the full pins, and each half-pin half of it. With {board.tail_count} tails that takes a board of at least {needed}/64 in, and this one is {board.width}/64 in. Use fewer tails or a smaller pin."
 }
 
 pub type Name = Text

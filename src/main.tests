@@ -68,7 +68,7 @@ test "a new password takes the old one, and ends the other sessions" {
 // ## Calculating
 
 const drawer: Str = `{"width":384,"tail_count":4,"ratio":3,"min_pin":8}`
-const crowded: Str = `{"width":53,"tail_count":4,"ratio":3,"min_pin":16}`
+const crowded: Str = `{"width":128,"tail_count":8,"ratio":3,"min_pin":16}`
 
 test "a member gets every width and mark, and a stranger gets none" {
   with_server(() => {
@@ -89,11 +89,11 @@ test "a board that has no layout is refused with the reason" {
     reply = ann.post("/calculate", crowded)
     expect reply.status() == 422 and reply.text_at("code") == "too_narrow"
     expect reply.text_at("error")
-      == "4 tails with full pins of 16/64 in or more need a board of at least 54/64 in, and this one is 53/64 in. Use fewer tails or a smaller pin."
+      == "Tails need the minimum of 16/64 in too, like the full pins, and each half-pin half of it. With 8 tails that takes a board of at least 256/64 in, and this one is 128/64 in. Use fewer tails or a smaller pin."
 
-    expect ann.post("/calculate", `{"width":2,"tail_count":1,"ratio":3,"min_pin":8}`)
+    expect ann.post("/calculate", `{"width":31,"tail_count":1,"ratio":3,"min_pin":16}`)
         .text_at("error")
-      == "A tail and two half-pins need a board of at least 3/64 in, and this one is 2/64 in."
+      == "A tail needs the minimum of 16/64 in too, and each half-pin half of it. That takes a board of at least 32/64 in, and this one is 31/64 in. Use a smaller pin."
   })
 }
 
@@ -129,7 +129,7 @@ test "a saved layout reopens as it was calculated, even after a crash" {
     boards = [
       `{"width":373,"tail_count":5,"ratio":1.618,"min_pin":8}`,
       `{"width":384,"tail_count":4,"ratio":1000,"min_pin":16}`,
-      `{"width":64,"tail_count":1,"ratio":0.001,"min_pin":76800}`,
+      `{"width":76800,"tail_count":1,"ratio":0.001,"min_pin":38400}`,
     ]
 
     replies = boards.map(board => save(ann, "Tool chest", "Sides", board))
@@ -147,7 +147,12 @@ test "a saved layout reopens as it was calculated, even after a crash" {
 test "nothing is saved for a board that's refused, or without a project and a name" {
   with_server(() => {
     ann = sign_up("ann")
-    expect save(ann, "Tool chest", "Sides", crowded).text_at("code") == "too_narrow"
+    for board in [copy crowded, crowded.replace("128", "255")] {
+      refusal = save(ann, "Tool chest", "Sides", board)
+      expect refusal.status() == 422 and refusal.text_at("code") == "too_narrow"
+      expect refusal.text_at("error").contains("at least 256/64 in")
+    }
+
     expect save(ann, " ", "Sides").status() == 400
     expect save(ann, "Tool chest", "").status() == 400
     expect save(ann, "Tool chest", "x".repeat(201)).status() == 400
@@ -318,7 +323,7 @@ test "the most crowded boards are saved, and reopen as they were calculated" {
   with_server(() => {
     ann = sign_up("ann")
     for tail_count in 1..=3 {
-      for width in 2..=16 {
+      for width in 8 * tail_count - 1..=8 * tail_count + 13 {
         for ratio in [layout.Ratio(0.001), 1, 1000] {
           check_saves_as_calculated(ann, layout.Board { width, tail_count, ratio, min_pin: 4 })
         }

@@ -42,7 +42,7 @@ test "names can't add markup" {
 }
 
 test "the line to check the print by is 6 in long, with a numbered tick at each inch" {
-  sheet = sheet_of(Board { width: each(3, 384, 1024), tail_count: 1, ratio: 3, min_pin: 8 })
+  sheet = sheet_of(Board { width: each(3, 384, 1024), tail_count: 1, ratio: 3, min_pin: 1 })
   expect between(sheet, "<figcaption>", "</figcaption>")[0].ends_with("this line is 6 in long.")
 
   drawings = printout.drawings_of(sheet)

@@ -1,6 +1,7 @@
 #!/usr/bin/env python3
 # Drives the built server over a real socket, with the largest boards that it accepts. It checks
-# each reply against the words of SPEC.md, and measures the sheet as a printer would draw it.
+# each reply against the words of SPEC.md and NOTES.md, and measures the sheet as a printer would
+# draw it.
 import http.client
 import json
 import os
@@ -13,6 +14,7 @@ import xml.etree.ElementTree as xml
 from concurrent.futures import ThreadPoolExecutor
 from fractions import Fraction
 from itertools import accumulate
+from math import ceil
 
 PORT = int(os.environ["PORT"])
 LARGEST = {"width": 76800, "tail_count": 1000, "ratio": 2.345, "min_pin": 8}
@@ -51,16 +53,18 @@ def check_layout(board, layout):
     assert layout["board"] == board
     assert len(tails) == board["tail_count"] == len(pins) + 1
     pieces = [left] + [width for pair in zip(tails, pins + [right]) for width in pair]
-    assert sum(pieces) == board["width"] and min(pieces) >= 1
+    assert sum(pieces) == board["width"]
+    assert min(tails + pins + [2 * left]) >= board["min_pin"]
     assert left == right and max(tails) - min(tails) <= 1
-    assert not pins or (max(pins) - min(pins) <= 1 and min(pins) >= board["min_pin"])
+    assert not pins or max(pins) - min(pins) <= 1
+    assert all(abs(left - Fraction(pin, 2)) <= 1 for pin in pins)
     assert layout["marks"] == list(accumulate(pieces))[:-1]
 
     ratio = Fraction(str(board["ratio"]))
     pin = board["width"] / (len(tails) * (1 + ratio))
-    can_keep_ratio = pin >= (board["min_pin"] if pins else 1) and pin * ratio >= 1
-    assert (layout["fit"] == "as_asked") == can_keep_ratio
-    if can_keep_ratio:
+    assert (layout["fit"] == "pins_widened") == (pin < board["min_pin"])
+    assert (layout["fit"] == "tails_widened") == (pin * ratio < board["min_pin"])
+    if layout["fit"] == "as_asked":
         for widths, exact in [([left], pin / 2), (pins, pin), (tails, pin * ratio)]:
             assert all(abs(width - exact) <= 1 for width in widths)
 
@@ -89,7 +93,7 @@ try:
     ann, bo = Member("ann"), Member("bo")
 
     rng = random.Random(1)
-    boards = [{**LARGEST, "ratio": ratio, "min_pin": pin} for ratio in (0.001, 1, 1000) for pin in (1, 75, 76)]
+    boards = [{**LARGEST, "ratio": ratio, "min_pin": pin} for ratio in (0.001, 1, 1000) for pin in (1, 37, 38, 39)]
     for _ in range(500):
         boards.append({
             "width": rng.randint(1, 1500),
@@ -98,7 +102,7 @@ try:
             "min_pin": rng.randint(1, 24),
         })
     for board in boards:
-        smallest_pieces = [1, 1] + [1] * board["tail_count"] + [board["min_pin"]] * (board["tail_count"] - 1)
+        smallest_pieces = [ceil(board["min_pin"] / 2)] * 2 + [board["min_pin"]] * (2 * board["tail_count"] - 1)
         if sum(smallest_pieces) <= board["width"]:
             check_layout(board, ann.call("POST", "/calculate", board))
         else:
