@@ -61,6 +61,10 @@ pub spec fn marks_divide_pieces(joint: Layout) -> Bool {
     and every i, pin in joint.pins { marks[2 * i + 2] - marks[2 * i + 1] == pin }
 }
 
+pub spec fn is_symmetrical(widths: [Int]) -> Bool {
+  every i in 0..widths.size { widths[i] == widths[widths.size - 1 - i] }
+}
+
 // Without rounding, a board is `tail_count` tails and as many pins, since the half-pins make one.
 // So a pin's exact width is `width * 1000 / parts`, and a tail's is `width * ratio.units / parts`.
 spec fn parts(board: Board) -> Int { board.tail_count * (board.ratio.units + 1000) }
@@ -93,6 +97,15 @@ pub fn lay_out(board: Board) -> Layout {
 
   claim if succeeds { marks_divide_pieces(result) }
 
+  // It reads the same from either edge, so a mark that's measured from the wrong one is still
+  // right.
+  claim if succeeds { is_symmetrical(result.tails) and is_symmetrical(result.pins) }
+  claim if succeeds {
+    every i, mark in result.marks {
+      board.width - mark == result.marks[result.marks.size - 1 - i]
+    }
+  }
+
   // Unless the layout says that the ratio gave way, each piece is within one of its exact width.
   claim if succeeds and result.fit == :as_asked { keeps_ratio(result) }
 
@@ -102,16 +115,20 @@ pub fn lay_out(board: Board) -> Layout {
   claim if succeeds { (result.fit == :pins_widened) == pins_too_small }
   claim if succeeds { (result.fit == :tails_widened) == tails_too_small }
 
-  // Pins are widened no further than the minimum, and half-pins than half of it, rounded up.
+  // Pins are widened no further than the minimum, and half-pins than half of it, rounded up. Nor
+  // are tails. A symmetrical joint's other pieces come in pairs, so its middle one has to be odd
+  // or even as the board is. That's a tail if there's an odd number of them, and otherwise a pin.
+  spec odd_one = (board.width - board.min_pin) % 2
   claim if succeeds and result.fit == :pins_widened {
-    result.pins.all(pin => pin == board.min_pin)
-      and result.half_pins[0] == board.min_pin.ceil_div(2)
+    result.half_pins[0] == board.min_pin.ceil_div(2) and every i, pin in result.pins {
+      pin == board.min_pin + if 2 * i + 2 == board.tail_count { odd_one } else { 0 }
+    }
   }
 
-  // Nor are tails. A lone tail may need a sixty-fourth more, or the half-pins couldn't match.
-  spec odd_one = if board.tail_count == 1 { (board.width - board.min_pin) % 2 } else { 0 }
   claim if succeeds and result.fit == :tails_widened {
-    result.tails.all(tail => tail == board.min_pin + odd_one)
+    every i, tail in result.tails {
+      tail == board.min_pin + if 2 * i + 1 == board.tail_count { odd_one } else { 0 }
+    }
   }
 
   // Whatever the fit, a half-pin is within one of half of each full pin.
@@ -161,13 +178,17 @@ fn Board.shares(self) -> Shares {
   claim result.tails >= @tail_count * @min_pin
   claim result.pins >= (@tail_count - 1) * @min_pin
   claim if @tail_count == 1 { result.pins == 0 }
+  claim if @tail_count % 2 == 0 { result.tails % 2 == 0 } else { result.pins % 2 == 0 }
+
+  spec odd_one = (@width - @min_pin) % 2
   claim if @fit() == :pins_widened {
-    result.half_pin == @least_half_pin() and result.pins == (@tail_count - 1) * @min_pin
+    result.half_pin == @least_half_pin()
+      and result.pins
+        == (@tail_count - 1) * @min_pin + if @tail_count % 2 == 0 { odd_one } else { 0 }
   }
 
   claim if @fit() == :tails_widened {
-    result.tails
-      == @tail_count * @min_pin + if @tail_count == 1 { (@width - @min_pin) % 2 } else { 0 }
+    result.tails == @tail_count * @min_pin + if @tail_count % 2 == 1 { odd_one } else { 0 }
   }
 
   claim result.pins >= (@tail_count - 1) * (2 * result.half_pin - 2)
@@ -199,6 +220,13 @@ fn Board.shares(self) -> Shares {
   fitted_pins = min(pins, inside - least)
   tails = inside - fitted_pins
 
+  // Either the tails or the full pins have no middle piece, and so need an even total. If it's odd,
+  // the pins take a sixty-fourth from the tails. It goes the other way if the tails have none to
+  // give, or if every pin has been rounded up already.
+  is_lopsided = (if @tail_count % 2 == 0 { tails } else { fitted_pins }) % 2 == 1
+  can_widen_pins = tails > least and fitted_pins < (@tail_count - 1) * (pin + 1)
+  moved = if not is_lopsided { 0 } else if can_widen_pins { 1 } else { -1 }
+
   // The rest is the proof that the ratio is kept.
   spec (divisor, pin_share, tail_share) =
     (@ratio.units + 1000, @width * 1000, @width * @ratio.units)
@@ -217,15 +245,22 @@ fn Board.shares(self) -> Shares {
 
   prove if kept { pin - 1 <= 2 * fitted_half_pin <= pin + 1 }
 
-  prove if kept { spreads_well(tails, @tail_count, tail_share, parts(self)) } by {
-    close_total_spreads_well(tails, @tail_count, tail_share, divisor)
+  prove if kept {
+    spreads_well(tails - moved, @tail_count, tail_share, parts(self))
+  } by {
+    if is_lopsided and @tail_count % 2 == 0 {
+      close_total_spreads_well(tails, @tail_count, tail_share, divisor)
+      evened_total_spreads_well(tails, -moved, @tail_count, tail_share, parts(self))
+    } else {
+      close_total_spreads_well(tails - moved, @tail_count, tail_share, divisor)
+    }
   }
 
   prove if kept and @tail_count > 1 {
-    spreads_well(fitted_pins, @tail_count - 1, pin_share, parts(self))
+    spreads_well(fitted_pins + moved, @tail_count - 1, pin_share, parts(self))
   } by {
     neighbors_spread_well(
-      fitted_pins,
+      fitted_pins + moved,
       @tail_count - 1,
       if fitted_pins == pins { pin } else { pin - 1 },
       pin_share,
@@ -233,7 +268,7 @@ fn Board.shares(self) -> Shares {
     )
   }
 
-  Shares { half_pin: fitted_half_pin, tails, pins: fitted_pins }
+  Shares { half_pin: fitted_half_pin, tails: tails - moved, pins: fitted_pins + moved }
 }
 
 // Divides `total` into `count` widths that differ by at most one. The wider ones go in pairs at the
@@ -242,6 +277,7 @@ fn spread(total: Int, count: Int) -> List<Length> {
   require 0 <= count <= total <= max_length, count > 0 or total == 0
   claim result.size == count and result.sum() == total
   claim every width in result { total / count <= width <= total.ceil_div(count) }
+  claim if count % 2 == 1 or total % 2 == 0 { is_symmetrical(result) }
 
   if count == 0 { return [] }
   (narrow, extra) = (total / count, total % count)

@@ -20,7 +20,33 @@ test "the sixty-fourths that are left over are shared out" {
   expect lay_out(board(372, 5, 2.5, 8)).tails == [53, 53, 54, 53, 53]
   expect lay_out(board(373, 5, 2.5, 8)).tails == [54, 53, 53, 53, 54]
   expect lay_out(board(380, 5, 2.5, 8)).pins == [22, 21, 21, 22]
-  expect lay_out(board(382, 5, 2.5, 8)).pins == [22, 22, 21, 22]
+}
+
+test "an odd sixty-fourth goes to whichever of the tails and the pins has a middle piece" {
+  joint = lay_out(board(382, 5, 2.5, 8))
+  expect joint.fit == :as_asked and joint.half_pins == [11, 11]
+  expect joint.tails == [55, 54, 54, 54, 55] and joint.pins == [22, 22, 22, 22]
+
+  expect lay_out(board(385, 4, 3, 8)).tails == [72, 72, 72, 72]
+  expect lay_out(board(385, 4, 3, 8)).pins == [24, 25, 24]
+
+  // Here a wider pin would be more than a sixty-fourth off its exact 24.75.
+  expect lay_out(board(198, 2, 3, 8)).tails == [75, 75]
+  expect lay_out(board(198, 2, 3, 8)).pins == [24]
+}
+
+test "a widened piece is only more than the minimum in the middle, where symmetry needs it" {
+  even = lay_out(board(384, 4, 6, 16))
+  expect even.fit == :pins_widened and even.half_pins == [8, 8]
+  expect even.tails == [80, 80, 80, 80] and even.pins == [16, 16, 16]
+
+  odd = lay_out(board(385, 4, 6, 16))
+  expect odd.fit == :pins_widened and odd.pins == [16, 17, 16]
+  expect odd.marks == [8, 88, 104, 184, 201, 281, 297, 377]
+
+  joint = lay_out(board(385, 3, 0.1, 16))
+  expect joint.fit == :tails_widened
+  expect joint.half_pins == [56, 56] and joint.tails == [16, 17, 16] and joint.pins == [112, 112]
 }
 
 test "pins that the ratio would make too small are widened to the minimum" {
@@ -97,4 +123,24 @@ test "widths read the same from either edge, unless an odd one has no middle to 
   if extra >= count or (count % 2 == 0 and extra % 2 == 1) { return }
   widths = spread(20 * count + extra, count)
   expect widths == widths.reversed()
+
+  // Apart from an odd one in the middle, the wider ones are at the ends.
+  expect widths[..count / 2].reversed().is_sorted()
+}
+
+test "from the narrowest board up, each joint can be cut and reads the same from either edge" {
+  for tail_count in 1..=8 {
+    for min_pin in 1..=6 {
+      smallest_pieces =
+        List.filled(2 * tail_count - 1, min_pin) + List.filled(2, min_pin.ceil_div(2))
+      for width in smallest_pieces.sum()..smallest_pieces.sum() + 60 {
+        for ratio in [Ratio(0.001), 0.5, 0.9, 1, 1.1, 2.5, 1000] {
+          joint = lay_out(board(width, tail_count, ratio, min_pin))
+          expect joint.marks.map(mark => width - mark).reversed() == joint.marks
+          expect (joint.tails + joint.pins).all(piece => piece >= min_pin)
+          expect joint.half_pins.all(half => 2 * half >= min_pin)
+        }
+      }
+    }
+  }
 }

@@ -17,13 +17,13 @@ test "the table has each piece's place and width" {
   sheet = sheet_of(Board { width: 200, tail_count: 2, ratio: 3, min_pin: 8 })
   expect between(sheet, "<tr><td>", "</td></tr>").map(row => row.replace("</td><td>", "|")) == [
     "Half-pin|0|13/64|13/64|13",
-    "Tail|13/64|1 3/8|1 11/64|75",
-    "Pin|1 3/8|1 49/64|25/64|25",
+    "Tail|13/64|1 23/64|1 5/32|74",
+    "Pin|1 23/64|1 49/64|13/32|26",
     "Tail|1 49/64|2 59/64|1 5/32|74",
     "Half-pin|2 59/64|3 1/8|13/64|13",
   ]
   expect between(sheet, "<rect class='", "' y=")
-    == ["pin' x='0", "tail' x='13", "pin' x='88", "tail' x='113", "pin' x='187"]
+    == ["pin' x='0", "tail' x='13", "pin' x='87", "tail' x='113", "pin' x='187"]
 }
 
 test "the sheet warns when the ratio gave way, and only then" {

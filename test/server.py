@@ -53,7 +53,7 @@ def check_layout(board, layout):
     assert layout["board"] == board
     assert len(tails) == board["tail_count"] == len(pins) + 1
     pieces = [left] + [width for pair in zip(tails, pins + [right]) for width in pair]
-    assert sum(pieces) == board["width"]
+    assert sum(pieces) == board["width"] and pieces == pieces[::-1]
     assert min(tails + pins + [2 * left]) >= board["min_pin"]
     assert left == right and max(tails) - min(tails) <= 1
     assert not pins or max(pins) - min(pins) <= 1

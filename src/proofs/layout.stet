@@ -20,3 +20,20 @@ proof fn neighbors_spread_well(total: Int, count: Int, low: Int, numerator: Int,
   require low * denominator <= numerator <= (low + 1) * denominator
   claim spreads_well(total, count, numerator, denominator)
 }
+
+// An even count can't divide an odd total, so the totals on either side need no other widths.
+proof fn evened_total_spreads_well(
+  total: Int,
+  step: Int,
+  count: Int,
+  numerator: Int,
+  denominator: Int,
+) {
+  require total > 0, total % 2 == 1, -1 <= step <= 1, count > 0, count % 2 == 0, denominator > 0
+  require spreads_well(total, count, numerator, denominator)
+  claim spreads_well(total + step, count, numerator, denominator)
+
+  prove total % count != 0
+  prove total / count <= (total + step) / count
+  prove (total + step).ceil_div(count) <= total.ceil_div(count)
+}
