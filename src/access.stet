@@ -41,6 +41,7 @@ pub fn add_layout(
 ) -> Saved {
   proved require layout.meets_rules(joint.board, joint.half_pins, joint.tails, joint.pins)
   proved require layout.marks_divide_pieces(joint)
+  proved require layout.is_symmetrical(joint.tails) and layout.is_symmetrical(joint.pins)
 
   board = joint.board
   row.required(tx.execute_one<Saved>("""

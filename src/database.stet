@@ -86,5 +86,23 @@ pub Migrations is db.Schema {
         """,
     ),
     db_rules.on_update("layout_never_changes", "layout", "false"),
+    // These came later, so they're only for new rows. Older layouts keep the widths that they have.
+    db_rules.on_insert(
+      "new_layout_can_be_chopped",
+      "layout",
+      "new.min_pin <= all(new.tails) and new.min_pin <= 2 * new.half_pins[1]",
+    ),
+    db_rules.on_insert(
+      "new_layout_is_symmetrical",
+      "layout",
+      """
+        new.tails = array(
+            select tail.width from unnest(new.tails) with ordinality tail (width, place)
+            order by tail.place desc)
+          and new.pins = array(
+            select pin.width from unnest(new.pins) with ordinality pin (width, place)
+            order by pin.place desc)
+        """,
+    ),
   ]
 }

@@ -241,11 +241,15 @@ test "the database refuses a layout that breaks any one rule" {
       ("2 2", "9 9 9", "4 5", "2 11 15 24 29 39", "layout_marks_divide_pieces"),
       ("2 2", "9 9 9", "4 5", "2 11 15 24 29 ?", "layout_marks_divide_pieces"),
       ("2 2", "9 9 9", "4 5", "2 11 15 24 29 38 40", "layout_marks_divide_pieces"),
+      ("5 5", "3 4 3", "10 10", "5 8 18 22 32 35", "new_layout_can_be_chopped"),
+      ("1 1", "10 10 10", "4 4", "1 11 15 25 29 39", "new_layout_can_be_chopped"),
+      ("2 2", "9 9 9", "4 5", "2 11 15 24 29 38", "new_layout_is_symmetrical"),
+      ("2 2", "10 9 9", "4 4", "2 12 16 25 29 38", "new_layout_is_symmetrical"),
     ] {
       expect (refusal_of_row(half_pins, tails, pins, marks) else "saved").contains(rule)
     }
 
-    expect refusal_of_row("2 2", "9 9 9", "4 5", "2 11 15 24 29 38") is none
+    expect refusal_of_row("2 2", "9 10 9", "4 4", "2 11 15 25 29 38") is none
     expect test_db.rows("select id from layout").size == 1
   })
 }
@@ -295,6 +299,46 @@ test "layouts that the first release saved are kept, and never worked out again"
     expect ann.get("{club}/layouts/2").json_at("layout.half_pins") == "[2,2]"
     expect ann.get("{club}/layouts/2/sheet").body
       .contains("<td>Half-pin</td><td>0</td><td>1/32</td>")
+  })
+}
+
+// Ann saved these before tails had a minimum, and before joints had to be symmetrical.
+const thin_and_lopsided_rows: [Sql] = [
+  "insert into st_member (id, name, login_name, stamp) values ('ann', 'ann', 'ann', '')",
+  """
+    insert into layout
+      (member_id, project, name, width, tail_count, ratio, min_pin, fit, half_pins, tails, pins, marks)
+    values
+      ('ann', 'Box', 'Thin', 128, 8, 3, 16, 'pins_widened', array[4, 4], array_fill(1, array[8]),
+        array_fill(16, array[7]), array[4, 5, 21, 22, 38, 39, 55, 56, 72, 73, 89, 90, 106, 107, 123, 124]),
+      ('ann', 'Box', 'Lopsided', 382, 5, 2.5, 8, 'as_asked', array[11, 11], array[55, 54, 55, 54, 55],
+        array[22, 22, 21, 22], array[11, 66, 88, 142, 164, 219, 240, 294, 316, 371])
+    """,
+]
+
+// The last column of a sheet's table.
+fn printed_widths(sheet: Reply) -> Text {
+  rows = sheet.body.split_text("</td></tr>").list()
+  rows[..rows.size - 1].map(row => copy (row.cut_last('>').1 else "")).join(" ")
+}
+
+test "layouts that would now be refused or laid out differently reopen, list and print as they were" {
+  test_db.run(main, database.Migrations.steps[..14], inserts: thin_and_lopsided_rows, () => {
+    // This gives Ann the same password as Bo.
+    _ = sign_up("bo")
+    expect refusal_of("update st_member set stamp = (select max(stamp) from st_member)") is none
+    ann = log_in("ann")
+    expect column(ann.get("/layouts"), "name") == ["Lopsided", "Thin"]
+
+    thin = ann.get("/layouts/1")
+    expect thin.json_at("layout.half_pins") == "[4,4]"
+    expect thin.json_at("layout.tails") == "[1,1,1,1,1,1,1,1]"
+    expect thin.json_at("layout.pins") == "[16,16,16,16,16,16,16]"
+    expect printed_widths(ann.get("/layouts/1/sheet")) == "4 1 16 1 16 1 16 1 16 1 16 1 16 1 16 1 4"
+
+    expect ann.get("/layouts/2").json_at("layout.pins") == "[22,22,21,22]"
+    expect printed_widths(ann.get("/layouts/2/sheet")) == "11 55 22 54 22 55 21 54 22 55 11"
+    expect ann.delete("/layouts/2").status() == 204
   })
 }
 
