@@ -47,6 +47,14 @@ fn log_out(caller: SignedIn<Text>, request: Request) -> http.Response {
   members.log_out(request, caller, accounts)
 }
 
+// For a browser's button.
+pub fn log_out_and_go_to(caller: SignedIn<Text>, request: Request, next: Href) -> http.Response {
+  // Nobody is sent on as if they'd signed out, unless their session was ended.
+  claim if succeeds { members.log_out(_, by: caller) returned _ }
+
+  members.log_out(request, caller, accounts, http.redirect(next))
+}
+
 data NewPassword is Json { old_password: Password, new_password: Password }
 
 // This ends all of the caller's sessions, and the reply begins a new one.

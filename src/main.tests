@@ -5,10 +5,11 @@ import sql
 import tasks
 import server/access_test { Customer }
 import server/db { Schema }
-import server/scenarios { Reply, TestClient, anonymous, as_user, kill, start }
+import server/scenarios { BrowserClient, Reply, TestClient, anonymous, as_user, kill, start }
 import server/test_db
 import server/two_worlds
 import ./layout
+import ./printout
 import ./sheet
 
 with scenarios
@@ -450,6 +451,126 @@ test "a browser that isn't signed in gets a form, which leads to the sheet" {
   })
 }
 
+// ## Signing out in a browser
+
+// Returns where a browser posts the form on a page that was served at `path`.
+fn form_address(page: Reply, path: Str) -> Text {
+  [form] = printout.tags_of(page.body).filter(tag => tag.name == "form") else panic("one form")
+  expect form.get("method") == "post"
+  (folder, action) = (path.cut_last('/').0, form.get("action").trim_prefix("./"))
+  if action.strip_prefix("../") is some(rest) { return "{folder.cut_last('/').0}/{rest}" }
+  "{folder}/{action}"
+}
+
+fn press_sign_out(edit browser: BrowserClient, page: Reply, path: Str) -> Reply {
+  expect page.body.contains("<button>Sign out</button></form>")
+  browser.post(form_address(page, path), "")
+}
+
+// A redirect escapes the colon in a club's id.
+fn is_form_for(path: Str, page: Reply, served_at: Str) -> Bool {
+  page.status() == 401
+    and page.body.contains("<button>Sign in")
+    and not page.contains("is wrong")
+    and form_address(page, served_at).replace("%3A", ":") == path
+}
+
+// Someone who has copied the cookie that this browser has now.
+fn with_cookie_of(browser: BrowserClient) -> TestClient {
+  anonymous().with_header("cookie", "s={browser.cookie("s") else panic("not signed in")}")
+}
+
+test "signing out at a sheet ends that session alone, and shows the form for the same sheet" {
+  with_server(() => {
+    at_home = sign_up("ann")
+    id = save(at_home, "Tool chest", "Sides").int_at("id")
+    club = start_club(at_home, "Guild")
+    for path in ["/layouts/{id}/sheet", "{club}/layouts/{id}/sheet"] {
+      var browser = anonymous().with_cookies()
+      page = browser.post(path, login_form)
+      copied = with_cookie_of(browser)
+      expect copied.get("/layouts").status() == 200
+
+      form = press_sign_out(edit browser, page, path)
+      expect is_form_for(path, form, browser.path)
+      expect browser.cookie("s") is none and browser.get("/layouts/{id}").status() == 401
+      expect copied.get("/layouts").status() == 401 and is_form_for(path, copied.get(path), path)
+      expect at_home.get(path).status() == 200
+    }
+  })
+}
+
+test "the button works once the layout, the club or the session is gone" {
+  with_server(() => {
+    ann = sign_up("ann")
+    own = "/layouts/{save(ann, "Tool chest", "Sides").int_at("id")}"
+    club = start_club(ann, "Guild")
+    path = "{each("", club[..])}{own}/sheet"
+    var browser = anonymous().with_cookies()
+    page = browser.post(path, login_form)
+    copied = with_cookie_of(browser)
+    expect ann.delete(own).status() == 204 and ann.delete(club).status() == 204
+
+    // The second press is in another tab, which still shows the sheet.
+    for _ in 0..2 {
+      form = press_sign_out(edit browser, page, path)
+      expect is_form_for(path, form, browser.path) and copied.get("/layouts").status() == 401
+    }
+
+    address = form_address(page, path)
+    expect is_form_for(path, copied.post(address, "", :form), address)
+  })
+}
+
+test "another site can't press the button, or frame it" {
+  with_server(() => {
+    ann = sign_up("ann")
+    id = save(ann, "Tool chest", "Sides").int_at("id")
+    for path in ["/layouts/{id}/sheet", "{start_club(ann, "Guild")}/layouts/{id}/sheet"] {
+      var browser = anonymous().with_cookies()
+      page = browser.post(path, login_form)
+      expect page.header("content-security-policy").contains("frame-ancestors 'self'")
+      expect browser.post_cross_site(form_address(page, path), "").status() == 403
+      expect browser.get_cross_site(form_address(page, path)).status() == 405
+      expect browser.get(path).status() == 200
+    }
+  })
+}
+
+test "a button that's pressed twice at once signs out" {
+  with_server(() => {
+    ann = sign_up("ann")
+    path = "/layouts/{save(ann, "Tool chest", "Sides").int_at("id")}/sheet"
+    address = form_address(ann.get(path), path)
+    replies = simulate(only: [], () => tasks.map_index(2, _ => ann.post(address, "", :form)))
+    for reply in replies {
+      if reply.status() == 303 {
+        expect reply.header("location") == path
+      } else {
+        expect is_form_for(path, reply, address)
+      }
+    }
+
+    expect ann.get(path).status() == 401
+  })
+}
+
+test "nobody seems signed out while the database is down and their session lives on" {
+  with_server(() => {
+    path = "/layouts/{save(sign_up("ann"), "Tool chest", "Sides").int_at("id")}/sheet"
+    var browser = anonymous().with_cookies()
+    address = form_address(browser.post(path, login_form), path)
+    copied = with_cookie_of(browser)
+    scenarios.set_peer("sql", :down)
+    expect browser.post(address, "").status() == 503
+
+    scenarios.set_peer("sql", :ok)
+    scenarios.wait(1m)
+    form = browser.post(address, "")
+    expect is_form_for(path, form, browser.path) and copied.get(path).status() == 401
+  })
+}
+
 // ## Clubs
 
 // Returns the new club's path.
@@ -876,5 +997,8 @@ test "each route keeps strangers apart" {
   access_test.run(with_server, set_up_club, [
     :shared_input("POST /clubs/join", "code"),  // A code works for whoever is given it.
     :shared("/calculate"),                      // It reads nothing but its request.
+    // These only end the caller's own session, whichever layout the path names.
+    :shared("POST /layouts/:id/sheet/logout"),
+    :shared("POST /clubs/:club/layouts/:id/sheet/logout"),
   ])
 }

@@ -90,6 +90,8 @@ table known_attributes(element: Str) -> Str? {
   "!doctype" or "html" or "meta"    => "html lang charset"
   "title" or "style" or "h1" or "p" => "class"
   "figure" or "figcaption"          => ""
+  "form"                            => "class method action"
+  "button"                          => ""
   "table" or "thead" or "tbody" or "tr" or "th" or "td" => ""
   "svg"                             => "width height viewBox"
   "line"                            => "class x1 y1 x2 y2"
@@ -109,6 +111,7 @@ table known_properties(selector: Str) -> Str {
   "svg .join"               => "stroke-dasharray"
   "h1"                      => "margin font-size"
   ".warning"                => "border padding font-weight"
+  ".sign-out"               => "text-align display"
   "table"                   => "border-collapse font-variant-numeric"
   "th, td"                  => "border-bottom padding text-align"
   "tr"                      => "break-inside"
@@ -131,6 +134,11 @@ fn check_elements(sheet: Str) {
 
     if tag.name == "svg" and open != ["html", "figure"] {
       fail Misprint.not_understood(open.join(" "))
+    }
+
+    // That's the class that's kept off the paper.
+    if tag.name == "form" and tag.get("class") != "sign-out" {
+      fail Misprint.is_missing("sign-out")
     }
 
     if not "!doctype meta line rect".words().has(tag.name) { open.push(tag.name) }
@@ -193,6 +201,7 @@ pub fn check_prints_whole(sheet: Str, paper: Paper) {
     ("svg line", "stroke", "#000"),
     ("svg .tail", "fill", "none"),
     ("svg .pin", "fill", "#ddd"),
+    (".sign-out", "display", "none"),
   ] {
     if style.get(selector, property) != value { fail Misprint.is_missing("{selector} {property}") }
   }

@@ -4,6 +4,7 @@ import decimal
 import markup
 import ./inches { sixty_fourths_per_inch }
 import ./layout { Layout }
+import ./sign_in_page
 
 const style: Html = embed "style.html"
 
@@ -28,6 +29,7 @@ pub fn page(project: Str, name: Str, joint: Layout) -> Html {
     <meta charset="utf-8">
     <title>{project}: {name}</title>
     {style}
+    {sign_in_page.sign_out_button}
     <h1>{project}: {name}</h1>
     <p>A board of {inches.text(board.width)} in with {board.tail_count.with_noun("tail", "tails")}.
     The ratio asked for is {board.ratio.text().without_trailing_zeros()}:1, and the smallest pin {inches.text(board.min_pin)} in.

@@ -150,6 +150,14 @@ test "every drawing prints whole and at full size, on Letter and on A4" {
   for paper in Paper.all { expect printout.check_prints_whole(sheet, paper) succeeds }
 }
 
+// The check above has seen that it's hidden on paper.
+test "the button to sign out shows on screen" {
+  sheet = sheet_of(Board { width: 384, tail_count: 4, ratio: 3, min_pin: 8 })
+  expect between(sheet, "<button>", "</button>") == ["Sign out"]
+  style_on_screen = between(sheet, "<style>", "@media print")[0]
+  expect between(style_on_screen, ".sign-out \{", "}") == [" text-align: right; "]
+}
+
 fn check_edited_sheet(from: Str, to: Str, paper: Paper = :a4) {
   sheet = sheet_of(Board { width: 384, tail_count: 4, ratio: 3, min_pin: 8 })
   printout.check_prints_whole(sheet.replace(from, to), paper)
@@ -172,6 +180,8 @@ test "that check notices a change that would spoil the print" {
   expect check_with_style(`svg { max-width: 100%; }`) fails :not_understood(_)
   expect check_with_style(`html { zoom: 0.9; }`) fails :not_understood(_)
   expect check_with_style(`@media screen { body { margin: 0; } }`) fails :not_understood(_)
+  expect check_with_style(`.sign-out { display: block; }`) fails :is_missing(_)
+  expect check_edited_sheet("class='sign-out'", "") fails :is_missing(_)
   expect check_edited_sheet("<svg ", "<svg style='width: 90%' ") fails :not_understood(_)
   expect check_edited_sheet("<figure>", "<figure><figure>") fails :not_understood(_)
 }

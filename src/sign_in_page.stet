@@ -1,8 +1,8 @@
-// Lets someone who opens a marking sheet in a browser sign in there. The form posts to the sheet's
-// own address, and a right password is sent back to it.
+// Lets someone who opens a marking sheet in a browser sign in there, and out again. The form posts
+// to the sheet's own address, and a right password is sent back to it. So is whoever signs out.
 import error
 import markup
-import server/http { Anyone, NoLimit, Request }
+import server/http { Anyone, NoLimit, Request, SignedIn }
 import server/members
 import server/page
 import server/verbs { Verbs }
@@ -15,6 +15,10 @@ pub fn add_routes(edit router: http.Router<Text>) {
     group.write("POST /layouts/:id/sheet", log_in_for_own_sheet)
     group.write("POST /clubs/:club/layouts/:id/sheet", log_in_for_club_sheet)
   })
+
+  // These never look at the layout or the club, which may be gone.
+  router.write("POST /layouts/:id/sheet/logout", log_out_at_own_sheet)
+  router.write("POST /clubs/:club/layouts/:id/sheet/logout", log_out_at_club_sheet)
 }
 
 fn log_in_for_own_sheet(_: Anyone<NoLimit>, request: Request, id: Int) -> http.Response {
@@ -30,16 +34,38 @@ fn log_in_for_club_sheet(
   accounts.log_in_and_go_to(request, "/clubs/{club}/layouts/{id}/sheet")
 }
 
+// Its address is relative, so the same button serves at any sheet.
+pub const sign_out_button: Html =
+  "<form class='sign-out' method='post' action='sheet/logout'><button>Sign out</button></form>"
+
+fn log_out_at_own_sheet(caller: SignedIn<Text>, request: Request, id: Str) -> http.Response {
+  accounts.log_out_and_go_to(caller, request, "/layouts/{id}/sheet")
+}
+
+fn log_out_at_club_sheet(
+  caller: SignedIn<Text>,
+  request: Request,
+  club: Str,
+  id: Str,
+) -> http.Response {
+  accounts.log_out_and_go_to(caller, request, "/clubs/{club}/layouts/{id}/sheet")
+}
+
 // Every other failure is JSON.
 pub fn respond_to_error(request: Request, e: error.Error) -> http.Response {
+  // The button was pressed after its session had ended, perhaps in another tab.
+  if e.status == 401 and request.route().ends_with("/sheet/logout") {
+    return page.html(401, form("./../sheet", was_wrong: false))
+  }
+
   if e.status != 401 or not request.route().ends_with("/sheet") {
     return http.json_errors(request, e)
   }
 
-  page.html(401, form(was_wrong: request.method == "POST"))
+  page.html(401, form("./sheet", was_wrong: request.method == "POST"))
 }
 
-fn form(was_wrong: Bool) -> Html {
+fn form(sheet: Href, was_wrong: Bool) -> Html {
   warning: Html = if was_wrong {
     "<p class='warning'>That name or password is wrong.</p>"
   } else {
@@ -54,7 +80,7 @@ fn form(was_wrong: Bool) -> Html {
     {style}
     <h1>Sign in to see this marking sheet</h1>
     {warning}
-    <form method="post">
+    <form method="post" action="{sheet}">
     <p><label>Name <input name="name" autocomplete="username" required></label></p>
     <p><label>Password <input name="password" type="password" autocomplete="current-password" required></label></p>
     <p><button>Sign in</button></p>

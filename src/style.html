@@ -13,5 +13,6 @@
   table { border-collapse: collapse; font-variant-numeric: tabular-nums; }
   th, td { border-bottom: 0.5pt solid #999; padding: 2pt 14pt 2pt 0; text-align: left; }
   tr { break-inside: avoid; }
-  @media print { body { margin: 0; } }
+  .sign-out { text-align: right; }
+  @media print { body { margin: 0; } .sign-out { display: none; } }
 </style>
