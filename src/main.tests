@@ -522,6 +522,49 @@ test "the button works once the layout, the club or the session is gone" {
   })
 }
 
+test "someone who finds a shared computer signed in as another can sign in as themselves" {
+  with_server(() => {
+    at_home = sign_up("ann")
+    anns = "/layouts/{save(at_home, "Tool chest", "Sides").int_at("id")}/sheet"
+    bobs = "/layouts/{save(sign_up("bob"), "Desk", "Drawer").int_at("id")}/sheet"
+    var browser = anonymous().with_cookies()
+    expect browser.post(anns, login_form).status() == 200
+    anns_cookie = with_cookie_of(browser)
+
+    not_found = browser.get(bobs)
+    expect not_found.status() == 404 and not_found.header("content-type").starts_with("text/html")
+    form = press_sign_out(edit browser, not_found, bobs)
+    page = browser.post(form_address(form, browser.path), login_form.replace("ann", "bob"))
+    expect page.body.contains("<h1>Desk: Drawer</h1>")
+    expect anns_cookie.get(anns).status() == 401 and at_home.get(anns).status() == 200
+    expect browser.get(anns).status() == 404
+
+    last_form = press_sign_out(edit browser, page, bobs)
+    expect is_form_for(bobs, last_form, browser.path)
+  })
+}
+
+test "a sheet that isn't yours gets the same page as one that doesn't exist, and its button works" {
+  with_server(() => {
+    (ann, bo) = (sign_up("ann"), sign_up("bo"))
+    id = save(bo, "Desk", "Drawer").int_at("id")
+    (guild, school) = (start_club(ann, "Guild"), start_club(bo, "School"))
+    missing = ann.get("/layouts/999/sheet")
+    for prefix in ["", guild[..], school[..], "/clubs/none"] {
+      for ending in ["{id}", "999", "typo"] {
+        path = "{prefix}/layouts/{ending}/sheet"
+        var browser = log_in("ann").with_cookies()
+        page = browser.get(path)
+        expect page.status() == 404 and page.body == missing.body
+        form = press_sign_out(edit browser, page, path)
+        expect is_form_for(path, form, browser.path)
+      }
+    }
+
+    expect ann.get("/layouts/{id}").header("content-type") == "application/json"
+  })
+}
+
 test "another site can't press the button, or frame it" {
   with_server(() => {
     ann = sign_up("ann")

@@ -16,7 +16,8 @@ pub fn add_routes(edit router: http.Router<Text>) {
     group.write("POST /clubs/:club/layouts/:id/sheet", log_in_for_club_sheet)
   })
 
-  // These never look at the layout or the club, which may be gone.
+  // These never look at the layout or the club, which may be gone. They take any id, since even
+  // a mistyped one gets the page with the button.
   router.write("POST /layouts/:id/sheet/logout", log_out_at_own_sheet)
   router.write("POST /clubs/:club/layouts/:id/sheet/logout", log_out_at_club_sheet)
 }
@@ -51,18 +52,32 @@ fn log_out_at_club_sheet(
   accounts.log_out_and_go_to(caller, request, "/clubs/{club}/layouts/{id}/sheet")
 }
 
-// Every other failure is JSON.
+// A failure at a sheet is a page if signing in or out would help. Every other is JSON.
 pub fn respond_to_error(request: Request, e: error.Error) -> http.Response {
-  // The button was pressed after its session had ended, perhaps in another tab.
-  if e.status == 401 and request.route().ends_with("/sheet/logout") {
-    return page.html(401, form("./../sheet", was_wrong: false))
+  (is_sheet, is_post) = (request.route().ends_with("/sheet"), request.method == "POST")
+  match e.status {
+    401 if is_sheet => page.html(401, form("./sheet", was_wrong: is_post))
+    404 if is_sheet and not is_post => page.html(404, not_found())
+    // The button was pressed after its session had ended, perhaps in another tab.
+    401 if request.route().ends_with("/sheet/logout") =>
+      page.html(401, form("./../sheet", was_wrong: false))
+    else => http.json_errors(request, e)
   }
+}
 
-  if e.status != 401 or not request.route().ends_with("/sheet") {
-    return http.json_errors(request, e)
-  }
-
-  page.html(401, form("./sheet", was_wrong: request.method == "POST"))
+// This is given nothing, so it can't tell whether the layout or the club exists.
+fn not_found() -> Html uses nothing {
+  """
+    <!doctype html>
+    <html lang="en">
+    <meta charset="utf-8">
+    <title>Not found</title>
+    {style}
+    <h1>There's no marking sheet here for you</h1>
+    <p>Someone else may be signed in on this browser. Sign out, and then sign in as yourself.</p>
+    {sign_out_button}
+    </html>
+    """
 }
 
 fn form(sheet: Href, was_wrong: Bool) -> Html {

@@ -15,6 +15,7 @@ from concurrent.futures import ThreadPoolExecutor
 from fractions import Fraction
 from itertools import accumulate
 from math import ceil
+from urllib.parse import urljoin
 
 PORT = int(os.environ["PORT"])
 LARGEST = {"width": 76800, "tail_count": 1000, "ratio": 2.345, "min_pin": 8}
@@ -88,6 +89,10 @@ def check_sheet(layout, sheet):
     assert labels == {mark: mark for mark in marks}
 
 
+def form_address(path, page):
+    return urljoin(path, re.search(r"<form [^>]*action=.([^'\"]*)", page)[1])
+
+
 server = start()
 try:
     ann, bo = Member("ann"), Member("bo")
@@ -125,6 +130,16 @@ try:
     for path, member in [(f"/layouts/{saved[0]['id']}", ann), (f"{club}/layouts/{saved[0]['id']}", bo)]:
         assert member.call("GET", path) == saved[0]
         check_sheet(saved[0]["layout"], member.call("GET", path + "/sheet"))
+
+    # Ann signs out at her sheet, and Bo at the 404 that he gets there. Neither cookie works again.
+    path = f"/layouts/{saved[0]['id']}/sheet"
+    for member, status in [(ann, 200), (bo, 404)]:
+        cookie = member.cookie
+        button = form_address(path, member.call("GET", path, status=status))
+        member.call("POST", button, status=303)
+        member.cookie = cookie
+        member.call("GET", "/layouts", status=401)
+        assert form_address(button, member.call("POST", button, status=401)) == path
 finally:
     server.kill()
     server.wait()
