@@ -142,6 +142,12 @@ pub fn lay_out(board: Board) -> Layout {
   shares = board.shares()
   tails = spread(shares.tails, board.tail_count)
   pins = spread(shares.pins, board.tail_count - 1)
+  prove if board.fit() == :pins_widened and board.tail_count > 2 {
+    shares.pins / pins.size == board.min_pin
+      and shares.pins % pins.size
+        == if board.tail_count % 2 == 0 { (board.width - board.min_pin) % 2 } else { 0 }
+  }
+
   marks = marks_between(shares.half_pin, tails, pins)
   Layout {
     board,
@@ -278,6 +284,11 @@ fn spread(total: Int, count: Int) -> List<Length> {
   claim result.size == count and result.sum() == total
   claim every width in result { total / count <= width <= total.ceil_div(count) }
   claim if count % 2 == 1 or total % 2 == 0 { is_symmetrical(result) }
+  claim if count % 2 == 1 and total % count == 1 {
+    every i, width in result {
+      width == total / count + if 2 * i + 1 == count { 1 } else { 0 }
+    }
+  }
 
   if count == 0 { return [] }
   (narrow, extra) = (total / count, total % count)
