@@ -32,8 +32,4 @@ proof fn evened_total_spreads_well(
   require total > 0, total % 2 == 1, -1 <= step <= 1, count > 0, count % 2 == 0, denominator > 0
   require spreads_well(total, count, numerator, denominator)
   claim spreads_well(total + step, count, numerator, denominator)
-
-  prove total % count != 0
-  prove total / count <= (total + step) / count
-  prove (total + step).ceil_div(count) <= total.ceil_div(count)
 }
