@@ -1,6 +1,6 @@
 # Dovetail Layout Calculator
 
-An HTTP service that lays out hand-cut dovetails in whole sixty-fourths of an inch. Members save layouts by project, print full-size marking sheets, and see the layouts of the others in their clubs. SPEC.md is the brief, and NOTES.md has the open questions and the smaller rules.
+An HTTP service that lays out hand-cut dovetails in whole sixty-fourths of an inch. Members save layouts by project, print full-size marking sheets, and see the layouts of the others in their clubs. SPEC.md is the brief, and NOTES.md has the rules that were added since.
 
 ## Running it
 Build it with `stet build`, which writes tmp/main, or `stet release`, which writes a release to out/. It needs Postgres 14 or later, and creates its tables as it starts.
@@ -9,7 +9,9 @@ Build it with `stet build`, which writes tmp/main, or `stet release`, which writ
 
 To try it on a development database instead, run `kit/bin/with-database tmp/main`.
 
-It listens on 127.0.0.1:8080, unless you set `HOST` or `PORT`. In production, set `HOSTS` to its host names, and put it behind a TLS proxy with `STET_BEHIND_PROXY=https`.
+It listens on 127.0.0.1:8080, unless you set `HOST` or `PORT`. In production, set `HOSTS` to its host names, and put it behind a TLS proxy with `STET_BEHIND_PROXY=https`. Anyone may sign up and saves have no rate limit, so **a public service needs a rate limit in its proxy.**
+
+When you upgrade from a release without rule 7 of NOTES.md, stop its copies first. Once this one has started, the database refuses their thin or lopsided layouts, and those saves get 500.
 
 ## Using it
 **Every length is in sixty-fourths,** so a 6 in board is 384 and a 1/8 in pin is 8. `ratio` is a tail's width divided by a full pin's. Sign up, and lay out a board:
@@ -23,9 +25,9 @@ It listens on 127.0.0.1:8080, unless you set `HOST` or `PORT`. In production, se
  "marks": [12, 84, 108, 180, 204, 276, 300, 372]}
 ```
 
-Each list runs from left to right, and `marks` are measured from the left edge. `fit` is `pins_widened` if the ratio would have made the pins too small, and `tails_widened` if it would have made the tails less than a sixty-fourth. A board that has no layout gets 422, with the code `too_narrow` and the width that it would need.
+Each list runs from left to right, and `marks` are measured from the left edge. A new layout reads the same from either edge. `min_pin` is the least for every tail and full pin, and half of it for a half-pin. `fit` is `pins_widened` if the ratio would have made the pins smaller than that, and `tails_widened` if it would have made the tails so. A board that has no layout gets 422, with the code `too_narrow` and the width that it would need.
 
-Save it, and then open http://127.0.0.1:8080/layouts/1/sheet in a browser, sign in there and print at 100%.
+Save it, and then open http://127.0.0.1:8080/layouts/1/sheet in a browser, sign in there and print at 100%. At a shared computer, press "Sign out" afterward.
 
     curl -b cookies 127.0.0.1:8080/layouts --json '{"project": "Tool chest", "name": "Sides", "board": {"width": 384, "tail_count": 4, "ratio": 3, "min_pin": 8}}'
 
@@ -48,6 +50,7 @@ Save it, and then open http://127.0.0.1:8080/layouts/1/sheet in a browser, sign 
 | `GET /clubs/:club/layouts/:id`, `GET /clubs/:club/layouts/:id/sheet` | | Opens one, or shows its marking sheet |
 | `DELETE /clubs/:club/members/:id` | | Leaves the club, or lets the organizer remove someone |
 | `DELETE /clubs/:club` | | Lets the organizer close the club |
+| `POST /layouts/:id/sheet/logout`, `POST /clubs/:club/layouts/:id/sheet/logout` | | A sheet's "Sign out" button. Ends the session, and leads back to the sheet |
 | `GET /healthz` | | Says whether the server is up |
 
 A list is `{"items": […], "next": "…"}`. For its next page, pass `next` as `?after=`. To retry a save without saving twice, send the same `Idempotency-Key` header.
@@ -55,25 +58,26 @@ A list is `{"items": […], "next": "…"}`. For its next page, pass `next` as `
 ## What's proved, and what's tested
 The numbers are those of the rules in NOTES.md.
 
-### The calculation (1 to 4)
+### The calculation (1 to 4, and 7)
 These are proved in src/layout.stet, for every board within the limits:
 - The tails, the pins and both half-pins add up to exactly the board's width, and each is at least a sixty-fourth.
 - The half-pins are equal. No two tails differ by more than a sixty-fourth, and nor do any two full pins.
-- Every full pin is at least the minimum.
+- Every tail and full pin is at least the minimum, and each half-pin at least half of it.
 - The marks fall exactly between the pieces.
 - A board is refused exactly when no widths at all could meet those rules, and the width that it's said to need is the least that would do.
-- When `fit` is `as_asked`, every piece is within a sixty-fourth of the exact width that the ratio gives it. It's `as_asked` exactly when those exact widths are large enough.
-- When it's `pins_widened`, every full pin is exactly the minimum. A half-pin is half of that, rounded up, or as near as the board has room for. With one tail, it's a sixty-fourth.
-- When it's `tails_widened`, every tail is one sixty-fourth, except that a lone tail on a board of even width is two.
-- Whatever the fit, a half-pin is within a sixty-fourth of half of each full pin. It's only narrower if the board has no room for wider ones.
+- The widths and the marks are the same from either edge, and no board is refused for the sake of that.
+- `fit` is `pins_widened` exactly when the ratio's exact pin is under the minimum, and `tails_widened` exactly when its exact tail is.
+- When it's `as_asked`, every piece is within a sixty-fourth of the exact width that the ratio gives it.
+- When it's `pins_widened`, every full pin is the minimum, and a half-pin is half of that, rounded up. When it's `tails_widened`, every tail is the minimum. The exception is a widened piece in the joint's middle, which is a sixty-fourth more if the board's width is odd and the minimum even, or the other way around.
+- Whatever the fit, a half-pin is within a sixty-fourth of half of each full pin.
 - The calculation never panics.
 
-It's also proved that /calculate's handler returns that result, and refuses only when the calculation does. Reading the request, writing the JSON and the wording of a refusal are only tested. The limits on each number are checked as a request is read.
+It's also proved that /calculate's handler returns that result, and refuses only when the calculation does. Reading the request, writing the JSON, the wording of a refusal and that the wider pieces go at the ends are only tested. The limits on each number are checked as a request is read.
 
-### Saved layouts (1 to 3, and 5)
-It's proved that only two functions in src/access.stet get layouts to write, one to add and one to delete. Whichever route calls it, the first is only given a layout that meets rules 1 to 3. `POST /layouts` gives it what the calculation made of the board that was sent.
+### Saved layouts (1 to 3, 5 and 7)
+It's proved that only two functions in src/access.stet get layouts to write, one to add and one to delete. Whichever route calls it, the first is only given a layout that meets rules 1 to 3, and 7. `POST /layouts` gives it what the calculation made of the board that was sent.
 
-The proofs can't see what a SQL statement does. So **the database checks at each commit** that every stored layout meets rules 1 to 3, and it refuses any update to one, even from another program (src/database.stet). That those checks refuse bad rows and accept good ones is tested, and so is that a layout reopens as it was saved.
+The proofs can't see what a SQL statement does. So **the database checks at each commit** that every stored layout meets rules 1 and 2 and has no full pin that's too small, and that every new one meets all of rules 3 and 7. It refuses any update to one, even from another program (src/database.stet). That those checks refuse bad rows and accept good ones is tested, and so is that a layout reopens as it was saved, even by an earlier release.
 
 ### Who sees and deletes a layout (6)
 These are proved for every route, in src/main.stet and src/access.stet:
@@ -83,5 +87,8 @@ These are proved for every route, in src/main.stet and src/access.stet:
 
 They stop at the server library, which is trusted to say who is signed in, to find a membership, and to limit each statement to the rows that were asked for. They also go by the one declaration of the layout table in src/access.stet. That joining, leaving and closing change the right memberships is only tested, against a plain model and in races. So is that no reply to an outsider depends on a hidden layout, apart from the counter of ids (see NOTES.md).
 
+### Signing out (8)
+It's proved that the function behind the button only succeeds once the library has logged its caller out. The rest is only tested: that the button reaches that function, that the cookie then stops working while other sessions don't, that another site can't press it, and that the 404 page is the same for every sheet.
+
 ### Only tested
-Accounts, the quotas, the lists and the marking sheet (5) are only tested. The tests measure the sheet's 6 in line, marks, shading and labels, and work out from its style that each drawing fits whole on Letter and A4. They fail on any element or style that src/printout.tests doesn't know. They don't run a browser or a printer, so still check the 6 in line against your rule.
+Accounts, the quotas, the lists and the marking sheet (5) are only tested. The tests measure the sheet's 6 in line, marks, shading and labels, and work out from its style that each drawing fits whole on Letter and A4, and that the "Sign out" button is left off the paper. They fail on any element or style that src/printout.tests doesn't know. They don't run a browser or a printer, so still check the 6 in line against your rule.

@@ -20,7 +20,7 @@ Slips were planted to see what the claims permit.
 - Reading a club's layouts outside the transaction that let the caller in was refused.
 
 ### For the owner to decide
-SPEC.md allows each of these, so they were left as they are. The likeliest to hurt someone come first.
+SPEC.md allows each of these, so they were left as they are. The likeliest to hurt someone come first. The owner has since had 1, 2, 3 and 5 changed, and accepted the rest. NOTES.md has today's rules.
 1. **A crowded board gets tails that can't be cut.** A 2 in board with 8 tails, a ratio of 3 and a smallest pin of 1/4 in gets tails of 1/64 in. It's marked `pins_widened`, and the sheet says only that the tails were narrowed. It could be refused instead, or tails could have a minimum.
 2. **A half-pin can be far smaller than the smallest pin, with no warning.** A 1 in board with one tail, a ratio of 31 and a smallest pin of 1/4 in gets half-pins of 1/64 in, marked `as_asked`. They could be held to half the minimum.
 3. **A browser can't sign out.** Whoever prints from a shared computer leaves it signed in for 30 days. The next person can read their layouts, and gets a 404 in JSON for a sheet of their own. The sheet could have a button to sign out, or its form could begin a shorter session.

@@ -1002,7 +1002,7 @@ test "no reply to an outsider depends on what's in a layout" {
 }
 
 // Everyone's layouts are numbered from one counter, so a new one's id shows that someone else has
-// saved one. NOTES.md has that as an open question.
+// saved one. NOTES.md has that as a rule.
 test "no reply to an outsider shows that a layout exists, apart from the id of their own next one" {
   set_time_limit(5m)
   two_worlds.run(
