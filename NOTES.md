@@ -12,19 +12,28 @@ None.
 6. Only I and the people who are now in a club with me can see my layouts, and only I can delete them.
 7. A new layout reads the same from either edge. No board is refused for the sake of this.
 8. Once I've signed out, that browser can't open my layouts.
+9. No tail or full pin of a sloped joint is narrower than I can chop, at the end or the baseline. I'm refused exactly when that's impossible.
+10. At the baseline too, the pieces add up to my board's width and read the same from either edge.
+11. A sloped layout reopens as I saved it, and its sheet draws each line where the layout says.
 
 ## Other rules
 - A board's width and the minimum pin may each be up to 100 feet, and a joint may have up to 1,000 tails. A ratio is from 0.001 to 1000, with at most three decimal places. Anything else gets 400, and is never rounded.
+- A sloped joint has both a thickness, from 1 to 384, and a slope, from 2 to 20 with at most three decimal places. One alone, or any other value, gets 400. That includes null.
+- The run is the thickness divided by the slope, to the nearest sixty-fourth with a half rounded up, and at least 1. The lines follow the run, so on thin wood they can be well off the slope that was asked for.
+- The ratio and rules 1 to 4 and 7 apply at a sloped joint's end, where a tail's least width is the minimum and two runs. At the baseline each side of a tail has moved inward by one run.
+- A sloped joint that's `as_asked` has the square joint's widths at the end, if those tails are all wide enough. If rounding left one too narrow, it's rounded the other way, and every piece is still within a sixty-fourth of the ratio's.
 - The ratio is an aim, and gives way to the minimums. With one tail, the ratio's pin is the two half-pins together.
 - Pins or tails that have to be widened are the least allowed. The joint's middle piece is a sixty-fourth more than that only where symmetry needs it.
 - A half-pin is always within a sixty-fourth of half of each full pin.
 - The wider tails and pins go in pairs at the two ends, with an odd one in the middle.
-- A saved layout keeps its widths, and is never worked out again, even if its board would now be refused or laid out differently. So one from before rule 7 may be a sixty-fourth off, and has to be marked from the left. To change one, save another and delete the first.
+- A saved layout keeps its widths, its run and its baseline, and is never worked out again, even if its board would now be refused or laid out differently. So one from before rule 7 may be a sixty-fourth off, and has to be marked from the left. To change one, save another and delete the first.
 - A project is just the name that layouts are saved under, matched exactly. Names of projects, layouts and clubs have 1 to 200 characters, can't be blank, and needn't be unique.
 - A member may keep 10,000 layouts and be in 100 clubs.
 - Saves have no rate limit. A reply that's kept for a retry takes room for a day, and doesn't count toward the member's quota.
 - Everyone's layouts are numbered from one counter, so the gaps between a member's own ids show how many the others have saved in all. They don't show whose, or what.
-- Only a saved layout has a marking sheet. It shows square marks across the board, since SPEC.md gives no slope. A board of over 7 in is drawn in strips to join. A mark that's too near its neighbor has no label, but is still in the sheet's table.
+- Only a saved layout has a marking sheet. Without a slope, it shows square marks across the board. A board of over 7 in is drawn in strips to join. A mark that's too near its neighbor has no label, but is still in the sheet's table.
+- A sloped layout's sheet shows the tail board's face at full size both ways, with the end above the baseline and the pins shaded. A line that crosses a join is on both strips, each as far as the join. The sheet states the thickness, the slope and the run, and that the drawing is also the pin board's end grain.
+- On that sheet the end's marks are labeled above and the baseline's below. From the left, each gets a label unless it's within 1/8 in of the last that did. The table has each piece's start, finish and width at both, in inches alone.
 - Every marking sheet has a "Sign out" button, on screen and never on paper. It ends that session alone, and shows the sign-in form for the same sheet, even if the layout is gone or the session had already ended. Another site can't press it.
 - A club's code is enough to join it, and joining shows the club all of one's layouts, including the earlier ones. There are no private layouts.
 - A club has one code at a time, which any number of people can use. It ends when the organizer makes another, and when anyone leaves or is removed, so that they can't come back unasked.
