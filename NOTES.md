@@ -18,7 +18,7 @@ None.
 
 ## Other rules
 - A board's width and the minimum pin may each be up to 100 feet, and a joint may have up to 1,000 tails. A ratio is from 0.001 to 1000, with at most three decimal places. Anything else gets 400, and is never rounded.
-- A sloped joint has both a thickness, from 1 to 384, and a slope, from 2 to 20 with at most three decimal places. One alone, or any other value, gets 400. That includes null.
+- A sloped joint has both a thickness, from 1 to 384, and a slope, from 2 to 20 with at most three decimal places. One alone, or any other value, gets 400. That includes null. A slope may be sent in quotes, as a ratio may.
 - The run is the thickness divided by the slope, to the nearest sixty-fourth with a half rounded up, and at least 1. The lines follow the run, so on thin wood they can be well off the slope that was asked for.
 - The ratio and rules 1 to 4 and 7 apply at a sloped joint's end, where a tail's least width is the minimum and two runs. At the baseline each side of a tail has moved inward by one run.
 - A sloped joint that's `as_asked` has the square joint's widths at the end, if those tails are all wide enough. If rounding left one too narrow, it's rounded the other way, and every piece is still within a sixty-fourth of the ratio's.

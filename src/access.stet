@@ -46,10 +46,12 @@ pub fn add_layout(
   board = joint.board
   row.required(tx.execute_one<Saved>("""
     insert into {Layouts.writable(member.owner())}
-      (project, name, width, tail_count, ratio, min_pin, fit, half_pins, tails, pins, marks)
+      (project, name, width, tail_count, ratio, min_pin, thickness, slope,
+        fit, half_pins, tails, pins, marks)
     values ({project}, {name}, {board.width}, {board.tail_count}, {board.ratio},
-      {board.min_pin}, {joint.fit}, {joint.half_pins}::int[], {joint.tails}::int[],
-      {joint.pins}::int[], {joint.marks}::int[])
+      {board.min_pin}, {board.thickness}, {board.slope},
+      {joint.fit}, {joint.half_pins}::int[], {joint.tails}::int[], {joint.pins}::int[],
+      {joint.marks}::int[])
     returning *
     """))
 }

@@ -104,5 +104,10 @@ pub Migrations is db.Schema {
             order by pin.place desc)
         """,
     ),
+    // A square layout has null in each of a sloped one's columns.
+    db.step(
+      "add_layout_slope",
+      "alter table layout add column thickness integer, add column slope numeric(5, 3)",
+    ),
   ]
 }

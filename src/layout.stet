@@ -1,7 +1,7 @@
 // Lays out a dovetail joint. Every length is a whole number of sixty-fourths of an inch.
 //
 // From the left edge, a joint is a half-pin, then tails with a full pin between each two, and then
-// another half-pin.
+// another half-pin. Those are measured at the board's end, where a sloped joint's tails are widest.
 part proofs/layout
 
 import json { Json }
@@ -14,9 +14,28 @@ const max_tails = 1000
 pub type Length = Int where 1 <= it <= max_length
 pub type TailCount = Int where 1 <= it <= max_tails
 pub type Ratio = Decimal(3) where 0.001 <= it <= 1000
+pub type Thickness = Int where 1 <= it <= 384
+pub type Slope = Decimal(3) where 2 <= it <= 20
 
-// What a member asks for. `ratio` is a tail's width divided by a full pin's.
-pub data Board is Json, Row { width: Length, tail_count: TailCount, ratio: Ratio, min_pin: Length }
+// What a member asks for. `ratio` is a tail's width divided by a full pin's. A sloped joint has the
+// pin board's `thickness`, which is how far the baseline is from the end, and a `slope` of 8 for
+// 1 in 8.
+pub data Board is Row {
+  width: Length,
+  tail_count: TailCount,
+  ratio: Ratio,
+  min_pin: Length,
+  thickness: Thickness? = none,
+  slope: Slope? = none,
+} where (thickness is none) == (slope is none), "needs both thickness and slope, or neither"
+
+pub Board is Json { null_is_none = false }
+
+// How far each side of a tail moves inward between the end and the baseline. It's 0 if it's square.
+fn Board.run(self) -> Int {
+  (thickness, slope) = (@thickness else return 0, @slope else return 0)
+  max((2000 * thickness + slope.units) / (2 * slope.units), 1)
+}
 
 // The rules of SPEC.md and the smallest sizes of NOTES.md, for any widths that someone might
 // propose.
@@ -28,7 +47,7 @@ pub spec fn meets_rules(board: Board, half_pins: [Int], tails: [Int], pins: [Int
     and half_pins[0] == half_pins[1]
     and 2 * half_pins[0] >= board.min_pin
     and every tail in tails {
-      tail >= board.min_pin and every other in tails { tail - other <= 1 }
+      tail - 2 * board.run() >= board.min_pin and every other in tails { tail - other <= 1 }
     }
     and every pin in pins {
       pin >= board.min_pin and every other in pins { pin - other <= 1 }
@@ -83,7 +102,12 @@ spec fn keeps_ratio(joint: Layout) -> Bool {
 pub data TooNarrow { needed: Int }
 
 // The narrowest board that has room for every piece at its smallest.
-fn Board.needed_width(self) -> Int { (2 * @tail_count - 1) * @min_pin + 2 * @least_half_pin() }
+fn Board.needed_width(self) -> Int {
+  @tail_count * @least_tail() + (@tail_count - 1) * @min_pin + 2 * @least_half_pin()
+}
+
+// A tail still has to be the minimum at the baseline.
+fn Board.least_tail(self) -> Int { @min_pin + 2 * @run() }
 
 fn Board.least_half_pin(self) -> Length { (@min_pin + 1) / 2 }
 
@@ -111,13 +135,15 @@ pub fn lay_out(board: Board) -> Layout {
 
   // It gives way exactly when the exact width of a pin, or of a tail, is too small.
   spec pins_too_small = board.width * 1000 < board.min_pin * parts(board)
-  spec tails_too_small = board.width * board.ratio.units < board.min_pin * parts(board)
+  spec least_tail = board.min_pin + 2 * board.run()
+  spec tails_too_small = board.width * board.ratio.units < least_tail * parts(board)
   claim if succeeds { (result.fit == :pins_widened) == pins_too_small }
   claim if succeeds { (result.fit == :tails_widened) == tails_too_small }
 
   // Pins are widened no further than the minimum, and half-pins than half of it, rounded up. Nor
-  // are tails. A symmetrical joint's other pieces come in pairs, so its middle one has to be odd
-  // or even as the board is. That's a tail if there's an odd number of them, and otherwise a pin.
+  // are tails than their least. A symmetrical joint's other pieces come in pairs, so its middle one
+  // has to be odd or even as the board is. That's a tail if there's an odd number of them, and
+  // otherwise a pin.
   spec odd_one = (board.width - board.min_pin) % 2
   claim if succeeds and result.fit == :pins_widened {
     result.half_pins[0] == board.min_pin.ceil_div(2) and every i, pin in result.pins {
@@ -127,7 +153,7 @@ pub fn lay_out(board: Board) -> Layout {
 
   claim if succeeds and result.fit == :tails_widened {
     every i, tail in result.tails {
-      tail == board.min_pin + if 2 * i + 1 == board.tail_count { odd_one } else { 0 }
+      tail == least_tail + if 2 * i + 1 == board.tail_count { odd_one } else { 0 }
     }
   }
 
@@ -164,14 +190,14 @@ pub proof fn refused_only_if_impossible(board: Board, half_pins: [Int], tails: [
   require meets_rules(board, half_pins, tails, pins)
   claim board.width >= board.needed_width()
 
-  sum_bounds(tails, tail => tail, board.min_pin, tails[0] + 1)
+  sum_bounds(tails, tail => tail, board.least_tail(), tails[0] + 1)
   if pins.size > 0 { sum_bounds(pins, pin => pin, board.min_pin, pins[0] + 1) }
 }
 
 fn Board.fit(self) -> Fit {
   parts = @tail_count * (@ratio.units + 1000)
   if @width * 1000 < @min_pin * parts { return :pins_widened }
-  if @width * @ratio.units < @min_pin * parts { :tails_widened } else { :as_asked }
+  if @width * @ratio.units < @least_tail() * parts { :tails_widened } else { :as_asked }
 }
 
 // The width of one half-pin, of all the tails together, and of all the full pins together.
@@ -181,7 +207,7 @@ fn Board.shares(self) -> Shares {
   require @width >= @needed_width()
   claim 2 * result.half_pin + result.tails + result.pins == @width
   claim 2 * result.half_pin >= @min_pin
-  claim result.tails >= @tail_count * @min_pin
+  claim result.tails >= @tail_count * @least_tail()
   claim result.pins >= (@tail_count - 1) * @min_pin
   claim if @tail_count == 1 { result.pins == 0 }
   claim if @tail_count % 2 == 0 { result.tails % 2 == 0 } else { result.pins % 2 == 0 }
@@ -194,7 +220,7 @@ fn Board.shares(self) -> Shares {
   }
 
   claim if @fit() == :tails_widened {
-    result.tails == @tail_count * @min_pin + if @tail_count % 2 == 1 { odd_one } else { 0 }
+    result.tails == @tail_count * @least_tail() + if @tail_count % 2 == 1 { odd_one } else { 0 }
   }
 
   claim result.pins >= (@tail_count - 1) * (2 * result.half_pin - 2)
@@ -212,15 +238,15 @@ fn Board.shares(self) -> Shares {
   // The two half-pins make one pin, so there's a pin for each tail. What widened tails take comes
   // out of all the pins alike, and not just the full ones.
   by_ratio = @width * 1000 / (@ratio.units + 1000)
-  least = @tail_count * @min_pin
-  all_pins = max(min(by_ratio, @width - least), least)
+  least = @tail_count * @least_tail()
+  all_pins = max(min(by_ratio, @width - least), @tail_count * @min_pin)
   (pin, spare) = (all_pins / @tail_count, all_pins % @tail_count)
 
   // Half of an odd pin is rounded up, which takes a spare sixty-fourth if there is one, and
   // otherwise one from the tails.
   (half_pin, pins) = ((pin + 1) / 2, (@tail_count - 1) * pin + max(spare - pin % 2, 0))
 
-  // The pins give way if that's what it takes to leave every tail the minimum.
+  // The pins give way if that's what it takes to leave every tail its least.
   fitted_half_pin = min(half_pin, @least_half_pin() + (@width - @needed_width()) / 2)
   inside = @width - 2 * fitted_half_pin
   fitted_pins = min(pins, inside - least)
@@ -245,7 +271,7 @@ fn Board.shares(self) -> Shares {
   prove if kept { pin >= @min_pin and @width - all_pins >= least }
   prove if kept { pin * parts(self) <= pin_share <= (pin + 1) * parts(self) }
 
-  // The pins only give way here if a tail's exact width is the minimum, and a pin's is whole.
+  // The pins only give way here if a tail's exact width is its least, and a pin's is whole.
   spec gave_way = fitted_half_pin != half_pin or fitted_pins != pins
   prove if kept and gave_way { spare == 0 and pin % 2 == 1 and @width - all_pins == least }
 

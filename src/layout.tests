@@ -144,3 +144,54 @@ test "from the narrowest board up, each joint can be cut and reads the same from
     }
   }
 }
+
+// ## Sloped joints
+
+fn Board.sloped(self, thickness: Thickness, slope: Slope) -> Board {
+  Board { ..self, thickness, slope }
+}
+
+test "a sloped board is refused until its tails have room to narrow" {
+  expect lay_out(board(191, 4, 1, 16)).fit == :as_asked
+  expect lay_out(board(191, 4, 1, 16).sloped(48, 6)) fails TooNarrow { needed: 192 }
+
+  for (ratio, fit) in [(Ratio(1), Fit.tails_widened), (3, :pins_widened)] {
+    joint = lay_out(board(192, 4, ratio, 16).sloped(48, 6))
+    expect joint.fit == fit and joint.half_pins == [8, 8]
+    expect joint.tails == [32, 32, 32, 32] and joint.pins == [16, 16, 16]
+  }
+}
+
+test "tails that the slope would make too narrow are widened to their least" {
+  joint = lay_out(board(241, 3, 1, 16).sloped(64, 4))
+  expect joint.fit == :tails_widened
+  expect joint.half_pins == [16, 16] and joint.tails == [48, 49, 48] and joint.pins == [32, 32]
+
+  just_enough = lay_out(board(64, 1, 1, 16).sloped(48, 6))
+  expect just_enough.fit == :as_asked and just_enough.marks == [16, 48]
+  thicker = lay_out(board(64, 1, 1, 16).sloped(54, 6))
+  expect thicker.fit == :tails_widened and thicker.marks == [15, 49]
+}
+
+test "a square joint's tail that was rounded below the least is rounded the other way" {
+  expect lay_out(board(49, 1, 2.5, 5)).tails == [35]
+  expect lay_out(board(49, 1, 2.5, 5).sloped(30, 2)).tails == [35]
+
+  expect lay_out(board(45, 1, 2, 4)).tails == [29]
+  joint = lay_out(board(45, 1, 2, 4).sloped(26, 2))
+  expect joint.fit == :as_asked and joint.tails == [31] and joint.half_pins == [7, 7]
+}
+
+test "a sloped joint that's as asked has the square one's widths, if those tails are wide enough" {
+  (tail_count, min_pin, run) = (each(1..=6), each(1..=4), each(1..=3))
+  for width in 1..=160 {
+    for ratio in [Ratio(0.5), 1, 1.1, 1.5, 2, 2.5, 3, 7] {
+      square_board = board(width, tail_count, ratio, min_pin)
+      joint = lay_out(square_board.sloped(8 * run, 8)) catch _ { continue }
+      square = lay_out(square_board)
+      if joint.fit == :as_asked and square.tails.all(tail => tail >= min_pin + 2 * run) {
+        expect joint.marks == square.marks
+      }
+    }
+  }
+}

@@ -38,6 +38,10 @@ fn lay_out_or_refuse(board: Board) -> Layout {
 }
 
 fn reason(board: Board, needed: Int) -> error.Sentence {
+  if board.slope is not none {
+    return "The slope narrows the tails, which still need the minimum of {board.min_pin}/64 in at the baseline. That takes a board of at least {needed}/64 in, and this one is {board.width}/64 in. Use a smaller pin, or a slope that's nearer to square."
+  }
+
   if board.tail_count == 1 {
     return "A tail needs the minimum of {board.min_pin}/64 in too, and each half-pin half of it. That takes a board of at least {needed}/64 in, and this one is {board.width}/64 in. Use a smaller pin."
   }

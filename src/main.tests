@@ -115,6 +115,52 @@ test "a number that's out of range, or finer than its unit, is refused and not r
   })
 }
 
+fn sloped(board: Str, thickness: Str, slope: Str) -> Text {
+  board.replace("}", ",\"thickness\":{thickness},\"slope\":{slope}}")
+}
+
+test "a thickness and a slope come together, and each has its limits" {
+  with_server(() => {
+    ann = sign_up("ann")
+    for alone in [`,"thickness":48}`, `,"slope":8}`] {
+      board = drawer.replace("}", alone)
+      for reply in [ann.post("/calculate", board), save(ann, "Desk", "Drawer", board)] {
+        expect reply.status() == 400 and reply.text_at("error").contains("both thickness and slope")
+      }
+    }
+
+    for bad in ["0", "-48", "385", "47.5", "null", `"48"`] {
+      reply = ann.post("/calculate", sloped(drawer, bad, "8"))
+      expect reply.status() == 400 and reply.text_at("field") == "thickness"
+    }
+
+    for bad in ["0", "1.999", "20.001", "6.0005", "null", `"steep"`] {
+      reply = ann.post("/calculate", sloped(drawer, "48", bad))
+      expect reply.status() == 400 and reply.text_at("field") == "slope"
+    }
+
+    expect ann.post("/calculate", sloped(drawer, "null", "null")).status() == 400
+    expect ann.post("/calculate", sloped(drawer, "1", "2")).status() == 200
+    expect ann.post("/calculate", sloped(drawer, "384", "20")).status() == 200
+  })
+}
+
+test "a board that's too narrow for its slope is refused with the reason, and isn't saved" {
+  with_server(() => {
+    ann = sign_up("ann")
+    square = `{"width":191,"tail_count":4,"ratio":1,"min_pin":16}`
+    board = sloped(square, "48", "6")
+    for reply in [ann.post("/calculate", board), save(ann, "Desk", "Drawer", board)] {
+      expect reply.status() == 422 and reply.text_at("code") == "too_narrow"
+      expect reply.text_at("error")
+        == "The slope narrows the tails, which still need the minimum of 16/64 in at the baseline. That takes a board of at least 192/64 in, and this one is 191/64 in. Use a smaller pin, or a slope that's nearer to square."
+    }
+
+    expect test_db.rows("select id from layout").is_empty()
+    expect ann.post("/calculate", square).text_at("fit") == "as_asked"
+  })
+}
+
 // ## Saving
 
 fn save(member: TestClient, project: Str, name: Str, board: Str = drawer) -> Reply {
@@ -131,6 +177,7 @@ test "a saved layout reopens as it was calculated, even after a crash" {
       `{"width":373,"tail_count":5,"ratio":1.618,"min_pin":8}`,
       `{"width":384,"tail_count":4,"ratio":1000,"min_pin":16}`,
       `{"width":76800,"tail_count":1,"ratio":0.001,"min_pin":38400}`,
+      `{"width":76800,"tail_count":3,"ratio":2,"min_pin":8,"thickness":384,"slope":19.999}`,
     ]
 
     replies = boards.map(board => save(ann, "Tool chest", "Sides", board))
@@ -1021,7 +1068,9 @@ fn set_up_club(name: Str) -> Customer {
   code = new_code(organizer, club)
   for person in [member, spare] { _ = join(person, code) }
   for person in [organizer, member] {
-    for part in ["sides", "drawer"] { _ = save(person, "{name}'s chest {part}", "{name}'s {part}") }
+    for (part, board) in [("sides", copy drawer), ("drawer", sloped(drawer, "48", "8"))] {
+      _ = save(person, "{name}'s chest {part}", "{name}'s {part}", board)
+    }
   }
 
   Customer {
