@@ -47,11 +47,11 @@ pub fn add_layout(
   row.required(tx.execute_one<Saved>("""
     insert into {Layouts.writable(member.owner())}
       (project, name, width, tail_count, ratio, min_pin, thickness, slope,
-        fit, half_pins, tails, pins, marks)
+        fit, half_pins, tails, pins, marks, run, baseline)
     values ({project}, {name}, {board.width}, {board.tail_count}, {board.ratio},
       {board.min_pin}, {board.thickness}, {board.slope},
       {joint.fit}, {joint.half_pins}::int[], {joint.tails}::int[], {joint.pins}::int[],
-      {joint.marks}::int[])
+      {joint.marks}::int[], {joint.run}, {joint.baseline})
     returning *
     """))
 }

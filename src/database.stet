@@ -109,5 +109,9 @@ pub Migrations is db.Schema {
       "add_layout_slope",
       "alter table layout add column thickness integer, add column slope numeric(5, 3)",
     ),
+    db.step(
+      "add_layout_baseline",
+      "alter table layout add column run integer, add column baseline jsonb",
+    ),
   ]
 }

@@ -60,10 +60,19 @@ pub type Fit = as_asked | pins_widened | tails_widened
 pub Fit is Json, Row
 
 // Each list runs from left to right. `pins` has the full pins, and `marks` has the distance from
-// the left edge to each side of each tail.
+// the left edge to each side of each tail. Only a sloped joint has a `run` and a `baseline`.
 pub data Layout is Json, Row {
   board: Board,
   fit: Fit,
+  half_pins: List<Length>,
+  tails: List<Length>,
+  pins: List<Length>,
+  marks: List<Length>,
+  run: Int? = none,
+  baseline: json.AsText<Baseline>? = none,
+}
+
+pub data Baseline is Json {
   half_pins: List<Length>,
   tails: List<Length>,
   pins: List<Length>,
@@ -175,13 +184,29 @@ pub fn lay_out(board: Board) -> Layout {
   }
 
   marks = marks_between(shares.half_pin, tails, pins)
-  Layout {
+  end = Layout {
     board,
     fit: board.fit(),
     half_pins: [shares.half_pin, shares.half_pin],
     tails,
     pins,
     marks,
+  }
+
+  if board.slope is none { return end }
+  baseline = baseline_of(end, board.run())
+  Layout { ..end, run: board.run(), baseline: json.AsText(baseline) }
+}
+
+// Each side of a tail gives one run to the pin beside it.
+fn baseline_of(end: Layout, run: Int) -> Baseline {
+  Baseline {
+    half_pins: end.half_pins.map(half => Length(half + run)),
+    tails: end.tails.map(tail => Length(tail - 2 * run)),
+    pins: end.pins.map(pin => Length(pin + 2 * run)),
+    marks: List.filled_by(end.marks.size, at => {
+      Length(end.marks[at] + if at % 2 == 0 { run } else { -run })
+    }),
   }
 }
 

@@ -151,6 +151,37 @@ fn Board.sloped(self, thickness: Thickness, slope: Slope) -> Board {
   Board { ..self, thickness, slope }
 }
 
+fn Layout.at_baseline(self) -> Baseline { (@baseline else panic("it's square")).value }
+
+test "at the baseline, each side of a tail has moved inward by the run" {
+  joint = lay_out(board(384, 4, 3, 8).sloped(48, 8))
+  expect joint.fit == :as_asked and joint.run == 6
+  expect joint.half_pins == [12, 12] and joint.tails == [72, 72, 72, 72]
+  expect joint.pins == [24, 24, 24]
+  expect joint.at_baseline() == Baseline {
+    half_pins: [18, 18],
+    tails: [60, 60, 60, 60],
+    pins: [36, 36, 36],
+    marks: [18, 78, 114, 174, 210, 270, 306, 366],
+  }
+}
+
+test "the run is rounded to the nearest, with a half going up, and is at least 1" {
+  for (thickness, slope, run) in [
+    (Thickness(32), Slope(6), 5),
+    (44, 8, 6),
+    (44, 8.001, 5),
+    (48, 7, 7),
+    (48, 6.5, 7),
+    (4, 20, 1),
+    (1, 2, 1),
+  ] {
+    expect lay_out(board(384, 4, 3, 8).sloped(thickness, slope)).run == run
+  }
+
+  expect lay_out(board(387, 1, 3, 1).sloped(384, 2)).run == 192
+}
+
 test "a sloped board is refused until its tails have room to narrow" {
   expect lay_out(board(191, 4, 1, 16)).fit == :as_asked
   expect lay_out(board(191, 4, 1, 16).sloped(48, 6)) fails TooNarrow { needed: 192 }
@@ -159,18 +190,29 @@ test "a sloped board is refused until its tails have room to narrow" {
     joint = lay_out(board(192, 4, ratio, 16).sloped(48, 6))
     expect joint.fit == fit and joint.half_pins == [8, 8]
     expect joint.tails == [32, 32, 32, 32] and joint.pins == [16, 16, 16]
+
+    baseline = joint.at_baseline()
+    expect joint.run == 8 and baseline.half_pins == [16, 16]
+    expect baseline.tails == [16, 16, 16, 16] and baseline.pins == [32, 32, 32]
   }
 }
 
 test "tails that the slope would make too narrow are widened to their least" {
   joint = lay_out(board(241, 3, 1, 16).sloped(64, 4))
-  expect joint.fit == :tails_widened
+  expect joint.fit == :tails_widened and joint.run == 16
   expect joint.half_pins == [16, 16] and joint.tails == [48, 49, 48] and joint.pins == [32, 32]
+  expect joint.at_baseline() == Baseline {
+    half_pins: [32, 32],
+    tails: [16, 17, 16],
+    pins: [64, 64],
+    marks: [32, 48, 112, 129, 193, 209],
+  }
 
   just_enough = lay_out(board(64, 1, 1, 16).sloped(48, 6))
   expect just_enough.fit == :as_asked and just_enough.marks == [16, 48]
   thicker = lay_out(board(64, 1, 1, 16).sloped(54, 6))
   expect thicker.fit == :tails_widened and thicker.marks == [15, 49]
+  expect just_enough.at_baseline().marks == [24, 40] and thicker.at_baseline().marks == [24, 40]
 }
 
 test "a square joint's tail that was rounded below the least is rounded the other way" {

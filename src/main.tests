@@ -119,6 +119,21 @@ fn sloped(board: Str, thickness: Str, slope: Str) -> Text {
   board.replace("}", ",\"thickness\":{thickness},\"slope\":{slope}}")
 }
 
+test "a sloped board gets its run and its baseline, and a square one no new fields" {
+  with_server(() => {
+    ann = sign_up("ann")
+    square = `{"board":{"width":384,"tail_count":4,"ratio":3.000,"min_pin":8},"fit":"as_asked","half_pins":[12,12],"tails":[72,72,72,72],"pins":[24,24,24],"marks":[12,84,108,180,204,276,300,372]}`
+    expect ann.post("/calculate", drawer).body == square
+    expect ann.post("/calculate", sloped(drawer, "48", "8")).body
+      == square
+        .replace(`"min_pin":8`, `"min_pin":8,"thickness":48,"slope":8.000`)
+        .replace(
+          "372]",
+          `372],"run":6,"baseline":{"half_pins":[18,18],"tails":[60,60,60,60],"pins":[36,36,36],"marks":[18,78,114,174,210,270,306,366]}`,
+        )
+  })
+}
+
 test "a thickness and a slope come together, and each has its limits" {
   with_server(() => {
     ann = sign_up("ann")
@@ -364,6 +379,13 @@ const thin_and_lopsided_rows: [Sql] = [
     """,
 ]
 
+// This gives a member whose row was inserted the same password as Bo.
+fn log_in_as_inserted(name: Str) -> TestClient {
+  _ = sign_up("bo")
+  expect refusal_of("update st_member set stamp = (select max(stamp) from st_member)") is none
+  log_in(name)
+}
+
 // The last column of a sheet's table.
 fn printed_widths(sheet: Reply) -> Text {
   rows = sheet.body.split_text("</td></tr>").list()
@@ -372,10 +394,7 @@ fn printed_widths(sheet: Reply) -> Text {
 
 test "layouts that would now be refused or laid out differently reopen, list and print as they were" {
   test_db.run(main, database.Migrations.steps[..14], inserts: thin_and_lopsided_rows, () => {
-    // This gives Ann the same password as Bo.
-    _ = sign_up("bo")
-    expect refusal_of("update st_member set stamp = (select max(stamp) from st_member)") is none
-    ann = log_in("ann")
+    ann = log_in_as_inserted("ann")
     expect column(ann.get("/layouts"), "name") == ["Lopsided", "Thin"]
 
     thin = ann.get("/layouts/1")
@@ -387,6 +406,32 @@ test "layouts that would now be refused or laid out differently reopen, list and
     expect ann.get("/layouts/2").json_at("layout.pins") == "[22,22,21,22]"
     expect printed_widths(ann.get("/layouts/2/sheet")) == "11 55 22 54 22 55 21 54 22 55 11"
     expect ann.delete("/layouts/2").status() == 204
+  })
+}
+
+const square_rows: [Sql] = [
+  "insert into st_member (id, name, login_name, stamp) values ('ann', 'ann', 'ann', '')",
+  """
+    insert into layout
+      (member_id, project, name, width, tail_count, ratio, min_pin, fit, half_pins, tails, pins, marks)
+    values ('ann', 'Desk', 'Drawer', 384, 4, 3, 8, 'as_asked', array[12, 12], array_fill(72, array[4]),
+      array_fill(24, array[3]), array[12, 84, 108, 180, 204, 276, 300, 372])
+    """,
+]
+
+test "a layout from before there were slopes lists, reopens and prints as it did" {
+  test_db.run(main, database.Migrations.steps[..16], inserts: square_rows, () => {
+    ann = log_in_as_inserted("ann")
+    for prefix in ["", start_club(ann, "Guild")[..]] {
+      expect ann.get("{prefix}/layouts").json_at("items.0.board")
+        == `{"width":384,"tail_count":4,"ratio":3.000,"min_pin":8}`
+      expect ann.get("{prefix}/layouts/1").json_at("layout") == ann.post("/calculate", drawer).body
+
+      page = ann.get("{prefix}/layouts/1/sheet")
+      expect printed_widths(page) == "12 72 24 72 24 72 24 72 12"
+      expect printout.drawings_of(page.body)[1].uprights("mark").size == 8
+      expect ["thickness", "slope", "Baseline"].all(word => not page.body.contains(word))
+    }
   })
 }
 
@@ -724,6 +769,26 @@ test "a club's members can see and print each other's layouts, but not delete th
 
     expect cy.get("{club}/layouts").status() == 404
       and cy.get("{club}/layouts/{id}").status() == 404
+  })
+}
+
+test "a sloped layout is listed with its slope, and a club's members see it as it was saved" {
+  with_server(() => {
+    (ann, bob) = (sign_up("ann"), sign_up("bob"))
+    club = start_club(ann, "Guild")
+    _ = join(bob, new_code(ann, club))
+    saved = save(ann, "Chest", "Sides", sloped(drawer.replace("384", "640"), "96", "6"))
+    expect saved.int_at("layout.run") == 16 and saved.int_at("layout.baseline.marks.5") == 444
+
+    kill()
+    start([])
+    for listed in [ann.get("/layouts"), bob.get("{club}/layouts")] {
+      expect listed.json_at("items.0.board")
+        == `{"width":640,"tail_count":4,"ratio":3.000,"min_pin":8,"thickness":96,"slope":6.000}`
+    }
+
+    path = "/layouts/{saved.int_at("id")}"
+    expect ann.get(path).body == saved.body and bob.get("{club}{path}").body == saved.body
   })
 }
 
