@@ -113,5 +113,34 @@ pub Migrations is db.Schema {
       "add_layout_baseline",
       "alter table layout add column run integer, add column baseline jsonb",
     ),
+    db_rules.on_insert(
+      "new_layout_is_sloped_or_square",
+      "layout",
+      "num_nulls(new.thickness, new.slope, new.run, new.baseline) in (0, 4)",
+    ),
+    db_rules.on_insert(
+      "new_baseline_can_be_chopped",
+      "layout",
+      "new.run is null or (new.run >= 1 and new.min_pin + 2 * new.run <= all(new.tails))",
+    ),
+    // With the rules about the end, this makes the baseline add up and read the same from either
+    // edge.
+    db_rules.on_insert(
+      "new_baseline_follows_the_end",
+      "layout",
+      """
+        new.run is null or new.baseline = jsonb_build_object(
+          'half_pins', array[new.half_pins[1] + new.run, new.half_pins[2] + new.run],
+          'tails', array(
+            select tail.width - 2 * new.run
+            from unnest(new.tails) with ordinality tail (width, place) order by tail.place),
+          'pins', array(
+            select pin.width + 2 * new.run
+            from unnest(new.pins) with ordinality pin (width, place) order by pin.place),
+          'marks', array(
+            select mark.x + case when mark.place % 2 = 1 then new.run else -new.run end
+            from unnest(new.marks) with ordinality mark (x, place) order by mark.place))
+        """,
+    ),
   ]
 }

@@ -317,12 +317,69 @@ test "the database refuses a layout that breaks any one rule" {
   })
 }
 
+// Adds a row for that board whose tails are 9, 10 and 9 at the end, with a slope of 1 in 8.
+fn refusal_of_sloped_row(thickness: Int?, run: Int?, baseline: Text?) -> Text? {
+  refusal_of("""
+    insert into layout
+      (member_id, project, name, width, tail_count, ratio, min_pin, fit, half_pins, tails, pins, marks,
+        thickness, slope, run, baseline)
+    select id, 'Desk', 'Drawer', 40, 3, 2, 4, 'as_asked', array[2, 2], array[9, 10, 9], array[4, 4],
+      array[2, 11, 15, 25, 29, 38], {thickness}::int, 8, {run}::int, {baseline}::text::jsonb
+    from st_member
+    """)
+}
+
+const baseline_for_run_of_2: Text =
+  `{"half_pins":[4,4],"tails":[5,6,5],"pins":[8,8],"marks":[4,9,17,23,31,36]}`
+
+test "the database refuses a sloped layout that breaks any one rule" {
+  with_server(() => {
+    _ = sign_up("ann")
+    good = baseline_for_run_of_2
+    too_thin = `{"half_pins":[5,5],"tails":[3,4,3],"pins":[10,10],"marks":[5,8,18,22,32,35]}`
+    square = `{"half_pins":[2,2],"tails":[9,10,9],"pins":[4,4],"marks":[2,11,15,25,29,38]}`
+    for (refusal, rule) in [
+      (refusal_of_sloped_row(none, 2, good), "new_layout_is_sloped_or_square"),
+      (refusal_of_sloped_row(16, none, good), "new_layout_is_sloped_or_square"),
+      (refusal_of_sloped_row(none, none, none), "new_layout_is_sloped_or_square"),
+      (refusal_of_sloped_row(24, 3, too_thin), "new_baseline_can_be_chopped"),
+      (refusal_of_sloped_row(1, 0, square), "new_baseline_can_be_chopped"),
+      (refusal_of_sloped_row(8, 1, good), "new_baseline_follows_the_end"),
+    ] {
+      expect (refusal else "saved").contains(rule)
+    }
+
+    for (from, to) in [("4,4", "4,5"), ("5,6,5", "6,5,5"), ("8,8", "8"), ("23", "24"), ("ma", "")] {
+      expect (refusal_of_sloped_row(16, 2, good.replace(from, to)) else "saved").contains(
+        "new_baseline_follows_the_end"
+      )
+    }
+
+    expect refusal_of_sloped_row(16, 2, none) is not none
+    expect refusal_of_sloped_row(16, 2, good) is none
+    expect test_db.rows("select id from layout").size == 1
+  })
+}
+
+test "a saved run and baseline are never worked out again" {
+  with_server(() => {
+    ann = sign_up("ann")
+
+    // Today this thickness would have a run of 6, and the board would be refused.
+    expect refusal_of_sloped_row(48, 2, baseline_for_run_of_2) is none
+    reopened = ann.get("/layouts/1")
+    expect reopened.int_at("layout.run") == 2
+    expect reopened.json_at("layout.baseline") == baseline_for_run_of_2
+  })
+}
+
 test "the database refuses to change a saved layout, even to another that meets the rules" {
   with_server(() => {
     (ann, _) = (sign_up("ann"), sign_up("bo"))
     saved = save(ann, "Tool chest", "Sides")
     for refusal in [
       refusal_of("update layout set name = 'Ends'"),
+      refusal_of("update layout set thickness = 48, slope = 8"),
       refusal_of("update layout set member_id = (select id from st_member where name = 'bo')"),
       refusal_of("""
         update layout set half_pins = array[16, 16], tails = array[70, 70, 70, 70],
@@ -463,6 +520,20 @@ test "the most crowded boards are saved, and reopen as they were calculated" {
       for width in 8 * tail_count - 1..=8 * tail_count + 13 {
         for ratio in [layout.Ratio(0.001), 1, 1000] {
           check_saves_as_calculated(ann, layout.Board { width, tail_count, ratio, min_pin: 4 })
+        }
+      }
+    }
+  })
+}
+
+test "the most crowded sloped boards are saved, and reopen as they were calculated" {
+  with_server(() => {
+    ann = sign_up("ann")
+    for tail_count in 1..=3 {
+      for width in 14 * tail_count - 1..=14 * tail_count + 7 {
+        for ratio in [layout.Ratio(0.001), 2.5, 1000] {
+          board = layout.Board { width, tail_count, ratio, min_pin: 4, thickness: 24, slope: 8 }
+          check_saves_as_calculated(ann, board)
         }
       }
     }
