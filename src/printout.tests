@@ -92,7 +92,8 @@ table known_attributes(element: Str) -> Str? {
   "figure" or "figcaption"          => ""
   "form"                            => "class method action"
   "button"                          => ""
-  "table" or "thead" or "tbody" or "tr" or "th" or "td" => ""
+  "table" or "thead" or "tbody" or "tr" or "td" => ""
+  "th"                              => "colspan"
   "svg"                             => "width height viewBox"
   "line"                            => "class x1 y1 x2 y2"
   "rect"                            => "class x y width height"
@@ -180,6 +181,30 @@ fn Style.margins(self, selector: Str) -> [F64; 4] {
   [given[0], right, given.get(2) else given[0], given.get(3) else right]
 }
 
+// A generous width for text in ems, from DejaVu Sans, which is about the widest that a system uses.
+pub fn ems_of(text: Str, is_bold: Bool = false) -> F64 {
+  narrow = text.bytes.count(byte => " /()-filt".has(byte))
+  (0.4 * F64(narrow) + 0.66 * F64(text.size - narrow)) * if is_bold { 1.15 } else { 1.0 }
+}
+
+// How wide the table is if no cell wraps. A heading over several columns is left out, and may wrap.
+fn table_width(sheet: Str, style: Style) -> F64 {
+  em = inches_of(style.get("body", "font").cut('/').0)
+  [_, right, _, left] = style.get("th, td", "padding").words().map(it => inches_of(it))
+    else fail Misprint.not_understood("th, td padding")
+
+  var columns = Map<Int, F64>(), column = 0
+  for tag in tags_of(sheet) {
+    if tag.name == "tr" { column = 0 }
+    if not ["th", "td"].has(tag.name) or tag.attributes.has("colspan") { continue }
+    edit widest = columns.get_or_insert(column, 0.0)
+    widest = max(widest, left + em * ems_of(tag.text_after, is_bold: tag.name == "th") + right)
+    column += 1
+  }
+
+  columns.values().sum()
+}
+
 pub table Paper | width: F64 | height: F64 {
   letter        | 8.5        | 11.0
   a4            | 8.267      | 11.692
@@ -189,8 +214,8 @@ pub table Paper | width: F64 | height: F64 {
 const least_margin = 0.25
 const caption_height = 1.0
 
-// Fails unless each drawing fits whole on upright paper, and its lines can be seen. A browser
-// shrinks the whole print if any of it is too wide.
+// Fails unless the table and each drawing fit whole on upright paper, and the lines can be seen. A
+// browser shrinks the whole print if any of it is too wide.
 pub fn check_prints_whole(sheet: Str, paper: Paper) {
   check_elements(sheet)
   style = style_of(sheet)
@@ -213,6 +238,7 @@ pub fn check_prints_whole(sheet: Str, paper: Paper) {
     paper.width - page[1] - page[3] - body[1] - body[3],
     inches_of(style.get("body", "max-width")),
   )
+  if table_width(sheet, style) > body_width { fail Misprint.too_wide }
   room_across = body_width - figure[1] - figure[3]
   room_down = paper.height - page[0] - page[2] - figure[0] - figure[2] - caption_height
 

@@ -3,7 +3,7 @@
 import decimal
 import markup
 import ./inches { sixty_fourths_per_inch }
-import ./layout { Layout }
+import ./layout { Layout, Slope, Thickness }
 import ./sign_in_page
 
 const style: Html = embed "style.html"
@@ -21,8 +21,14 @@ const label_size = 8
 
 pub fn page(project: Str, name: Str, joint: Layout) -> Html {
   board = joint.board
-  pieces = pieces_of(joint)
+  pieces = pieces_of(joint.marks, board.width)
   strips = List.filled_by(strip_count(joint), at => strip(joint, pieces, at))
+  (slope_note, widths): (Html, Html) = if sloping_of(joint) is some(sloping) {
+    (sloping.note(), sloped_table(pieces, pieces_of(sloping.baseline_marks, board.width)))
+  } else {
+    ("", table_of(pieces))
+  }
+
   """
     <!doctype html>
     <html lang="en">
@@ -34,10 +40,10 @@ pub fn page(project: Str, name: Str, joint: Layout) -> Html {
     <p>A board of {inches.text(board.width)} in with {board.tail_count.with_noun("tail", "tails")}.
     The ratio asked for is {board.ratio.text().without_trailing_zeros()}:1, and the smallest pin {inches.text(board.min_pin)} in.
     Pins are shaded, and are the waste on the tail board. Marks are in inches from the left edge.</p>
-    {warning(joint)}
+    {slope_note}{warning(joint)}
     {scale_check()}
     {strips}
-    {table_of(pieces)}
+    {widths}
     </html>
     """
 }
@@ -50,6 +56,26 @@ fn warning(joint: Layout) -> Html {
   }
 }
 
+// What a sloped layout has that a square one doesn't, as it was saved.
+data Sloping { thickness: Thickness, slope: Slope, run: Int, baseline_marks: List<layout.Length> }
+
+fn sloping_of(joint: Layout) -> Sloping? {
+  some(Sloping {
+    thickness: try joint.board.thickness,
+    slope: try joint.board.slope,
+    run: try joint.run,
+    baseline_marks: (try joint.baseline).value.marks,
+  })
+}
+
+fn Sloping.note(self) -> Html {
+  """
+    <p>The pin board's thickness is {inches.text(@thickness)} in, so the baseline is that far from the end.
+    The slope asked for is 1 in {@slope.text().without_trailing_zeros()}, which gives each side of a tail a run of {inches.text(@run)} in.
+    The drawing is the tail board's face. It is also the pin board's end grain, where the tails are the waste and the pins are narrow on the outside face.</p>
+    """
+}
+
 // ## Pieces
 
 table Kind | title: Str | class: Str {
@@ -60,27 +86,44 @@ table Kind | title: Str | class: Str {
 
 data Piece { kind: Kind, from: Size, to: Size }
 
-fn pieces_of(joint: Layout) -> List<Piece> {
-  last = joint.marks.size
+fn pieces_of(marks: [layout.Length], board_width: Size) -> List<Piece> {
+  last = marks.size
   List.filled_by(last + 1, at => Piece {
     kind: if at == 0 or at == last { :half_pin } else if at % 2 == 1 { :tail } else { :pin },
-    from: if at == 0 { 0 } else { joint.marks[at - 1] },
-    to: if at == last { joint.board.width } else { joint.marks[at] },
+    from: if at == 0 { 0 } else { marks[at - 1] },
+    to: if at == last { board_width } else { marks[at] },
   })
+}
+
+fn Piece.cells(self) -> Html {
+  "<td>{inches.text(@from)}</td><td>{inches.text(@to)}</td><td>{inches.text(@to - @from)}</td>"
 }
 
 fn table_of(pieces: [Piece]) -> Html {
   var rows = List<Html>()
   for piece in pieces {
-    width = piece.to - piece.from
-    rows.push("""
-      <tr><td>{piece.kind.title}</td><td>{inches.text(piece.from)}</td><td>{inches.text(piece.to)}</td><td>{inches.text(width)}</td><td>{width}</td></tr>
-      """)
+    rows.push("<tr><td>{piece.kind.title}</td>{piece.cells()}<td>{piece.to - piece.from}</td></tr>")
   }
 
   """
     <table>
     <thead><tr><th>Piece</th><th>From (in)</th><th>To (in)</th><th>Width (in)</th><th>Width (64ths)</th></tr></thead>
+    <tbody>{rows}</tbody>
+    </table>
+    """
+}
+
+// The page has no room for the widths in sixty-fourths too.
+fn sloped_table(at_end: [Piece], at_baseline: [Piece]) -> Html {
+  var rows = List<Html>()
+  for at, piece in at_end {
+    rows.push("<tr><td>{piece.kind.title}</td>{piece.cells()}{at_baseline[at].cells()}</tr>")
+  }
+
+  """
+    <table>
+    <thead><tr><th></th><th colspan='3'>At the end (in)</th><th colspan='3'>At the baseline (in)</th></tr>
+    <tr><th>Piece</th><th>From</th><th>To</th><th>Width</th><th>From</th><th>To</th><th>Width</th></tr></thead>
     <tbody>{rows}</tbody>
     </table>
     """

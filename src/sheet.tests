@@ -13,9 +13,13 @@ fn between(text: Str, before: Str, after: Str) -> List<Text> {
   found
 }
 
+fn rows_of(sheet: Str) -> List<Text> {
+  between(sheet, "<tr><td>", "</td></tr>").map(row => row.replace("</td><td>", "|"))
+}
+
 test "the table has each piece's place and width" {
   sheet = sheet_of(Board { width: 200, tail_count: 2, ratio: 3, min_pin: 8 })
-  expect between(sheet, "<tr><td>", "</td></tr>").map(row => row.replace("</td><td>", "|")) == [
+  expect rows_of(sheet) == [
     "Half-pin|0|13/64|13/64|13",
     "Tail|13/64|1 23/64|1 5/32|74",
     "Pin|1 23/64|1 49/64|13/32|26",
@@ -181,7 +185,53 @@ test "that check notices a change that would spoil the print" {
   expect check_with_style(`html { zoom: 0.9; }`) fails :not_understood(_)
   expect check_with_style(`@media screen { body { margin: 0; } }`) fails :not_understood(_)
   expect check_with_style(`.sign-out { display: block; }`) fails :is_missing(_)
+  expect check_with_style(`th, td { padding: 0 1in 0 0; }`) fails :too_wide
   expect check_edited_sheet("class='sign-out'", "") fails :is_missing(_)
   expect check_edited_sheet("<svg ", "<svg style='width: 90%' ") fails :not_understood(_)
   expect check_edited_sheet("<figure>", "<figure><figure>") fails :not_understood(_)
+}
+
+// ## Sloped joints
+
+const chest = Board { width: 640, tail_count: 4, ratio: 3, min_pin: 8, thickness: 96, slope: 6 }
+
+test "a sloped sheet states its thickness, slope and run, and how to use it on the pin board" {
+  sheet = sheet_of(Board { ..chest, slope: 6.5 })
+  for words in ["thickness is 1 1/2 in", "slope asked for is 1 in 6.5,", "a run of 15/64 in"] {
+    expect sheet.contains(words)
+  }
+
+  expect sheet.contains(
+    "also the pin board's end grain, where the tails are the waste and the pins are narrow on the outside face"
+  )
+}
+
+test "a sloped sheet's table has each piece at the end and at the baseline" {
+  sheet = sheet_of(chest)
+  expect between(sheet, "<th colspan='3'>", "<") == ["At the end (in)", "At the baseline (in)"]
+  expect rows_of(sheet) == [
+    "Half-pin|0|5/16|5/16|0|9/16|9/16",
+    "Tail|5/16|2 3/16|1 7/8|9/16|1 15/16|1 3/8",
+    "Pin|2 3/16|2 13/16|5/8|1 15/16|3 1/16|1 1/8",
+    "Tail|2 13/16|4 11/16|1 7/8|3 1/16|4 7/16|1 3/8",
+    "Pin|4 11/16|5 5/16|5/8|4 7/16|5 9/16|1 1/8",
+    "Tail|5 5/16|7 3/16|1 7/8|5 9/16|6 15/16|1 3/8",
+    "Pin|7 3/16|7 13/16|5/8|6 15/16|8 1/16|1 1/8",
+    "Tail|7 13/16|9 11/16|1 7/8|8 1/16|9 7/16|1 3/8",
+    "Half-pin|9 11/16|10|5/16|9 7/16|10|9/16",
+  ]
+}
+
+// The wider of these boards fills the table with numbers as long as "1199 31/64".
+test "a sloped sheet's table and drawings print whole, on Letter and on A4" {
+  sheet = sheet_of(Board {
+    width: each(448, 76_799),
+    tail_count: 1,
+    ratio: each(0.001, 3, 1000),
+    min_pin: 2,
+    thickness: each(1, 384),
+    slope: each(2, 20),
+  })
+
+  for paper in Paper.all { expect printout.check_prints_whole(sheet, paper) succeeds }
 }
