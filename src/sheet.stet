@@ -22,7 +22,7 @@ const label_size = 8
 pub fn page(project: Str, name: Str, joint: Layout) -> Html {
   board = joint.board
   pieces = pieces_of(joint.marks, board.width)
-  strips = List.filled_by(strip_count(joint), at => strip(joint, pieces, at))
+  strips = strips_of(board.width).map(strip => strip.square(joint.marks, pieces))
   (slope_note, widths): (Html, Html) = if sloping_of(joint) is some(sloping) {
     (sloping.note(), sloped_table(pieces, pieces_of(sloping.baseline_marks, board.width)))
   } else {
@@ -168,52 +168,70 @@ fn scale_check() -> Html {
     """
 }
 
-fn strip_count(joint: Layout) -> Size { joint.board.width.ceil_div(strip_length) }
+// The stretch of a board that one drawing shows.
+data Strip { at: Size, start: Size, end: Size, board_width: Size }
 
-fn strip(joint: Layout, pieces: [Piece], at: Size) -> Html {
-  start = at * strip_length
-  end = min(start + strip_length, joint.board.width)
+fn strips_of(board_width: Size) -> List<Strip> {
+  List.filled_by(board_width.ceil_div(strip_length), at => Strip {
+    at,
+    start: at * strip_length,
+    end: min((at + 1) * strip_length, board_width),
+    board_width,
+  })
+}
 
+// Draws the board's two level lines, and the edge or the join at each end of the strip.
+fn Strip.frame(self, top: Int, bottom: Int) -> List<Html> {
+  [top, bottom].map(y => level_line(@start, @end, y)) + [@start, @end].map(x => {
+    is_edge = x == 0 or x == @board_width
+    upright_line(if is_edge { "edge" } else { "join" }, x, top - 16, bottom + 16)
+  })
+}
+
+fn Strip.figure(self, height: Int, shapes: [Html]) -> Html {
+  count = @board_width.ceil_div(strip_length)
+  caption: Html = if count == 1 {
+    "Lay the long line at the left on the board's left edge."
+  } else {
+    "Strip {@at + 1} of {count}, from {inches.text(@start)} to {inches.text(@end)} in. Join the strips at their dashed lines."
+  }
+
+  "<figure><figcaption>{caption}</figcaption>{drawing(@start, height, shapes)}</figure>"
+}
+
+// A label reads upward, in line with its mark. It's above or below the level line at `line_y`.
+fn label(mark: Size, line_y: Int, is_above: Bool) -> Html {
+  (y, anchor) = if is_above { (line_y - 6, "start") } else { (line_y + 6, "end") }
+  "<text transform='translate({mark} {y}) rotate(-90)' text-anchor='{anchor}'>{inches.text(mark)}</text>"
+}
+
+// ## Square strips
+
+fn Strip.square(self, marks: [layout.Length], pieces: [Piece]) -> Html {
   var shapes = List<Html>()
   for piece in pieces {
-    (from, to) = (max(piece.from, start), min(piece.to, end))
+    (from, to) = (max(piece.from, @start), min(piece.to, @end))
     if from >= to { continue }
     shapes.push(
       "<rect class='{piece.kind.class}' x='{from}' y='{board_top}' width='{to - from}' height='{board_bottom - board_top}'/>"
     )
   }
 
-  for y in [board_top, board_bottom] { shapes.push(level_line(start, end, y)) }
-  for x in [start, end] {
-    is_edge = x == 0 or x == joint.board.width
-    shapes.push(
-      upright_line(if is_edge { "edge" } else { "join" }, x, board_top - 16, board_bottom + 16)
-    )
-  }
-
-  for index, mark in joint.marks {
-    if not (start <= mark <= end) { continue }
+  shapes.append(@frame(board_top, board_bottom))
+  for index, mark in marks {
+    if not (@start <= mark <= @end) { continue }
     shapes.push(upright_line("mark", mark, board_top - 4, board_bottom + 4))
-    if has_room_for_label(joint.marks, index) { shapes.push(label(mark, is_above: index % 2 == 0)) }
+    if has_room_for_label(marks, index) {
+      is_above = index % 2 == 0
+      shapes.push(label(mark, if is_above { board_top } else { board_bottom }, is_above))
+    }
   }
 
-  caption: Html = if strip_count(joint) == 1 {
-    "Lay the long line at the left on the board's left edge."
-  } else {
-    "Strip {at + 1} of {strip_count(joint)}, from {inches.text(start)} to {inches.text(end)} in. Join the strips at their dashed lines."
-  }
-
-  "<figure><figcaption>{caption}</figcaption>{drawing(start, strip_height, shapes)}</figure>"
+  @figure(strip_height, shapes)
 }
 
 // Labels go above and below in turn, so a label's neighbor is two marks back. The table still has
 // any that are left off.
 fn has_room_for_label(marks: [Int], index: Size) -> Bool {
   index < 2 or marks[index] - marks[index - 2] >= label_size
-}
-
-// A label reads upward, in line with its mark.
-fn label(mark: Size, is_above: Bool) -> Html {
-  (y, anchor) = if is_above { (board_top - 6, "start") } else { (board_bottom + 6, "end") }
-  "<text transform='translate({mark} {y}) rotate(-90)' text-anchor='{anchor}'>{inches.text(mark)}</text>"
 }
