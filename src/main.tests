@@ -370,6 +370,11 @@ test "a saved run and baseline are never worked out again" {
     reopened = ann.get("/layouts/1")
     expect reopened.int_at("layout.run") == 2
     expect reopened.json_at("layout.baseline") == baseline_for_run_of_2
+
+    page = ann.get("/layouts/1/sheet").body
+    expect page.contains("a run of 1/32 in")
+    expect printout.drawings_of(page)[1].lines("mark").map(((top, foot)) => (foot.x - top.x) * 64.0)
+      == [2.0, -2.0, 2.0, -2.0, 2.0, -2.0]
   })
 }
 
@@ -860,6 +865,12 @@ test "a sloped layout is listed with its slope, and a club's members see it as i
 
     path = "/layouts/{saved.int_at("id")}"
     expect ann.get(path).body == saved.body and bob.get("{club}{path}").body == saved.body
+
+    joint = json.decode<layout.Layout>(saved.json_at("layout"))
+    for page in [ann.get("{path}/sheet"), bob.get("{club}{path}/sheet")] {
+      expect page.body == sheet.page("Chest", "Sides", joint).into_text()
+      expect printout.drawings_of(page.body)[1..].map(it => it.polygons("pin").size) == [4, 2]
+    }
   })
 }
 

@@ -74,6 +74,29 @@ pub fn Drawing.uprights(self, class: Str) -> List<F64> {
   })
 }
 
+// Returns the corners of each polygon that has this class.
+pub fn Drawing.polygons(self, class: Str) -> List<List<Point>> {
+  @shapes.filter(shape => shape.name == "polygon" and shape.get("class") == class).map(polygon => {
+    polygon.get("points").words().map(pair => {
+      (x, y) = pair.cut(',')
+      @point(x, y else "")
+    })
+  })
+}
+
+// A point is inside a polygon if an odd number of its sides pass to the left of it.
+pub fn Point.is_inside(self, corners: [Point]) -> Bool {
+  var is_inside = false
+  for at, a in corners {
+    b = corners[(at + 1) % corners.size]
+    if (a.y < @y) != (b.y < @y) and a.x + (b.x - a.x) * (@y - a.y) / (b.y - a.y) < @x {
+      is_inside = not is_inside
+    }
+  }
+
+  is_inside
+}
+
 // ## The page
 // This isn't a browser. It knows what the sheet's few elements and styles do, and refuses any
 // other, so that whoever adds one has to decide here whether it can move or shrink a drawing.
@@ -97,6 +120,7 @@ table known_attributes(element: Str) -> Str? {
   "svg"                             => "width height viewBox"
   "line"                            => "class x1 y1 x2 y2"
   "rect"                            => "class x y width height"
+  "polygon"                         => "class points"
   "text"                            => "x y transform text-anchor"
   else                              => none
 }
@@ -142,7 +166,7 @@ fn check_elements(sheet: Str) {
       fail Misprint.is_missing("sign-out")
     }
 
-    if not "!doctype meta line rect".words().has(tag.name) { open.push(tag.name) }
+    if not "!doctype meta line rect polygon".words().has(tag.name) { open.push(tag.name) }
   }
 }
 

@@ -1,5 +1,5 @@
 import ./layout { Board }
-import ./printout { Paper }
+import ./printout { Drawing, Paper }
 
 fn sheet_of(board: Board) -> Text { page("Desk", "Drawer", layout.lay_out(board)).into_text() }
 
@@ -234,4 +234,120 @@ test "a sloped sheet's table and drawings print whole, on Letter and on A4" {
   })
 
   for paper in Paper.all { expect printout.check_prints_whole(sheet, paper) succeeds }
+}
+
+// A place on the board, in sixty-fourths from its left edge and below its end.
+data Place { x: F64, depth: F64 }
+
+// A printed strip that's been laid on the board. `corner` is where the board's end begins on it.
+data LaidStrip { drawing: Drawing, start: Int, end: Int, corner: printout.Point }
+
+fn LaidStrip.place(self, point: printout.Point) -> Place {
+  Place { x: F64(@start) + (point.x - @corner.x) * 64.0, depth: (point.y - @corner.y) * 64.0 }
+}
+
+fn LaidStrip.lines(self, class: Str) -> List<(Place, Place)> {
+  @drawing.lines(class).map(((from, to)) => (@place(from), @place(to)))
+}
+
+fn place(x: Int, depth: Int) -> Place { Place { x: F64(x), depth: F64(depth) } }
+
+// Lays the strips end to end, and expects them to cover the board from its end to its baseline.
+fn laid_strips(board: Board) -> List<LaidStrip> {
+  thickness = board.thickness else panic("it's square")
+  var strips = List<LaidStrip>(), start = 0
+  for drawing in printout.drawings_of(sheet_of(board))[1..] {
+    end = min(start + 7 * 64, board.width)
+    strip = LaidStrip { drawing, start, end, corner: drawing.lines("")[0].0 }
+    expect strip.lines("")
+      == [0, Int(thickness)].map(depth => (place(start, depth), place(end, depth)))
+    expect (strip.lines("edge") + strip.lines("join")).map(((top, _)) => top.x).sorted_by(x => x)
+      == [F64(start), F64(end)]
+    strips.push(strip)
+    start = end
+  }
+
+  expect start == board.width
+  strips
+}
+
+test "a line that crosses a join is on both strips, each as far as the join" {
+  [first, second] = laid_strips(chest) else panic("there should be two strips")
+  expect first.end == 448 and first.lines("mark").size == 6 and second.lines("mark").size == 3
+  expect second.lines("mark")[0] == (place(460, 0), place(448, 72))
+  expect first.lines("mark")[5] == (place(448, 72), place(444, 96))
+}
+
+// Measures each line and the shading against the layout.
+fn check_sloped_drawing(board: Board) {
+  joint = layout.lay_out(board) catch _ { return }
+  baseline = (joint.baseline else panic("it's square")).value
+  thickness = F64(board.thickness else panic("it's square"))
+  sides = List.filled_by(joint.marks.size, at => (F64(joint.marks[at]), F64(baseline.marks[at])))
+
+  for strip in laid_strips(board) {
+    (start, end) = (F64(strip.start), F64(strip.end))
+    on_strip = sides.filter(((top, bottom)) => max(top, bottom) > start and min(top, bottom) < end)
+    lines = strip.lines("mark")
+    expect lines.size == on_strip.size
+    for at, (top, bottom) in on_strip {
+      for (drawn, mark) in [(lines[at].0, top), (lines[at].1, bottom)] {
+        expect drawn.x == mark.clamp(start, end)
+        expect (drawn.depth - thickness * (drawn.x - top) / (bottom - top)).abs() < 0.001
+      }
+    }
+
+    // Shading a tail as waste would ruin the board. A pin has an even number of lines before it.
+    pins = strip.drawing.polygons("pin")
+    expect pins.all(corners => corners.all(corner => start <= strip.place(corner).x <= end))
+    for share in [0.013, 0.487, 0.991] {
+      crossings = sides.map(((top, bottom)) => top + (bottom - top) * share)
+      for across in 0..strip.end - strip.start {
+        x = F64(across) + 0.5
+        point = printout.Point {
+          x: strip.corner.x + x / 64.0,
+          y: strip.corner.y + thickness * share / 64.0,
+        }
+
+        is_pin = crossings.count(crossing => crossing < start + x) % 2 == 0
+        expect pins.any(corners => point.is_inside(corners)) == is_pin
+      }
+    }
+  }
+}
+
+// The join at 448 passes over a line of each direction, from before its top to beyond its foot.
+test "every sloped line and pin is drawn at full size, however it falls across a join" {
+  (first_width, step) = each((590, 1), (1776, 2))
+  width = first_width + step * each(0..20)
+  check_sloped_drawing(Board {
+    width,
+    tail_count: 1,
+    ratio: 1,
+    min_pin: 1,
+    thickness: 20,
+    slope: 7,
+  })
+}
+
+test "the thinnest and thickest boards are drawn at full size, even with a sliver of a last strip" {
+  check_sloped_drawing(Board {
+    width: each(447, 448, 449, 897),
+    tail_count: each(1, 7),
+    ratio: each(0.001, 1000),
+    min_pin: 1,
+    thickness: each(1, 384),
+    slope: each(2, 20),
+  })
+}
+
+test "every line and pin of any sloped board is drawn at full size" (
+  width: Width,
+  tail_count: Few,
+  ratio: layout.Ratio,
+  min_pin: Few,
+  thickness: Thickness,
+  slope: Slope,
+) {
+  check_sloped_drawing(Board { width, tail_count, ratio, min_pin, thickness, slope })
 }
