@@ -33,7 +33,7 @@ None.
 - Everyone's layouts are numbered from one counter, so the gaps between a member's own ids show how many the others have saved in all. They don't show whose, or what.
 - Only a saved layout has a marking sheet. Without a slope, it shows square marks across the board. A board of over 7 in is drawn in strips to join. A mark that's too near its neighbor has no label, but is still in the sheet's table.
 - A sloped layout's sheet shows the tail board's face at full size both ways, with the end above the baseline and the pins shaded. A line that crosses a join is on both strips, each as far as the join. The sheet states the thickness, the slope and the run, and that the drawing is also the pin board's end grain.
-- On that sheet the end's marks are labeled above and the baseline's below. From the left, each gets a label unless it's within 1/8 in of the last that did. The table has each piece's start, finish and width at both, in inches alone.
+- On that sheet the end's marks are labeled above and the baseline's below. From the left, each gets a label unless it's less than 1/8 in from the last that did. The table has each piece's start, finish and width at both, in inches alone.
 - Every marking sheet has a "Sign out" button, on screen and never on paper. It ends that session alone, and shows the sign-in form for the same sheet, even if the layout is gone or the session had already ended. Another site can't press it.
 - A club's code is enough to join it, and joining shows the club all of one's layouts, including the earlier ones. There are no private layouts.
 - A club has one code at a time, which any number of people can use. It ends when the organizer makes another, and when anyone leaves or is removed, so that they can't come back unasked.

@@ -297,9 +297,25 @@ fn Strip.sloped(self, at_end: [Piece], at_baseline: [Piece], depth: Thickness) -
   baseline_y = sloped_margin + depth
   height = baseline_y + sloped_margin
   shapes.append(@frame(sloped_margin, baseline_y) + lines)
+  shapes.append(@labels(at_end, sloped_margin, is_above: true))
+  shapes.append(@labels(at_baseline, baseline_y, is_above: false))
   shapes.push("<text x='{@start}' y='6'>End of the board (upper line)</text>")
   shapes.push("<text x='{@start}' y='{height - 6}'>Baseline (lower line)</text>")
   @figure(height, shapes)
+}
+
+// Labels each mark that's clear of the last label. That may be on the strip before this one, since
+// they'll be joined.
+fn Strip.labels(self, pieces: [Piece], line_y: Int, is_above: Bool) -> List<Html> {
+  var labels = List<Html>(), clear_from = 0
+  for piece in pieces[1..] {
+    mark = piece.from
+    if mark < clear_from { continue }
+    clear_from = mark + label_size
+    if @start <= mark <= @end { labels.push(label(mark, line_y, is_above)) }
+  }
+
+  labels
 }
 
 fn sloped_line(from: Point, to: Point) -> Html {

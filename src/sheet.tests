@@ -278,9 +278,110 @@ test "a line that crosses a join is on both strips, each as far as the join" {
   expect first.lines("mark")[5] == (place(448, 72), place(444, 96))
 }
 
-// Measures each line and the shading against the layout.
+// A text, and the rectangle that it may cover.
+data Writing { text: Text, is_label: Bool, from: Place, to: Place }
+
+// Expects every text to be whole on the drawing, and clear of the others.
+fn LaidStrip.writings(self, font_size: F64 = 7.0) -> List<Writing> {
+  writings = @drawing.shapes.filter(shape => shape.name == "text").map(shape => {
+    (text, half) = (copy shape.text_after, font_size / 2.0)
+    length = font_size * printout.ems_of(text)
+    is_label = shape.attributes.has("transform")
+    (x, y) = if is_label {
+      between(shape.get("transform"), "translate(", ") rotate(-90)")[0].cut_text(" ")
+    } else {
+      (shape.get("x"), some(shape.get("y")))
+    }
+
+    at = @place(@drawing.point(x, y else ""))
+    (left, top, across, down) = match (is_label, shape.get("text-anchor")) {
+      (true, "start") => (at.x - half, at.depth - length, font_size, length)
+      (true, "end") => (at.x - half, at.depth, font_size, length)
+      (false, "") => (at.x, at.depth - half, length, font_size)
+      else => panic("not understood")
+    }
+
+    Writing {
+      text,
+      is_label,
+      from: Place { x: left, depth: top },
+      to: Place { x: left + across, depth: top + down },
+    }
+  })
+
+  first = @place(printout.Point { x: 0.0, y: 0.0 })
+  last = @place(printout.Point { x: @drawing.width, y: @drawing.height })
+  for at, it in writings {
+    expect first.x <= it.from.x and it.to.x <= last.x
+    expect first.depth <= it.from.depth and it.to.depth <= last.depth
+    expect writings[..at].all(other => it.is_before(other) or other.is_before(it))
+  }
+
+  writings
+}
+
+fn Writing.is_before(self, other: Writing) -> Bool {
+  @to.x <= other.from.x or @to.depth <= other.from.depth
+}
+
+// Returns what's written above the end, and what's written below the baseline.
+fn LaidStrip.rows(self, thickness: F64) -> (List<Writing>, List<Writing>) {
+  writings = @writings()
+  expect writings.all(it => it.to.depth < 0.0 or it.from.depth > thickness)
+  (writings.filter(it => it.to.depth < 0.0), writings.filter(it => it.from.depth > thickness))
+}
+
+test "the end is named and labeled above, and the baseline below" {
+  expect between(sheet_of(chest), "svg text \{ font-size: ", ";") == ["7px"]
+  (above, below) = laid_strips(chest)[1].rows(96.0)
+  expect above.map(it => it.text)
+    == ["7 3/16", "7 13/16", "9 11/16", "End of the board (upper line)"]
+  expect below.map(it => it.text) == ["8 1/16", "9 7/16", "Baseline (lower line)"]
+}
+
+test "a label with no room is left to the table" {
+  board = Board { width: 50, tail_count: 2, ratio: 0.25, min_pin: 1, thickness: 8, slope: 8 }
+  (above, below) = laid_strips(board)[0].rows(8.0)
+  expect rows_of(sheet_of(board))[1] == "Tail|5/32|15/64|5/64|11/64|7/32|3/64"
+  expect above.filter(it => it.is_label).map(it => it.text) == ["5/32", "35/64"]
+  expect below.filter(it => it.is_label).map(it => it.text) == ["11/64", "9/16"]
+}
+
+// Expects each label to be at its own mark, and a mark to go without only if it's crowded by one.
+fn check_labels(marks: [layout.Length], writings: [Writing]) {
+  labeled = writings.filter(it => it.is_label).map(label => {
+    mark = marks.first_where(mark => F64(mark) == (label.from.x + label.to.x) / 2.0)
+      else panic("a label has no mark")
+    expect label.text == inches.text(mark)
+    Int(mark)
+  })
+
+  // These are from every strip, so this holds across the joins too.
+  for mark in marks {
+    expect labeled.any(other => (other - mark).abs() < 8)
+    if labeled.has(mark) {
+      expect labeled.all(other => other == mark or (other - mark).abs() >= 8)
+    }
+  }
+}
+
+test "the longest labels fit their strip, and the most crowded don't overlap" {
+  board = Board { ..chest, width: 76_799, tail_count: 100, ratio: each(0.001, 1000), min_pin: 1 }
+  check_sloped_labels(board)
+  check_sloped_labels(Board { ..chest, width: 999, tail_count: 200, min_pin: 1, thickness: 1 })
+}
+
+fn check_sloped_labels(board: Board) {
+  joint = layout.lay_out(board)
+  rows = laid_strips(board).map(strip => strip.rows(F64(board.thickness else panic("it's square"))))
+  check_labels(joint.marks, rows.flat_map(row => row.0))
+  check_labels((joint.baseline else panic("it's square")).value.marks, rows.flat_map(row => row.1))
+}
+
+// Measures each line, the shading and the labels against the layout.
 fn check_sloped_drawing(board: Board) {
   joint = layout.lay_out(board) catch _ { return }
+  check_sloped_labels(board)
   baseline = (joint.baseline else panic("it's square")).value
   thickness = F64(board.thickness else panic("it's square"))
   sides = List.filled_by(joint.marks.size, at => (F64(joint.marks[at]), F64(baseline.marks[at])))
