@@ -42,6 +42,7 @@ pub fn add_layout(
   proved require layout.meets_rules(joint.board, joint.half_pins, joint.tails, joint.pins)
   proved require layout.marks_divide_pieces(joint)
   proved require layout.is_symmetrical(joint.tails) and layout.is_symmetrical(joint.pins)
+  proved require layout.keeps_slope(joint)
 
   board = joint.board
   row.required(tx.execute_one<Saved>("""

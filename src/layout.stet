@@ -33,6 +33,15 @@ pub Board is Json { null_is_none = false }
 
 // How far each side of a tail moves inward between the end and the baseline. It's 0 if it's square.
 fn Board.run(self) -> Int {
+  claim (result == 0) == (@slope is none)
+
+  // It's within a half of the thickness divided by the slope, unless that would make it 0.
+  claim if @thickness is some(thickness) and @slope is some(slope) {
+    result >= 1
+      and 2000 * thickness < (2 * result + 1) * slope.units
+      and (result == 1 or (2 * result - 1) * slope.units <= 2000 * thickness)
+  }
+
   (thickness, slope) = (@thickness else return 0, @slope else return 0)
   max((2000 * thickness + slope.units) / (2 * slope.units), 1)
 }
@@ -79,18 +88,65 @@ pub data Baseline is Json {
   marks: List<Length>,
 }
 
-// Whether the wood before, between and after the marks is exactly the pieces, in order.
 pub spec fn marks_divide_pieces(joint: Layout) -> Bool {
-  marks = joint.marks
-  marks.size == 2 * joint.tails.size
-    and marks[0] == joint.half_pins[0]
-    and joint.board.width - marks[marks.size - 1] == joint.half_pins[1]
-    and every i, tail in joint.tails { marks[2 * i + 1] - marks[2 * i] == tail }
-    and every i, pin in joint.pins { marks[2 * i + 2] - marks[2 * i + 1] == pin }
+  marks_divide(joint.board.width, joint.half_pins, joint.tails, joint.pins, joint.marks)
+}
+
+// Whether the wood before, between and after the marks is exactly the pieces, in order.
+spec fn marks_divide(
+  width: Int,
+  half_pins: [Int],
+  tails: [Int],
+  pins: [Int],
+  marks: [Int],
+) -> Bool {
+  marks.size == 2 * tails.size
+    and marks[0] == half_pins[0]
+    and width - marks[marks.size - 1] == half_pins[1]
+    and every i, tail in tails { marks[2 * i + 1] - marks[2 * i] == tail }
+    and every i, pin in pins { marks[2 * i + 2] - marks[2 * i + 1] == pin }
+}
+
+spec fn are_mirrored(width: Int, marks: [Int]) -> Bool {
+  every i, mark in marks { width - mark == marks[marks.size - 1 - i] }
 }
 
 pub spec fn is_symmetrical(widths: [Int]) -> Bool {
   every i in 0..widths.size { widths[i] == widths[widths.size - 1 - i] }
+}
+
+// Whether a joint has a run and a baseline just if it's sloped, and those keep the rules.
+pub spec fn keeps_slope(joint: Layout) -> Bool {
+  if joint.board.slope is none { return joint.run is none and joint.baseline is none }
+  joint.run == joint.board.run()
+    and joint.baseline is some(baseline)
+    and follows_end(joint, joint.board.run(), baseline.value)
+    and can_be_cut(joint.board, baseline.value)
+}
+
+spec fn follows_end(end: Layout, run: Int, baseline: Baseline) -> Bool {
+  is_wider_by(baseline.half_pins, end.half_pins, run)
+    and is_wider_by(baseline.tails, end.tails, -2 * run)
+    and is_wider_by(baseline.pins, end.pins, 2 * run)
+}
+
+spec fn is_wider_by(widths: [Int], others: [Int], step: Int) -> Bool {
+  widths.size == others.size and every i, width in widths { width == others[i] + step }
+}
+
+// What a maker needs of a baseline, however it was worked out.
+spec fn can_be_cut(board: Board, baseline: Baseline) -> Bool {
+  Baseline { half_pins, tails, pins, marks } = baseline
+  half_pins.size == 2
+    and tails.size == pins.size + 1
+    and half_pins[0] + tails.sum() + pins.sum() + half_pins[1] == board.width
+    and every tail in tails { tail >= board.min_pin }
+    and every pin in pins { pin >= board.min_pin }
+    and marks_divide(board.width, half_pins, tails, pins, marks)
+    and is_symmetrical(half_pins)
+    and is_symmetrical(tails)
+    and is_symmetrical(pins)
+    and are_mirrored(board.width, marks)
 }
 
 // Without rounding, a board is `tail_count` tails and as many pins, since the half-pins make one.
@@ -133,11 +189,9 @@ pub fn lay_out(board: Board) -> Layout {
   // It reads the same from either edge, so a mark that's measured from the wrong one is still
   // right.
   claim if succeeds { is_symmetrical(result.tails) and is_symmetrical(result.pins) }
-  claim if succeeds {
-    every i, mark in result.marks {
-      board.width - mark == result.marks[result.marks.size - 1 - i]
-    }
-  }
+  claim if succeeds { are_mirrored(board.width, result.marks) }
+
+  claim if succeeds { keeps_slope(result) }
 
   // Unless the layout says that the ratio gave way, each piece is within one of its exact width.
   claim if succeeds and result.fit == :as_asked { keeps_ratio(result) }
@@ -183,6 +237,11 @@ pub fn lay_out(board: Board) -> Layout {
         == if board.tail_count % 2 == 0 { (board.width - board.min_pin) % 2 } else { 0 }
   }
 
+  prove if pins.size > 0 {
+    2 * shares.half_pin - 2 <= shares.pins / pins.size
+      and shares.pins.ceil_div(pins.size) <= 2 * shares.half_pin + 2
+  }
+
   marks = marks_between(shares.half_pin, tails, pins)
   end = Layout {
     board,
@@ -200,6 +259,13 @@ pub fn lay_out(board: Board) -> Layout {
 
 // Each side of a tail gives one run to the pin beside it.
 fn baseline_of(end: Layout, run: Int) -> Baseline {
+  proved require run == end.board.run()
+  proved require meets_rules(end.board, end.half_pins, end.tails, end.pins)
+  proved require marks_divide_pieces(end) and are_mirrored(end.board.width, end.marks)
+  proved require is_symmetrical(end.tails) and is_symmetrical(end.pins)
+  claim never panics
+  claim follows_end(end, run, result) and can_be_cut(end.board, result)
+
   Baseline {
     half_pins: end.half_pins.map(half => Length(half + run)),
     tails: end.tails.map(tail => Length(tail - 2 * run)),
@@ -217,6 +283,32 @@ pub proof fn refused_only_if_impossible(board: Board, half_pins: [Int], tails: [
 
   sum_bounds(tails, tail => tail, board.least_tail(), tails[0] + 1)
   if pins.size > 0 { sum_bounds(pins, pin => pin, board.min_pin, pins[0] + 1) }
+}
+
+// A slope changes nothing at the end of a joint that's as asked, unless a tail would be too narrow.
+pub proof fn slope_keeps_square_widths(board: Board, square: Board) {
+  require square == Board { ..board, thickness: none, slope: none }
+  require board.width >= board.needed_width() and board.fit() == :as_asked
+  claim if lay_out(square).tails.all(tail => tail >= board.least_tail()) {
+    lay_out(board).half_pins == lay_out(square).half_pins
+      and lay_out(board).tails == lay_out(square).tails
+      and lay_out(board).pins == lay_out(square).pins
+  }
+
+  by_ratio = board.width * 1000 / (board.ratio.units + 1000)
+  prove square.least_tail() == board.min_pin
+  prove board.tail_count * board.least_tail() >= board.tail_count * square.least_tail()
+  prove by_ratio >= board.tail_count * board.min_pin
+  prove by_ratio <= board.width - board.tail_count * board.least_tail()
+  prove if square.shares().tails >= board.tail_count * board.least_tail() {
+    board.shares() == square.shares()
+  }
+
+  tails = spread(square.shares().tails, square.tail_count)
+  prove lay_out(square).tails == tails
+  if tails.all(tail => tail >= board.least_tail()) {
+    sum_bounds(tails, tail => tail, board.least_tail(), max_length)
+  }
 }
 
 fn Board.fit(self) -> Fit {
@@ -283,6 +375,8 @@ fn Board.shares(self) -> Shares {
   is_lopsided = (if @tail_count % 2 == 0 { tails } else { fitted_pins }) % 2 == 1
   can_widen_pins = tails > least and fitted_pins < (@tail_count - 1) * (pin + 1)
   moved = if not is_lopsided { 0 } else if can_widen_pins { 1 } else { -1 }
+
+  prove if @fit() == :tails_widened { all_pins == @width - least }
 
   // The rest is the proof that the ratio is kept.
   spec (divisor, pin_share, tail_share) =
