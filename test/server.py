@@ -14,11 +14,12 @@ import xml.etree.ElementTree as xml
 from concurrent.futures import ThreadPoolExecutor
 from fractions import Fraction
 from itertools import accumulate
-from math import ceil
+from math import ceil, floor
 from urllib.parse import urljoin
 
 PORT = int(os.environ["PORT"])
 LARGEST = {"width": 76800, "tail_count": 1000, "ratio": 2.345, "min_pin": 8}
+LARGEST_SLOPED = {**LARGEST, "thickness": 384, "slope": 19.5}
 
 
 def start():
@@ -49,22 +50,40 @@ class Member:
         return json.loads(text) if "json" in response.getheader("Content-Type", "") else text
 
 
-def check_layout(board, layout):
-    (left, right), tails, pins = layout["half_pins"], layout["tails"], layout["pins"]
-    assert layout["board"] == board
+def run_of(board):
+    if "slope" not in board:
+        return 0
+    return max(1, floor(board["thickness"] / Fraction(str(board["slope"])) + Fraction(1, 2)))
+
+
+def check_pieces(board, widths):
+    (left, right), tails, pins = widths["half_pins"], widths["tails"], widths["pins"]
     assert len(tails) == board["tail_count"] == len(pins) + 1
     pieces = [left] + [width for pair in zip(tails, pins + [right]) for width in pair]
     assert sum(pieces) == board["width"] and pieces == pieces[::-1]
     assert min(tails + pins + [2 * left]) >= board["min_pin"]
     assert left == right and max(tails) - min(tails) <= 1
     assert not pins or max(pins) - min(pins) <= 1
+    assert widths["marks"] == list(accumulate(pieces))[:-1]
+
+
+def check_layout(board, layout):
+    left, tails, pins, run = layout["half_pins"][0], layout["tails"], layout["pins"], run_of(board)
+    assert layout["board"] == board
+    check_pieces(board, layout)
     assert all(abs(left - Fraction(pin, 2)) <= 1 for pin in pins)
-    assert layout["marks"] == list(accumulate(pieces))[:-1]
+    if run:
+        assert layout["run"] == run
+        check_pieces(board, layout["baseline"])
+        for name, step in [("half_pins", run), ("tails", -2 * run), ("pins", 2 * run)]:
+            assert layout["baseline"][name] == [width + step for width in layout[name]]
+    else:
+        assert "run" not in layout and "baseline" not in layout
 
     ratio = Fraction(str(board["ratio"]))
     pin = board["width"] / (len(tails) * (1 + ratio))
     assert (layout["fit"] == "pins_widened") == (pin < board["min_pin"])
-    assert (layout["fit"] == "tails_widened") == (pin * ratio < board["min_pin"])
+    assert (layout["fit"] == "tails_widened") == (pin * ratio < board["min_pin"] + 2 * run)
     if layout["fit"] == "as_asked":
         for widths, exact in [([left], pin / 2), (pins, pin), (tails, pin * ratio)]:
             assert all(abs(width - exact) <= 1 for width in widths)
@@ -89,6 +108,26 @@ def check_sheet(layout, sheet):
     assert labels == {mark: mark for mark in marks}
 
 
+def check_sloped_sheet(layout, sheet):
+    """Joins the strips, and follows each line from its mark at the end to its mark at the baseline."""
+    thickness, leads_to = layout["board"]["thickness"], {}
+    for source in re.findall(r"<svg.*?</svg>", sheet, re.S)[1:]:
+        strip = xml.fromstring(source)
+        size = [64 * Fraction(strip.get(side).removesuffix("in")) for side in ("width", "height")]
+        assert size == [int(units) for units in strip.get("viewBox").split()[2:]]
+        top, bottom = [int(line.get("y1")) for line in strip.findall("line") if not line.get("class")]
+        assert bottom - top == thickness
+        for line in strip.findall("line[@class='mark']"):
+            first, last = [(int(line.get("x" + n)), Fraction(line.get("y" + n)) - top) for n in "12"]
+            leads_to[first] = last
+    for mark, foot in zip(layout["marks"], layout["baseline"]["marks"]):
+        point = (mark, 0)
+        while point != (foot, thickness):
+            x, depth = point = leads_to.pop(point)
+            assert abs(depth - Fraction(thickness * (x - mark), foot - mark)) < 0.001
+    assert not leads_to
+
+
 def form_address(path, page):
     return urljoin(path, re.search(r"<form [^>]*action=.([^'\"]*)", page)[1])
 
@@ -106,18 +145,24 @@ try:
             "ratio": rng.randint(1, 8000) / 1000,
             "min_pin": rng.randint(1, 24),
         })
+    boards += [{**board, "thickness": rng.randint(1, 96), "slope": rng.randint(2000, 20000) / 1000} for board in boards]
+    boards += [{**LARGEST_SLOPED, "slope": slope} for slope in (2, 12.5, 12.7, 20)]
     for board in boards:
         smallest_pieces = [ceil(board["min_pin"] / 2)] * 2 + [board["min_pin"]] * (2 * board["tail_count"] - 1)
-        if sum(smallest_pieces) <= board["width"]:
+        needed = sum(smallest_pieces) + 2 * run_of(board) * board["tail_count"]
+        if needed <= board["width"]:
             check_layout(board, ann.call("POST", "/calculate", board))
         else:
-            assert ann.call("POST", "/calculate", board, 422)["code"] == "too_narrow"
+            refusal = ann.call("POST", "/calculate", board, 422)
+            assert refusal["code"] == "too_narrow" and f"at least {needed}/64 in" in refusal["error"]
 
     # Two members save the largest layout several times at once.
     new = {"project": "é" * 200, "name": "&" * 200, "board": LARGEST}
     with ThreadPoolExecutor(8) as pool:
         saved = list(pool.map(lambda member: member.call("POST", "/layouts", new, 201), [ann, bo] * 8))
     check_layout(LARGEST, saved[0]["layout"])
+    sloped = ann.call("POST", "/layouts", {**new, "board": LARGEST_SLOPED}, 201)
+    check_layout(LARGEST_SLOPED, sloped["layout"])
 
     club = "/clubs/" + ann.call("POST", "/clubs", {"name": "Guild"}, 201)["id"]
     bo.call("POST", "/clubs/join", ann.call("POST", club + "/code", status=201))
@@ -126,10 +171,13 @@ try:
     server.kill()
     server.wait()
     server = start()
-    assert len(bo.call("GET", club + "/layouts")["items"]) == 16
+    assert len(bo.call("GET", club + "/layouts")["items"]) == 17
     for path, member in [(f"/layouts/{saved[0]['id']}", ann), (f"{club}/layouts/{saved[0]['id']}", bo)]:
         assert member.call("GET", path) == saved[0]
         check_sheet(saved[0]["layout"], member.call("GET", path + "/sheet"))
+    for path, member in [(f"/layouts/{sloped['id']}", ann), (f"{club}/layouts/{sloped['id']}", bo)]:
+        assert member.call("GET", path) == sloped
+        check_sloped_sheet(sloped["layout"], member.call("GET", path + "/sheet"))
 
     # Ann signs out at her sheet, and Bo at the 404 that he gets there. Neither cookie works again.
     path = f"/layouts/{saved[0]['id']}/sheet"
