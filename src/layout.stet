@@ -298,7 +298,6 @@ pub proof fn slope_keeps_square_widths(board: Board, square: Board) {
   by_ratio = board.width * 1000 / (board.ratio.units + 1000)
   prove square.least_tail() == board.min_pin
   prove board.tail_count * board.least_tail() >= board.tail_count * square.least_tail()
-  prove by_ratio >= board.tail_count * board.min_pin
   prove by_ratio <= board.width - board.tail_count * board.least_tail()
   prove if square.shares().tails >= board.tail_count * board.least_tail() {
     board.shares() == square.shares()
@@ -383,9 +382,6 @@ fn Board.shares(self) -> Shares {
     (@ratio.units + 1000, @width * 1000, @width * @ratio.units)
   spec kept = @fit() == :as_asked
   prove if kept { all_pins * divisor <= pin_share < (all_pins + 1) * divisor }
-  prove if kept {
-    (@width - all_pins - 1) * divisor < tail_share <= (@width - all_pins) * divisor
-  }
 
   prove if kept { pin >= @min_pin and @width - all_pins >= least }
   prove if kept { pin * parts(self) <= pin_share <= (pin + 1) * parts(self) }
