@@ -11,7 +11,7 @@ To try it on a development database instead, run `kit/bin/with-database tmp/main
 
 It listens on 127.0.0.1:8080, unless you set `HOST` or `PORT`. In production, set `HOSTS` to its host names, and put it behind a TLS proxy with `STET_BEHIND_PROXY=https`. Anyone may sign up and saves have no rate limit, so **a public service needs a rate limit in its proxy.**
 
-When you upgrade from a release without rule 7 of NOTES.md, stop its copies first. Once this one has started, the database refuses their thin or lopsided layouts, and those saves get 500.
+When you upgrade from a release without rule 7 of NOTES.md, stop its copies first. Once this one has started, the database refuses their thin or lopsided layouts, and those saves get 500. A release from before sloped joints still runs on this one's database, but shows and prints a sloped layout as a square one with the widths of its end.
 
 ## Using it
 **Every length is in sixty-fourths,** so a 6 in board is 384 and a 1/8 in pin is 8. `ratio` is a tail's width divided by a full pin's. Sign up, and lay out a board:
@@ -27,7 +27,14 @@ When you upgrade from a release without rule 7 of NOTES.md, stop its copies firs
 
 Each list runs from left to right, and `marks` are measured from the left edge. A new layout reads the same from either edge. `min_pin` is the least for every tail and full pin, and half of it for a half-pin. `fit` is `pins_widened` if the ratio would have made the pins smaller than that, and `tails_widened` if it would have made the tails so. A board that has no layout gets 422, with the code `too_narrow` and the width that it would need.
 
-Save it, and then open http://127.0.0.1:8080/layouts/1/sheet in a browser, sign in there and print at 100%. At a shared computer, press "Sign out" afterward.
+For a sloped joint, add both the pin board's `thickness` (1 to 384) and a `slope` (2 to 20, where 8 is 1 in 8). The four lists are then measured at the tail board's end, where a tail has to be at least `min_pin` and two runs. The `run` is how far each side of a tail moves inward on its way to the baseline. With `"thickness": 48, "slope": 8`, the reply above also has:
+
+```json
+{"run": 6, "baseline": {"half_pins": [18, 18], "tails": [60, 60, 60, 60], "pins": [36, 36, 36],
+                        "marks": [18, 78, 114, 174, 210, 270, 306, 366]}}
+```
+
+Save a layout, and then open http://127.0.0.1:8080/layouts/1/sheet in a browser, sign in there and print at 100%. At a shared computer, press "Sign out" afterward.
 
     curl -b cookies 127.0.0.1:8080/layouts --json '{"project": "Tool chest", "name": "Sides", "board": {"width": 384, "tail_count": 4, "ratio": 3, "min_pin": 8}}'
 
@@ -36,7 +43,7 @@ Save it, and then open http://127.0.0.1:8080/layouts/1/sheet in a browser, sign 
 | `POST /signup`, `POST /login` | `name`, `password` | Begins a session, which is kept in a cookie |
 | `POST /logout` | | Ends it |
 | `POST /password` | `old_password`, `new_password` | Changes your password, and ends your other sessions |
-| `POST /calculate` | `width`, `tail_count`, `ratio`, `min_pin` | Lays out a board, and saves nothing |
+| `POST /calculate` | `width`, `tail_count`, `ratio`, `min_pin`, and perhaps `thickness` and `slope` | Lays out a board, and saves nothing |
 | `POST /layouts` | `project`, `name`, `board` | Lays out a board, and saves the layout |
 | `GET /layouts`, `GET /layouts?project=Desk` | | Lists your layouts, newest first |
 | `GET /projects` | | Lists your projects, and counts their layouts |
@@ -58,26 +65,29 @@ A list is `{"items": […], "next": "…"}`. For its next page, pass `next` as `
 ## What's proved, and what's tested
 The numbers are those of the rules in NOTES.md.
 
-### The calculation (1 to 4, and 7)
-These are proved in src/layout.stet, for every board within the limits:
+### The calculation (1 to 4, 7, 9 and 10)
+These are proved in src/layout.stet, for every board within the limits. A sloped joint is measured at its end, unless the line says otherwise.
 - The tails, the pins and both half-pins add up to exactly the board's width, and each is at least a sixty-fourth.
 - The half-pins are equal. No two tails differ by more than a sixty-fourth, and nor do any two full pins.
-- Every tail and full pin is at least the minimum, and each half-pin at least half of it.
+- Every full pin is at least the minimum, and each half-pin at least half of it. Every tail is at least the least tail, which is the minimum and, if it's sloped, two runs.
 - The marks fall exactly between the pieces.
 - A board is refused exactly when no widths at all could meet those rules, and the width that it's said to need is the least that would do.
 - The widths and the marks are the same from either edge, and no board is refused for the sake of that.
-- `fit` is `pins_widened` exactly when the ratio's exact pin is under the minimum, and `tails_widened` exactly when its exact tail is.
+- `fit` is `pins_widened` exactly when the ratio's exact pin is under the minimum, and `tails_widened` exactly when its exact tail is under the least tail.
 - When it's `as_asked`, every piece is within a sixty-fourth of the exact width that the ratio gives it.
-- When it's `pins_widened`, every full pin is the minimum, and a half-pin is half of that, rounded up. When it's `tails_widened`, every tail is the minimum. The exception is a widened piece in the joint's middle, which is a sixty-fourth more if the board's width is odd and the minimum even, or the other way around.
+- When it's `pins_widened`, every full pin is the minimum, and a half-pin is half of that, rounded up. When it's `tails_widened`, every tail is the least tail. The exception is a widened piece in the joint's middle, which is a sixty-fourth more if the board's width is odd and the minimum even, or the other way around.
 - Whatever the fit, a half-pin is within a sixty-fourth of half of each full pin.
+- A layout has a run and a baseline exactly when its board is sloped. The run is the thickness divided by the slope, to the nearest sixty-fourth with a half rounded up, and at least 1.
+- At the baseline each tail is two runs narrower, each full pin two runs wider and each half-pin one run wider. There too, every tail and full pin is at least the minimum, the pieces add up to the board's width, the marks fall exactly between them, and all read the same from either edge.
+- A sloped joint that's `as_asked` has the square joint's widths, if those tails are all at least the least tail.
 - The calculation never panics.
 
-It's also proved that /calculate's handler returns that result, and refuses only when the calculation does. Reading the request, writing the JSON, the wording of a refusal and that the wider pieces go at the ends are only tested. The limits on each number are checked as a request is read.
+It's also proved that /calculate's handler returns that result, and refuses only when the calculation does. Reading the request, writing the JSON, the wording of a refusal and that the wider pieces go at the ends are only tested. The limits on each number, and that a thickness and a slope come together, are checked as a request is read.
 
-### Saved layouts (1 to 3, 5 and 7)
-It's proved that only two functions in src/access.stet get layouts to write, one to add and one to delete. Whichever route calls it, the first is only given a layout that meets rules 1 to 3, and 7. `POST /layouts` gives it what the calculation made of the board that was sent.
+### Saved layouts (1 to 3, 5, 7 and 9 to 11)
+It's proved that only two functions in src/access.stet get layouts to write, one to add and one to delete. Whichever route calls it, the first is only given a layout that meets rules 1 to 3 and 7, and whose baseline, if it's sloped, meets 9 and 10. `POST /layouts` gives it what the calculation made of the board that was sent.
 
-The proofs can't see what a SQL statement does. So **the database checks at each commit** that every stored layout meets rules 1 and 2 and has no full pin that's too small, and that every new one meets all of rules 3 and 7. It refuses any update to one, even from another program (src/database.stet). That those checks refuse bad rows and accept good ones is tested, and so is that a layout reopens as it was saved, even by an earlier release.
+The proofs can't see what a SQL statement does. So **the database checks at each commit** that every stored layout meets rules 1 and 2 and has no full pin that's too small, and that every new one meets all of rules 3 and 7. A sloped one's baseline has to be its end moved in by its run, with no tail that's too small. It refuses any update to one, even from another program (src/database.stet). That those checks refuse bad rows and accept good ones is tested, and so is that a layout reopens as it was saved, with any run and baseline, even if an earlier release saved it.
 
 ### Who sees and deletes a layout (6)
 These are proved for every route, in src/main.stet and src/access.stet:
@@ -91,4 +101,4 @@ They stop at the server library, which is trusted to say who is signed in, to fi
 It's proved that the function behind the button only succeeds once the library has logged its caller out. The rest is only tested: that the button reaches that function, that the cookie then stops working while other sessions don't, that another site can't press it, and that the 404 page is the same for every sheet.
 
 ### Only tested
-Accounts, the quotas, the lists and the marking sheet (5) are only tested. The tests measure the sheet's 6 in line, marks, shading and labels, and work out from its style that each drawing fits whole on Letter and A4, and that the "Sign out" button is left off the paper. They fail on any element or style that src/printout.tests doesn't know. They don't run a browser or a printer, so still check the 6 in line against your rule.
+Accounts, the quotas, the lists and the marking sheet (5 and 11) are only tested. The tests measure the sheet's 6 in line, marks, shading and labels, and follow each sloped line across the joins. They work out from its style that each drawing and the table fit whole on Letter and A4, and that the "Sign out" button is left off the paper. For the width of text, they assume a wide font. They fail on any element or style that src/printout.tests doesn't know. They don't run a browser or a printer, so still check the 6 in line against your rule.
