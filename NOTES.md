@@ -1,13 +1,13 @@
 # Notes
 
 ## Open questions
-None.
+- **May a maker ask for a half-pin that's under half of their smallest pin?** The ticket for `half_pin` allows any width from 1, but rule 3 forbids those, and the ticket doesn't lift it. So rule 3 is kept, and such a board is refused: with a `min_pin` of 16, a `half_pin` of 7 is refused and 8 is laid out. To allow them, change rule 3, `meets_rules`, the refusal in `lay_out` and the database's `new_layout_can_be_chopped`.
 
 ## Rules that must always hold
 1. My pins, tails and half-pins add up to exactly my board's width, and the marks fall exactly between them.
 2. The two half-pins match. No two tails differ by more than a sixty-fourth, and nor do any two full pins.
-3. No full pin is smaller than I can chop. In a new layout no tail is either, and no half-pin is under half of that, rounded up.
-4. I'm refused, with the reason, exactly when no layout can meet those rules. If my ratio had to give way, I'm told.
+3. No full pin is smaller than I can chop. In a new layout no tail is either, and no half-pin is under half of that, rounded up, even if I chose its width.
+4. I'm refused, with the reason, exactly when no layout can meet those rules and rule 12. If my ratio had to give way, I'm told.
 5. A layout that I saved reopens just as it was, and its sheet prints at full size.
 6. Only I and the people who are now in a club with me can see my layouts, and only I can delete them.
 7. A new layout reads the same from either edge. No board is refused for the sake of this.
@@ -15,16 +15,20 @@ None.
 9. No tail or full pin of a sloped joint is narrower than I can chop, at the end or the baseline. I'm refused exactly when that's impossible.
 10. At the baseline too, the pieces add up to my board's width and read the same from either edge.
 11. A sloped layout reopens as I saved it, and its sheet draws each line where the layout says.
+12. If I give a half-pin width, both half-pins of my layout are exactly that wide.
 
 ## Other rules
 - A board's width and the minimum pin may each be up to 100 feet, and a joint may have up to 1,000 tails. A ratio is from 0.001 to 1000, with at most three decimal places. Anything else gets 400, and is never rounded.
 - A sloped joint has both a thickness, from 1 to 384, and a slope, from 2 to 20 with at most three decimal places. One alone, or any other value, gets 400. That includes null. A slope may be sent in quotes, as a ratio may.
+- A board may have a `half_pin`, a whole number from 1 to 76,800. Any other value gets 400, including null.
+- A `half_pin` that breaks rule 3 gets 422 `half_pin_too_small`, with the least that would do. That comes before `too_narrow`, since no wider board would help.
 - The run is the thickness divided by the slope, to the nearest sixty-fourth with a half rounded up, and at least 1. The lines follow the run, so on thin wood they can be well off the slope that was asked for.
-- The ratio and rules 1 to 4 and 7 apply at a sloped joint's end, where a tail's least width is the minimum and two runs. At the baseline each side of a tail has moved inward by one run.
+- The ratio and rules 1 to 4, 7 and 12 apply at a sloped joint's end, where a tail's least width is the minimum and two runs. At the baseline each side of a tail has moved inward by one run.
 - A sloped joint that's `as_asked` has the square joint's widths at the end, if those tails are all wide enough. If rounding left one too narrow, it's rounded the other way, and every piece is still within a sixty-fourth of the ratio's.
-- The ratio is an aim, and gives way to the minimums. With one tail, the ratio's pin is the two half-pins together.
+- The ratio is an aim, and gives way to the minimums. With one tail and no `half_pin`, the ratio's pin is the two half-pins together.
+- With a `half_pin`, the ratio and `fit` are about the tails and full pins alone, which share the wood between the half-pins. When it's `as_asked`, each is within a sixty-fourth of its exact width, and if both exact widths are whole, they're kept. A single tail takes all of that wood, and is always `as_asked`.
 - Pins or tails that have to be widened are the least allowed. The joint's middle piece is a sixty-fourth more than that only where symmetry needs it.
-- A half-pin is always within a sixty-fourth of half of each full pin.
+- Without a `half_pin`, a half-pin is always within a sixty-fourth of half of each full pin.
 - The wider tails and pins go in pairs at the two ends, with an odd one in the middle.
 - A saved layout keeps its widths, its run and its baseline, and is never worked out again, even if its board would now be refused or laid out differently. So one from before rule 7 may be a sixty-fourth off, and has to be marked from the left. To change one, save another and delete the first.
 - A project is just the name that layouts are saved under, matched exactly. Names of projects, layouts and clubs have 1 to 200 characters, can't be blank, and needn't be unique.
