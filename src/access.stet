@@ -47,10 +47,10 @@ pub fn add_layout(
   board = joint.board
   row.required(tx.execute_one<Saved>("""
     insert into {Layouts.writable(member.owner())}
-      (project, name, width, tail_count, ratio, min_pin, thickness, slope,
+      (project, name, width, tail_count, ratio, min_pin, thickness, slope, half_pin,
         fit, half_pins, tails, pins, marks, run, baseline)
     values ({project}, {name}, {board.width}, {board.tail_count}, {board.ratio},
-      {board.min_pin}, {board.thickness}, {board.slope},
+      {board.min_pin}, {board.thickness}, {board.slope}, {board.half_pin},
       {joint.fit}, {joint.half_pins}::int[], {joint.tails}::int[], {joint.pins}::int[],
       {joint.marks}::int[], {joint.run}, {joint.baseline})
     returning *

@@ -142,5 +142,7 @@ pub Migrations is db.Schema {
             from unnest(new.marks) with ordinality mark (x, place) order by mark.place))
         """,
     ),
+    // This is null unless the member chose the half-pins' width.
+    db.step("add_layout_half_pin", "alter table layout add column half_pin integer"),
   ]
 }

@@ -19,7 +19,7 @@ pub type Slope = Decimal(3) where 2 <= it <= 20
 
 // What a member asks for. `ratio` is a tail's width divided by a full pin's. A sloped joint has the
 // pin board's `thickness`, which is how far the baseline is from the end, and a `slope` of 8 for
-// 1 in 8.
+// 1 in 8. A `half_pin` is the width of both half-pins, which the ratio then has no say in.
 pub data Board is Row {
   width: Length,
   tail_count: TailCount,
@@ -27,6 +27,7 @@ pub data Board is Row {
   min_pin: Length,
   thickness: Thickness? = none,
   slope: Slope? = none,
+  half_pin: Length? = none,
 } where (thickness is none) == (slope is none), "needs both thickness and slope, or neither"
 
 pub Board is Json { null_is_none = false }
@@ -166,9 +167,10 @@ spec fn keeps_ratio(joint: Layout) -> Bool {
 
 pub data TooNarrow { needed: Int }
 
-// The narrowest board that has room for every piece at its smallest.
+// The narrowest board that has room for every piece at its smallest, or at its chosen width.
 fn Board.needed_width(self) -> Int {
-  @tail_count * @least_tail() + (@tail_count - 1) * @min_pin + 2 * @least_half_pin()
+  half_pin = @half_pin else @least_half_pin()
+  @tail_count * @least_tail() + (@tail_count - 1) * @min_pin + 2 * half_pin
 }
 
 // A tail still has to be the minimum at the baseline.
@@ -228,7 +230,12 @@ pub fn lay_out(board: Board) -> Layout {
   needed = board.needed_width()
   if board.width < needed { fail TooNarrow { needed } }
 
-  shares = board.shares()
+  shares = if board.half_pin is some(chosen) {
+    board.shares_between(chosen)
+  } else {
+    board.shares()
+  }
+
   tails = spread(shares.tails, board.tail_count)
   pins = spread(shares.pins, board.tail_count - 1)
   prove if board.fit() == :pins_widened and board.tail_count > 2 {
@@ -311,16 +318,23 @@ pub proof fn slope_keeps_square_widths(board: Board, square: Board) {
 }
 
 fn Board.fit(self) -> Fit {
-  parts = @tail_count * (@ratio.units + 1000)
-  if @width * 1000 < @min_pin * parts { return :pins_widened }
-  if @width * @ratio.units < @least_tail() * parts { :tails_widened } else { :as_asked }
+  if @half_pin is not none and @tail_count == 1 { return :as_asked }  // There's no pin to compare.
+  (wood, parts) = @to_share()
+  if wood * 1000 < @min_pin * parts { return :pins_widened }
+  if wood * @ratio.units < @least_tail() * parts { :tails_widened } else { :as_asked }
+}
+
+// The wood that the ratio shares out, and into how many parts, of which a pin gets 1000.
+fn Board.to_share(self) -> (Int, Int) {
+  chosen = @half_pin else return (@width, @tail_count * (@ratio.units + 1000))
+  (@width - 2 * chosen, @tail_count * @ratio.units + (@tail_count - 1) * 1000)
 }
 
 // The width of one half-pin, of all the tails together, and of all the full pins together.
 data Shares { half_pin: Length, tails: Int, pins: Int }
 
 fn Board.shares(self) -> Shares {
-  require @width >= @needed_width()
+  require @half_pin is none, @width >= @needed_width()
   claim 2 * result.half_pin + result.tails + result.pins == @width
   claim 2 * result.half_pin >= @min_pin
   claim result.tails >= @tail_count * @least_tail()
@@ -416,6 +430,29 @@ fn Board.shares(self) -> Shares {
   }
 
   Shares { half_pin: fitted_half_pin, tails: tails - moved, pins: fitted_pins + moved }
+}
+
+// Shares out the wood between half-pins of a chosen width.
+fn Board.shares_between(self, half_pin: Length) -> Shares {
+  require @half_pin == half_pin, @width >= @needed_width()
+
+  (wood, parts) = @to_share()
+  (least_tails, least_pins) = (@tail_count * @least_tail(), (@tail_count - 1) * @min_pin)
+
+  // Either the tails or the full pins have no middle piece, and so need an even total. They get the
+  // nearest one to their exact share that leaves every piece its least, and the others get the
+  // rest. A tie goes to the others, whose middle piece can take the odd sixty-fourth.
+  are_tails_paired = @tail_count % 2 == 0
+  (paired_parts, least, most) = if are_tails_paired {
+    (@tail_count * @ratio.units, least_tails, wood - least_pins)
+  } else {
+    ((@tail_count - 1) * 1000, least_pins, wood - least_tails)
+  }
+
+  nearest = 2 * ((wood * paired_parts + parts - 1) / (2 * parts))
+  paired = nearest.clamp(least, most - most % 2)
+  tails = if are_tails_paired { paired } else { wood - paired }
+  Shares { half_pin, tails, pins: wood - tails }
 }
 
 // Divides `total` into `count` widths that differ by at most one. The wider ones go in pairs at the

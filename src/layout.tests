@@ -237,3 +237,70 @@ test "a sloped joint that's as asked has the square one's widths, if those tails
     }
   }
 }
+
+// ## Half-pins of a chosen width
+
+fn Board.with_half_pin(self, half_pin: Length) -> Board { Board { ..self, half_pin } }
+
+test "the tails and full pins share the wood between the chosen half-pins" {
+  square = board(400, 4, 3, 8).with_half_pin(20)
+  for joint in [lay_out(square), lay_out(square.sloped(48, 8))] {
+    expect joint.fit == :as_asked and joint.half_pins == [20, 20]
+    expect joint.tails == [72, 72, 72, 72] and joint.pins == [24, 24, 24]
+    expect joint.marks == [20, 92, 116, 188, 212, 284, 308, 380]
+  }
+
+  baseline = lay_out(square.sloped(48, 8)).at_baseline()
+  expect baseline.half_pins == [26, 26]
+  expect baseline.tails == [60, 60, 60, 60] and baseline.pins == [36, 36, 36]
+}
+
+test "a chosen half-pin needn't be half of a full pin" {
+  joint = lay_out(board(256, 3, 14, 4).with_half_pin(16))
+  expect joint.fit == :as_asked and joint.half_pins == [16, 16]
+  expect joint.tails == [71, 72, 71] and joint.pins == [5, 5]
+  expect joint.marks == [16, 87, 92, 164, 169, 240]
+
+  without = lay_out(board(256, 3, 14, 4))
+  expect without.half_pins == [3, 3] and without.tails == [79, 80, 79] and without.pins == [6, 6]
+}
+
+test "widened pins leave the chosen half-pins alone" {
+  joint = lay_out(board(201, 4, 8, 8).with_half_pin(16))
+  expect joint.fit == :pins_widened and joint.half_pins == [16, 16]
+  expect joint.tails == [36, 36, 36, 36] and joint.pins == [8, 9, 8]
+}
+
+test "widened tails leave the chosen half-pins alone" {
+  joint = lay_out(board(241, 3, 1, 16).with_half_pin(24).sloped(64, 4))
+  expect joint.fit == :tails_widened and joint.half_pins == [24, 24]
+  expect joint.tails == [48, 49, 48] and joint.pins == [24, 24]
+
+  baseline = joint.at_baseline()
+  expect baseline.half_pins == [40, 40]
+  expect baseline.tails == [16, 17, 16] and baseline.pins == [56, 56]
+}
+
+test "a board is refused until it has room between the chosen half-pins" {
+  crowded = board(384, 4, 3, 16)
+  joint = lay_out(crowded.with_half_pin(136))
+  expect joint.fit == :pins_widened and joint.half_pins == [136, 136]
+  expect joint.tails == [16, 16, 16, 16] and joint.pins == [16, 16, 16]
+
+  expect lay_out(crowded.with_half_pin(137)) fails TooNarrow { needed: 386 }
+  expect lay_out(crowded.with_half_pin(136).sloped(48, 8)) fails TooNarrow { needed: 432 }
+  expect lay_out(crowded.with_half_pin(76_800)) fails TooNarrow { needed: 153_712 }
+}
+
+test "a single tail takes all the wood between the chosen half-pins, whatever the ratio" {
+  single = board(64, 1, each(Ratio(0.001), 8, 1000), 16)
+  joint = lay_out(single.with_half_pin(20))
+  expect joint.fit == :as_asked and joint.tails == [24] and joint.marks == [20, 44]
+  expect lay_out(single.with_half_pin(25)) fails TooNarrow { needed: 66 }
+}
+
+test "an odd sixty-fourth between chosen half-pins goes to the middle piece" {
+  // The exact tail is 16.5, and the exact pin 33.
+  joint = lay_out(board(86, 2, 0.5, 8).with_half_pin(10))
+  expect joint.fit == :as_asked and joint.tails == [16, 16] and joint.pins == [34]
+}

@@ -176,6 +176,39 @@ test "a board that's too narrow for its slope is refused with the reason, and is
   })
 }
 
+fn with_half_pin(board: Str, half_pin: Str) -> Text {
+  board.replace("}", ",\"half_pin\":{half_pin}}")
+}
+
+const fine_pins: Str = `{"width":256,"tail_count":3,"ratio":14,"min_pin":4}`
+
+test "a board's half_pin is in its layout, and a board without one gets no new field" {
+  with_server(() => {
+    ann = sign_up("ann")
+    expect ann.post("/calculate", with_half_pin(fine_pins, "16")).body
+      == `{"board":{"width":256,"tail_count":3,"ratio":14.000,"min_pin":4,"half_pin":16},"fit":"as_asked","half_pins":[16,16],"tails":[71,72,71],"pins":[5,5],"marks":[16,87,92,164,169,240]}`
+    expect ann.post("/calculate", fine_pins).body
+      == `{"board":{"width":256,"tail_count":3,"ratio":14.000,"min_pin":4},"fit":"as_asked","half_pins":[3,3],"tails":[79,80,79],"pins":[6,6],"marks":[3,82,88,168,174,253]}`
+  })
+}
+
+test "a half_pin is a whole number from 1 to 76,800" {
+  with_server(() => {
+    ann = sign_up("ann")
+    board = `{"width":400,"tail_count":4,"ratio":3,"min_pin":2}`
+    for bad in ["0", "-20", "20.5", "76801", "null", `"20"`] {
+      sent = with_half_pin(board, bad)
+      expect ann.post("/calculate", sent).text_at("field") == "half_pin"
+      for reply in [ann.post("/calculate", sent), save(ann, "Desk", "Drawer", sent)] {
+        expect reply.status() == 400
+      }
+    }
+
+    expect ann.post("/calculate", with_half_pin(board, "1")).json_at("half_pins") == "[1,1]"
+    expect ann.post("/calculate", with_half_pin(board, "76800")).text_at("code") == "too_narrow"
+  })
+}
+
 // ## Saving
 
 fn save(member: TestClient, project: Str, name: Str, board: Str = drawer) -> Reply {
@@ -493,6 +526,41 @@ test "a layout from before there were slopes lists, reopens and prints as it did
       expect printed_widths(page) == "12 72 24 72 24 72 24 72 12"
       expect printout.drawings_of(page.body)[1].uprights("mark").size == 8
       expect ["thickness", "slope", "Baseline"].all(word => not page.body.contains(word))
+    }
+  })
+}
+
+const square_and_sloped_rows: [Sql] = [
+  "insert into st_member (id, name, login_name, stamp) values ('ann', 'ann', 'ann', '')",
+  """
+    insert into layout
+      (member_id, project, name, width, tail_count, ratio, min_pin, fit, half_pins, tails, pins, marks,
+        thickness, slope, run, baseline)
+    select 'ann', 'Desk', 'Drawer', 384, 4, 3, 8, 'as_asked', array[12, 12], array_fill(72, array[4]),
+      array_fill(24, array[3]), array[12, 84, 108, 180, 204, 276, 300, 372], sloping.*
+    from (values
+      (null, null, null, null),
+      (48, 8, 6, jsonb_build_object(
+        'half_pins', array[18, 18], 'tails', array_fill(60, array[4]), 'pins', array_fill(36, array[3]),
+        'marks', array[18, 78, 114, 174, 210, 270, 306, 366]))) sloping
+    """,
+]
+
+test "layouts from before half-pins could be chosen list, reopen and print as they did" {
+  test_db.run(main, database.Migrations.steps[..21], inserts: square_and_sloped_rows, () => {
+    ann = log_in_as_inserted("ann")
+    for prefix in ["", start_club(ann, "Guild")[..]] {
+      listed = ann.get("{prefix}/layouts")
+      for at, board in [copy drawer, sloped(drawer, "48", "8")] {
+        joint = layout.lay_out(json.decode<layout.Board>(board))
+        expect listed.json_at("items.{1 - at}.board") == json.encode(joint.board)
+
+        path = "{prefix}/layouts/{at + 1}"
+        reopened = ann.get(path)
+        expect reopened.json_at("layout") == json.encode(joint)
+        expect ann.get("{path}/sheet").body == sheet.page("Desk", "Drawer", joint).into_text()
+        expect not listed.body.contains(`"half_pin"`) and not reopened.body.contains(`"half_pin"`)
+      }
     }
   })
 }
@@ -870,6 +938,30 @@ test "a sloped layout is listed with its slope, and a club's members see it as i
     for page in [ann.get("{path}/sheet"), bob.get("{club}{path}/sheet")] {
       expect page.body == sheet.page("Chest", "Sides", joint).into_text()
       expect printout.drawings_of(page.body)[1..].map(it => it.polygons("pin").size) == [4, 2]
+    }
+  })
+}
+
+test "a layout is listed with its half_pin, and a club's members see it as it was saved" {
+  with_server(() => {
+    (ann, bob) = (sign_up("ann"), sign_up("bob"))
+    club = start_club(ann, "Guild")
+    _ = join(bob, new_code(ann, club))
+    saved = save(ann, "Desk", "Drawer", with_half_pin(fine_pins, "16"))
+    expect saved.json_at("layout") == ann.post("/calculate", with_half_pin(fine_pins, "16")).body
+
+    kill()
+    start([])
+    for (member, prefix) in [(ann, ""), (bob, club[..])] {
+      expect member.get("{prefix}/layouts").json_at("items.0.board")
+        == `{"width":256,"tail_count":3,"ratio":14.000,"min_pin":4,"half_pin":16}`
+
+      path = "{prefix}/layouts/{saved.int_at("id")}"
+      expect member.get(path).body == saved.body
+
+      page = member.get("{path}/sheet").body
+      expect page.contains("<td>Half-pin</td><td>0</td><td>1/4</td>")
+      expect page.contains("<td>Half-pin</td><td>3 3/4</td><td>4</td>")
     }
   })
 }
