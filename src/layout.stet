@@ -166,6 +166,7 @@ spec fn keeps_ratio(joint: Layout) -> Bool {
 }
 
 pub data TooNarrow { needed: Int }
+pub data HalfPinTooSmall { least: Length }
 
 // The narrowest board that has room for every piece at its smallest, or at its chosen width.
 fn Board.needed_width(self) -> Int {
@@ -226,6 +227,10 @@ pub fn lay_out(board: Board) -> Layout {
   claim if succeeds {
     result.pins.all(pin => pin - 2 <= 2 * result.half_pins[0] <= pin + 2)
   }
+
+  // A member may choose the half-pins' width, but not one that they can't chop.
+  least = board.least_half_pin()
+  if board.half_pin is some(asked) and asked < least { fail HalfPinTooSmall { least } }
 
   needed = board.needed_width()
   if board.width < needed { fail TooNarrow { needed } }

@@ -304,3 +304,16 @@ test "an odd sixty-fourth between chosen half-pins goes to the middle piece" {
   joint = lay_out(board(86, 2, 0.5, 8).with_half_pin(10))
   expect joint.fit == :as_asked and joint.tails == [16, 16] and joint.pins == [34]
 }
+
+test "a chosen half-pin still has to be half of the minimum, rounded up, however wide the board" {
+  chest = board(each(10, 384, 76_800), each(1, 4), 3, each(15, 16))
+  for asked in [
+    chest.with_half_pin(1),
+    chest.with_half_pin(7),
+    chest.with_half_pin(7).sloped(48, 8),
+  ] {
+    expect lay_out(asked) fails HalfPinTooSmall { least: 8 }
+  }
+
+  if chest.width > 10 { expect lay_out(chest.with_half_pin(8)).half_pins == [8, 8] }
+}

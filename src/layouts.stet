@@ -11,7 +11,7 @@ import server/row
 import server/row_ids { Id }
 import server/verbs { Verbs }
 import ./access { Layouts }
-import ./layout { Board, Layout }
+import ./layout { Board, HalfPinTooSmall, Layout, TooNarrow }
 import ./sheet
 
 pub fn add_routes(edit router: http.Router<Text>) {
@@ -33,7 +33,14 @@ fn calculate(_: SignedIn<Text>, board: Board) -> Layout uses nothing {
 
 fn lay_out_or_refuse(board: Board) -> Layout {
   layout.lay_out(board) catch e {
-    fail error.new(422, reason(board, e.needed), code: "too_narrow")
+    match e {
+      TooNarrow(refusal) => fail error.new(422, reason(board, refusal.needed), code: "too_narrow")
+      HalfPinTooSmall(refusal) => fail error.new(
+        422,
+        "A half-pin needs half of the minimum of {board.min_pin}/64 in, so it has to be at least {refusal.least}/64 in. Use wider half-pins or a smaller pin.",
+        code: "half_pin_too_small",
+      )
+    }
   }
 }
 

@@ -209,6 +209,21 @@ test "a half_pin is a whole number from 1 to 76,800" {
   })
 }
 
+test "a half_pin that's too small to chop is refused with the reason, and isn't saved" {
+  with_server(() => {
+    ann = sign_up("ann")
+    board = with_half_pin(drawer, "3")
+    for reply in [ann.post("/calculate", board), save(ann, "Desk", "Drawer", board)] {
+      expect reply.status() == 422 and reply.text_at("code") == "half_pin_too_small"
+      expect reply.text_at("error")
+        == "A half-pin needs half of the minimum of 8/64 in, so it has to be at least 4/64 in. Use wider half-pins or a smaller pin."
+    }
+
+    expect test_db.rows("select id from layout").is_empty()
+    expect save(ann, "Desk", "Drawer", with_half_pin(drawer, "4")).status() == 201
+  })
+}
+
 // ## Saving
 
 fn save(member: TestClient, project: Str, name: Str, board: Str = drawer) -> Reply {
