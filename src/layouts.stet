@@ -45,6 +45,14 @@ fn lay_out_or_refuse(board: Board) -> Layout {
 }
 
 fn reason(board: Board, needed: Int) -> error.Sentence {
+  if board.half_pin is some(half_pin) {
+    if board.slope is not none {
+      return "Between half-pins of {half_pin}/64 in, every piece needs the minimum of {board.min_pin}/64 in, even where the slope narrows the tails. That takes a board of at least {needed}/64 in, and this one is {board.width}/64 in. Use narrower half-pins, a smaller pin, or a slope that's nearer to square."
+    }
+
+    return "Between half-pins of {half_pin}/64 in, every piece needs the minimum of {board.min_pin}/64 in. That takes a board of at least {needed}/64 in, and this one is {board.width}/64 in. Use narrower half-pins or a smaller pin."
+  }
+
   if board.slope is not none {
     return "The slope narrows the tails, which still need the minimum of {board.min_pin}/64 in at the baseline. That takes a board of at least {needed}/64 in, and this one is {board.width}/64 in. Use a smaller pin, or a slope that's nearer to square."
   }

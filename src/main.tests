@@ -224,6 +224,34 @@ test "a half_pin that's too small to chop is refused with the reason, and isn't 
   })
 }
 
+test "a board with no room between its half-pins is refused with the reason, and isn't saved" {
+  with_server(() => {
+    ann = sign_up("ann")
+    four_tails = `{"width":384,"tail_count":4,"ratio":3,"min_pin":16}`
+    for (board, reason) in [
+      (
+        with_half_pin(four_tails, "137"),
+        "Between half-pins of 137/64 in, every piece needs the minimum of 16/64 in. That takes a board of at least 386/64 in, and this one is 384/64 in. Use narrower half-pins or a smaller pin.",
+      ),
+      (
+        sloped(with_half_pin(four_tails, "136"), "48", "8"),
+        "Between half-pins of 136/64 in, every piece needs the minimum of 16/64 in, even where the slope narrows the tails. That takes a board of at least 432/64 in, and this one is 384/64 in. Use narrower half-pins, a smaller pin, or a slope that's nearer to square.",
+      ),
+      (
+        with_half_pin(`{"width":64,"tail_count":1,"ratio":8,"min_pin":16}`, "25"),
+        "Between half-pins of 25/64 in, every piece needs the minimum of 16/64 in. That takes a board of at least 66/64 in, and this one is 64/64 in. Use narrower half-pins or a smaller pin.",
+      ),
+    ] {
+      for reply in [ann.post("/calculate", board), save(ann, "Desk", "Drawer", board)] {
+        expect reply.status() == 422 and reply.text_at("code") == "too_narrow"
+        expect reply.text_at("error") == reason
+      }
+    }
+
+    expect test_db.rows("select id from layout").is_empty()
+  })
+}
+
 // ## Saving
 
 fn save(member: TestClient, project: Str, name: Str, board: Str = drawer) -> Reply {
