@@ -144,5 +144,10 @@ pub Migrations is db.Schema {
     ),
     // This is null unless the member chose the half-pins' width.
     db.step("add_layout_half_pin", "alter table layout add column half_pin integer"),
+    db_rules.on_insert(
+      "new_half_pins_are_as_chosen",
+      "layout",
+      "new.half_pin is null or new.half_pin = all(new.half_pins)",
+    ),
   ]
 }

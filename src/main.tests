@@ -437,6 +437,32 @@ test "the database refuses a sloped layout that breaks any one rule" {
   })
 }
 
+// Adds a row for that board whose half-pins are 2.
+fn refusal_of_row_with_half_pin(half_pin: Int) -> Text? {
+  refusal_of("""
+    insert into layout
+      (member_id, project, name, width, tail_count, ratio, min_pin, fit, half_pins, tails, pins, marks,
+        half_pin)
+    select id, 'Desk', 'Drawer', 40, 3, 2, 4, 'as_asked', array[2, 2], array[9, 10, 9], array[4, 4],
+      array[2, 11, 15, 25, 29, 38], {half_pin}::int
+    from st_member
+    """)
+}
+
+test "the database refuses half-pins that aren't the width that was chosen" {
+  with_server(() => {
+    _ = sign_up("ann")
+    for half_pin in [1, 3] {
+      expect (refusal_of_row_with_half_pin(half_pin) else "saved").contains(
+        "new_half_pins_are_as_chosen"
+      )
+    }
+
+    expect refusal_of_row_with_half_pin(2) is none
+    expect test_db.rows("select id from layout").size == 1
+  })
+}
+
 test "a saved run and baseline are never worked out again" {
   with_server(() => {
     ann = sign_up("ann")
@@ -650,6 +676,24 @@ test "the most crowded sloped boards are saved, and reopen as they were calculat
         for ratio in [layout.Ratio(0.001), 2.5, 1000] {
           board = layout.Board { width, tail_count, ratio, min_pin: 4, thickness: 24, slope: 8 }
           check_saves_as_calculated(ann, board)
+        }
+      }
+    }
+  })
+}
+
+test "the most crowded boards with a half_pin are saved, and reopen as they were calculated" {
+  with_server(() => {
+    ann = sign_up("ann")
+    for tail_count in 1..=3 {
+      for half_pin in [1, 2, 30] {
+        needed = 2 * half_pin + 14 * tail_count - 4
+        for width in needed - 1..=needed + 2 {
+          for ratio in [layout.Ratio(0.001), 2.5, 1000] {
+            square = layout.Board { width, tail_count, ratio, min_pin: 4, half_pin }
+            check_saves_as_calculated(ann, layout.Board { ..square, width: width - 6 * tail_count })
+            check_saves_as_calculated(ann, layout.Board { ..square, thickness: 24, slope: 8 })
+          }
         }
       }
     }
