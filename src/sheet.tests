@@ -452,3 +452,27 @@ test "every line and pin of any sloped board is drawn at full size" (
 ) {
   check_sloped_drawing(Board { width, tail_count, ratio, min_pin, thickness, slope })
 }
+
+// ## Half-pins of a chosen width
+
+test "the table lists chosen half-pins at their width" {
+  sheet = sheet_of(Board { width: 256, tail_count: 3, ratio: 14, min_pin: 4, half_pin: 16 })
+  expect rows_of(sheet) == [
+    "Half-pin|0|1/4|1/4|16",
+    "Tail|1/4|1 23/64|1 7/64|71",
+    "Pin|1 23/64|1 7/16|5/64|5",
+    "Tail|1 7/16|2 9/16|1 1/8|72",
+    "Pin|2 9/16|2 41/64|5/64|5",
+    "Tail|2 41/64|3 3/4|1 7/64|71",
+    "Half-pin|3 3/4|4|1/4|16",
+  ]
+}
+
+// The first join is at 448, and the run is 16.
+test "chosen half-pins are drawn at full size, even if they end at a join or fill a strip" {
+  half_pin = each(4, 432, 440, 448, 900)
+  board = Board { ..chest, width: 2 * half_pin + 200, tail_count: each(1, 4), half_pin }
+  expect layout.lay_out(board).half_pins == [half_pin, half_pin]
+  check_sloped_drawing(board)
+  check_full_size(Board { ..board, thickness: none, slope: none })
+}
