@@ -20,6 +20,7 @@ from urllib.parse import urljoin
 PORT = int(os.environ["PORT"])
 LARGEST = {"width": 76800, "tail_count": 1000, "ratio": 2.345, "min_pin": 8}
 LARGEST_SLOPED = {**LARGEST, "thickness": 384, "slope": 19.5}
+LARGEST_WITH_HALF_PIN = {**LARGEST_SLOPED, "half_pin": 1000}
 
 
 def start():
@@ -71,7 +72,6 @@ def check_layout(board, layout):
     left, tails, pins, run = layout["half_pins"][0], layout["tails"], layout["pins"], run_of(board)
     assert layout["board"] == board
     check_pieces(board, layout)
-    assert all(abs(left - Fraction(pin, 2)) <= 1 for pin in pins)
     if run:
         assert layout["run"] == run
         check_pieces(board, layout["baseline"])
@@ -81,11 +81,23 @@ def check_layout(board, layout):
         assert "run" not in layout and "baseline" not in layout
 
     ratio = Fraction(str(board["ratio"]))
-    pin = board["width"] / (len(tails) * (1 + ratio))
+    if "half_pin" in board:
+        assert left == board["half_pin"]
+        if not pins:
+            assert layout["fit"] == "as_asked"
+            return
+        pin = (board["width"] - 2 * left) / (len(tails) * ratio + len(pins))
+        if layout["fit"] == "as_asked" and pin.denominator == (pin * ratio).denominator == 1:
+            assert set(pins) == {pin} and set(tails) == {pin * ratio}
+    else:
+        assert all(abs(left - Fraction(pin, 2)) <= 1 for pin in pins)
+        pin = board["width"] / (len(tails) * (1 + ratio))
+        assert layout["fit"] != "as_asked" or abs(left - pin / 2) <= 1
+
     assert (layout["fit"] == "pins_widened") == (pin < board["min_pin"])
     assert (layout["fit"] == "tails_widened") == (pin * ratio < board["min_pin"] + 2 * run)
     if layout["fit"] == "as_asked":
-        for widths, exact in [([left], pin / 2), (pins, pin), (tails, pin * ratio)]:
+        for widths, exact in [(pins, pin), (tails, pin * ratio)]:
             assert all(abs(width - exact) <= 1 for width in widths)
 
 
@@ -147,22 +159,30 @@ try:
         })
     boards += [{**board, "thickness": rng.randint(1, 96), "slope": rng.randint(2000, 20000) / 1000} for board in boards]
     boards += [{**LARGEST_SLOPED, "slope": slope} for slope in (2, 12.5, 12.7, 20)]
+    boards += [{**board, "half_pin": rng.randint(1, 60)} for board in boards]
+    boards += [{**LARGEST, "half_pin": half_pin} for half_pin in (3, 4, 30404, 30405, 76800)]
     for board in boards:
-        smallest_pieces = [ceil(board["min_pin"] / 2)] * 2 + [board["min_pin"]] * (2 * board["tail_count"] - 1)
+        half_pin = board.get("half_pin", ceil(board["min_pin"] / 2))
+        smallest_pieces = [half_pin] * 2 + [board["min_pin"]] * (2 * board["tail_count"] - 1)
         needed = sum(smallest_pieces) + 2 * run_of(board) * board["tail_count"]
-        if needed <= board["width"]:
+        if 2 * half_pin < board["min_pin"]:
+            assert ann.call("POST", "/calculate", board, 422)["code"] == "half_pin_too_small"
+        elif needed <= board["width"]:
             check_layout(board, ann.call("POST", "/calculate", board))
         else:
             refusal = ann.call("POST", "/calculate", board, 422)
             assert refusal["code"] == "too_narrow" and f"at least {needed}/64 in" in refusal["error"]
+            assert ("half_pin" in board) == (f"half-pins of {half_pin}/64 in" in refusal["error"])
 
     # Two members save the largest layout several times at once.
     new = {"project": "é" * 200, "name": "&" * 200, "board": LARGEST}
     with ThreadPoolExecutor(8) as pool:
         saved = list(pool.map(lambda member: member.call("POST", "/layouts", new, 201), [ann, bo] * 8))
     check_layout(LARGEST, saved[0]["layout"])
-    sloped = ann.call("POST", "/layouts", {**new, "board": LARGEST_SLOPED}, 201)
-    check_layout(LARGEST_SLOPED, sloped["layout"])
+    sloped_layouts = []
+    for board in [LARGEST_SLOPED, LARGEST_WITH_HALF_PIN]:
+        sloped_layouts.append(ann.call("POST", "/layouts", {**new, "board": board}, 201))
+        check_layout(board, sloped_layouts[-1]["layout"])
 
     club = "/clubs/" + ann.call("POST", "/clubs", {"name": "Guild"}, 201)["id"]
     bo.call("POST", "/clubs/join", ann.call("POST", club + "/code", status=201))
@@ -171,13 +191,14 @@ try:
     server.kill()
     server.wait()
     server = start()
-    assert len(bo.call("GET", club + "/layouts")["items"]) == 17
+    assert len(bo.call("GET", club + "/layouts")["items"]) == 18
     for path, member in [(f"/layouts/{saved[0]['id']}", ann), (f"{club}/layouts/{saved[0]['id']}", bo)]:
         assert member.call("GET", path) == saved[0]
         check_sheet(saved[0]["layout"], member.call("GET", path + "/sheet"))
-    for path, member in [(f"/layouts/{sloped['id']}", ann), (f"{club}/layouts/{sloped['id']}", bo)]:
-        assert member.call("GET", path) == sloped
-        check_sloped_sheet(sloped["layout"], member.call("GET", path + "/sheet"))
+    for sloped in sloped_layouts:
+        for path, member in [(f"/layouts/{sloped['id']}", ann), (f"{club}/layouts/{sloped['id']}", bo)]:
+            assert member.call("GET", path) == sloped
+            check_sloped_sheet(sloped["layout"], member.call("GET", path + "/sheet"))
 
     # Ann signs out at her sheet, and Bo at the 404 that he gets there. Neither cookie works again.
     path = f"/layouts/{saved[0]['id']}/sheet"
