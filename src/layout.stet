@@ -47,7 +47,7 @@ fn Board.run(self) -> Int {
   max((2000 * thickness + slope.units) / (2 * slope.units), 1)
 }
 
-// The rules of SPEC.md and the smallest sizes of NOTES.md, for any widths that someone might
+// The rules of SPEC.md and the sizes that NOTES.md asks for, for any widths that someone might
 // propose.
 pub spec fn meets_rules(board: Board, half_pins: [Int], tails: [Int], pins: [Int]) -> Bool {
   half_pins.size == 2
@@ -56,6 +56,7 @@ pub spec fn meets_rules(board: Board, half_pins: [Int], tails: [Int], pins: [Int
     and half_pins[0] + tails.sum() + pins.sum() + half_pins[1] == board.width
     and half_pins[0] == half_pins[1]
     and 2 * half_pins[0] >= board.min_pin
+    and (board.half_pin is none or board.half_pin == half_pins[0])
     and every tail in tails {
       tail - 2 * board.run() >= board.min_pin and every other in tails { tail - other <= 1 }
     }
@@ -151,8 +152,13 @@ spec fn can_be_cut(board: Board, baseline: Baseline) -> Bool {
 }
 
 // Without rounding, a board is `tail_count` tails and as many pins, since the half-pins make one.
-// So a pin's exact width is `width * 1000 / parts`, and a tail's is `width * ratio.units / parts`.
-spec fn parts(board: Board) -> Int { board.tail_count * (board.ratio.units + 1000) }
+// Half-pins of a chosen width are left out, and so is their wood. A pin's exact width is then
+// `wood * 1000 / parts`, and a tail's is `wood * ratio.units / parts`.
+spec fn wood(board: Board) -> Int { board.width - 2 * (board.half_pin else 0) }
+
+spec fn parts(board: Board) -> Int {
+  board.tail_count * (board.ratio.units + 1000) - if board.half_pin is none { 0 } else { 1000 }
+}
 
 spec fn is_within_one(width: Int, numerator: Int, denominator: Int) -> Bool {
   (width - 1) * denominator <= numerator <= (width + 1) * denominator
@@ -160,9 +166,10 @@ spec fn is_within_one(width: Int, numerator: Int, denominator: Int) -> Bool {
 
 spec fn keeps_ratio(joint: Layout) -> Bool {
   board = joint.board
-  joint.half_pins.all(half => is_within_one(half, board.width * 500, parts(board)))
-    and joint.pins.all(pin => is_within_one(pin, board.width * 1000, parts(board)))
-    and joint.tails.all(tail => is_within_one(tail, board.width * board.ratio.units, parts(board)))
+  (board.half_pin is not none
+      or joint.half_pins.all(half => is_within_one(half, wood(board) * 500, parts(board))))
+    and joint.pins.all(pin => is_within_one(pin, wood(board) * 1000, parts(board)))
+    and joint.tails.all(tail => is_within_one(tail, wood(board) * board.ratio.units, parts(board)))
 }
 
 pub data TooNarrow { needed: Int }
@@ -179,10 +186,21 @@ fn Board.least_tail(self) -> Int { @min_pin + 2 * @run() }
 
 fn Board.least_half_pin(self) -> Length { (@min_pin + 1) / 2 }
 
+spec fn asks_too_little(board: Board) -> Bool {
+  board.half_pin is some(chosen) and 2 * chosen < board.min_pin
+}
+
 pub fn lay_out(board: Board) -> Layout {
   claim never panics
-  claim fails == (board.width < board.needed_width())
-  claim if fails TooNarrow(refusal) { refusal.needed == board.needed_width() }
+  claim fails == (asks_too_little(board) or board.width < board.needed_width())
+  claim if fails TooNarrow(refusal) {
+    not asks_too_little(board) and refusal.needed == board.needed_width()
+  }
+
+  claim if fails HalfPinTooSmall(refusal) {
+    asks_too_little(board) and refusal.least == board.min_pin.ceil_div(2)
+  }
+
   claim if succeeds {
     result.board == board and meets_rules(board, result.half_pins, result.tails, result.pins)
   }
@@ -199,22 +217,34 @@ pub fn lay_out(board: Board) -> Layout {
   // Unless the layout says that the ratio gave way, each piece is within one of its exact width.
   claim if succeeds and result.fit == :as_asked { keeps_ratio(result) }
 
-  // It gives way exactly when the exact width of a pin, or of a tail, is too small.
-  spec pins_too_small = board.width * 1000 < board.min_pin * parts(board)
+  // Between chosen half-pins, exact widths that are both whole are kept.
+  spec pin_share = wood(board) * 1000
+  spec tail_share = wood(board) * board.ratio.units
+  spec are_whole = pin_share % parts(board) == 0 and tail_share % parts(board) == 0
+  claim if succeeds and result.fit == :as_asked and board.half_pin is not none and are_whole {
+    result.pins.all(pin => pin == pin_share / parts(board))
+      and result.tails.all(tail => tail == tail_share / parts(board))
+  }
+
+  // The ratio gives way exactly when the exact width of a pin, or of a tail, is too small. A single
+  // tail between chosen half-pins has no pin beside it.
+  spec has_pin = board.half_pin is none or board.tail_count > 1
+  spec pins_too_small = has_pin and pin_share < board.min_pin * parts(board)
   spec least_tail = board.min_pin + 2 * board.run()
-  spec tails_too_small = board.width * board.ratio.units < least_tail * parts(board)
+  spec tails_too_small = has_pin and tail_share < least_tail * parts(board)
   claim if succeeds { (result.fit == :pins_widened) == pins_too_small }
   claim if succeeds { (result.fit == :tails_widened) == tails_too_small }
 
-  // Pins are widened no further than the minimum, and half-pins than half of it, rounded up. Nor
-  // are tails than their least. A symmetrical joint's other pieces come in pairs, so its middle one
-  // has to be odd or even as the board is. That's a tail if there's an odd number of them, and
-  // otherwise a pin.
+  // Pins are widened no further than the minimum, and half-pins that weren't chosen than half of
+  // it, rounded up. Nor are tails than their least. A symmetrical joint's other pieces come in
+  // pairs, so its middle one has to be odd or even as the board is. That's a tail if there's an odd
+  // number of them, and otherwise a pin.
   spec odd_one = (board.width - board.min_pin) % 2
   claim if succeeds and result.fit == :pins_widened {
-    result.half_pins[0] == board.min_pin.ceil_div(2) and every i, pin in result.pins {
-      pin == board.min_pin + if 2 * i + 2 == board.tail_count { odd_one } else { 0 }
-    }
+    result.half_pins[0] == (board.half_pin else board.min_pin.ceil_div(2))
+      and every i, pin in result.pins {
+        pin == board.min_pin + if 2 * i + 2 == board.tail_count { odd_one } else { 0 }
+      }
   }
 
   claim if succeeds and result.fit == :tails_widened {
@@ -223,8 +253,8 @@ pub fn lay_out(board: Board) -> Layout {
     }
   }
 
-  // Whatever the fit, a half-pin is within one of half of each full pin.
-  claim if succeeds {
+  // Whatever the fit, a half-pin that wasn't chosen is within one of half of each full pin.
+  claim if succeeds and board.half_pin is none {
     result.pins.all(pin => pin - 2 <= 2 * result.half_pins[0] <= pin + 2)
   }
 
@@ -243,18 +273,64 @@ pub fn lay_out(board: Board) -> Layout {
 
   tails = spread(shares.tails, board.tail_count)
   pins = spread(shares.pins, board.tail_count - 1)
-  prove if board.fit() == :pins_widened and board.tail_count > 2 {
-    shares.pins / pins.size == board.min_pin
-      and shares.pins % pins.size
-        == if board.tail_count % 2 == 0 { (board.width - board.min_pin) % 2 } else { 0 }
+  prove if pins.size > 0 { pins.all(pin => pin >= board.min_pin) } by {
+    each_has_least(pins, shares.pins, board.min_pin)
   }
 
-  prove if pins.size > 0 {
+  prove tails.all(tail => tail >= least_tail) by { each_has_least(tails, shares.tails, least_tail) }
+  prove meets_rules(board, [shares.half_pin, shares.half_pin], tails, pins)
+  prove not (pins_too_small and tails_too_small) by { one_kind_has_room(board) }
+  prove if board.fit() == :pins_widened and pins.size > 0 {
+    is_least_but_middle(pins, board.min_pin, odd_one)
+  } by {
+    least_total_spreads(shares.pins, board.tail_count - 1, board.min_pin, odd_one)
+  }
+
+  prove if board.fit() == :tails_widened { is_least_but_middle(tails, least_tail, odd_one) } by {
+    least_total_spreads(shares.tails, board.tail_count, least_tail, odd_one)
+  }
+
+  prove if board.fit() == :as_asked {
+    spreads_well(shares.tails, tails.size, tail_share, parts(board))
+  }
+
+  prove if board.fit() == :as_asked {
+    tails.all(tail => is_within_one(tail, tail_share, parts(board)))
+  } by {
+    each_is_within_one(tails, shares.tails, tail_share, parts(board))
+  }
+
+  prove if board.fit() == :as_asked and pins.size > 0 {
+    pins.all(pin => is_within_one(pin, pin_share, parts(board)))
+  } by {
+    each_is_within_one(pins, shares.pins, pin_share, parts(board))
+  }
+
+  prove if board.fit() == :as_asked and board.half_pin is not none and are_whole {
+    tails.all(tail => tail == tail_share / parts(board))
+  } by {
+    divides_exactly(tails, shares.tails, tail_share / parts(board))
+  }
+
+  prove if board.fit() == :as_asked and board.half_pin is not none and are_whole and pins.size > 0 {
+    pins.all(pin => pin == pin_share / parts(board))
+  } by {
+    divides_exactly(pins, shares.pins, pin_share / parts(board))
+  }
+
+  prove if board.half_pin is none and pins.size > 0 {
     2 * shares.half_pin - 2 <= shares.pins / pins.size
       and shares.pins.ceil_div(pins.size) <= 2 * shares.half_pin + 2
   }
 
   marks = marks_between(shares.half_pin, tails, pins)
+  proof symmetrical_marks_are_mirrored(
+    board.width,
+    [shares.half_pin, shares.half_pin],
+    tails,
+    pins,
+    marks,
+  )
   end = Layout {
     board,
     fit: board.fit(),
@@ -291,7 +367,7 @@ fn baseline_of(end: Layout, run: Int) -> Baseline {
 // A refusal is never needless: no widths at all meet the rules on a board that's refused.
 pub proof fn refused_only_if_impossible(board: Board, half_pins: [Int], tails: [Int], pins: [Int]) {
   require meets_rules(board, half_pins, tails, pins)
-  claim board.width >= board.needed_width()
+  claim not asks_too_little(board) and board.width >= board.needed_width()
 
   sum_bounds(tails, tail => tail, board.least_tail(), tails[0] + 1)
   if pins.size > 0 { sum_bounds(pins, pin => pin, board.min_pin, pins[0] + 1) }
@@ -300,7 +376,8 @@ pub proof fn refused_only_if_impossible(board: Board, half_pins: [Int], tails: [
 // A slope changes nothing at the end of a joint that's as asked, unless a tail would be too narrow.
 pub proof fn slope_keeps_square_widths(board: Board, square: Board) {
   require square == Board { ..board, thickness: none, slope: none }
-  require board.width >= board.needed_width() and board.fit() == :as_asked
+  require not asks_too_little(board) and board.width >= board.needed_width()
+  require board.fit() == :as_asked
   claim if lay_out(square).tails.all(tail => tail >= board.least_tail()) {
     lay_out(board).half_pins == lay_out(square).half_pins
       and lay_out(board).tails == lay_out(square).tails
@@ -310,6 +387,30 @@ pub proof fn slope_keeps_square_widths(board: Board, square: Board) {
   by_ratio = board.width * 1000 / (board.ratio.units + 1000)
   prove square.least_tail() == board.min_pin
   prove board.tail_count * board.least_tail() >= board.tail_count * square.least_tail()
+  if board.half_pin is some(chosen) {
+    prove wood(board) == wood(square) and parts(board) == parts(square)
+    prove square.fit() == :as_asked
+    (ours, theirs) = (board.shares_between(chosen), square.shares_between(chosen))
+    if board.tail_count % 2 == 0 {
+      one_is_nearest(
+        ours.tails,
+        theirs.tails,
+        board.tail_count * (wood(board) * board.ratio.units),
+        parts(board),
+      )
+    } else {
+      one_is_nearest(
+        ours.pins,
+        theirs.pins,
+        (board.tail_count - 1) * (wood(board) * 1000),
+        parts(board),
+      )
+    }
+
+    prove ours == theirs
+    return
+  }
+
   prove by_ratio <= board.width - board.tail_count * board.least_tail()
   prove if square.shares().tails >= board.tail_count * board.least_tail() {
     board.shares() == square.shares()
@@ -324,13 +425,15 @@ pub proof fn slope_keeps_square_widths(board: Board, square: Board) {
 
 fn Board.fit(self) -> Fit {
   if @half_pin is not none and @tail_count == 1 { return :as_asked }  // There's no pin to compare.
-  (wood, parts) = @to_share()
-  if wood * 1000 < @min_pin * parts { return :pins_widened }
-  if wood * @ratio.units < @least_tail() * parts { :tails_widened } else { :as_asked }
+  (shared, parts) = @to_share()
+  if shared * 1000 < @min_pin * parts { return :pins_widened }
+  if shared * @ratio.units < @least_tail() * parts { :tails_widened } else { :as_asked }
 }
 
 // The wood that the ratio shares out, and into how many parts, of which a pin gets 1000.
 fn Board.to_share(self) -> (Int, Int) {
+  claim result.0 == wood(self) and result.1 == parts(self)
+
   chosen = @half_pin else return (@width, @tail_count * (@ratio.units + 1000))
   (@width - 2 * chosen, @tail_count * @ratio.units + (@tail_count - 1) * 1000)
 }
@@ -440,24 +543,111 @@ fn Board.shares(self) -> Shares {
 // Shares out the wood between half-pins of a chosen width.
 fn Board.shares_between(self, half_pin: Length) -> Shares {
   require @half_pin == half_pin, @width >= @needed_width()
+  claim result.half_pin == half_pin and result.tails + result.pins == wood(self)
+  claim result.tails >= @tail_count * @least_tail()
+  claim result.pins >= (@tail_count - 1) * @min_pin
+  claim if @tail_count == 1 { result.pins == 0 }
+  claim if @tail_count % 2 == 0 { result.tails % 2 == 0 } else { result.pins % 2 == 0 }
 
-  (wood, parts) = @to_share()
-  (least_tails, least_pins) = (@tail_count * @least_tail(), (@tail_count - 1) * @min_pin)
-
-  // Either the tails or the full pins have no middle piece, and so need an even total. They get the
-  // nearest one to their exact share that leaves every piece its least, and the others get the
-  // rest. A tie goes to the others, whose middle piece can take the odd sixty-fourth.
-  are_tails_paired = @tail_count % 2 == 0
-  (paired_parts, least, most) = if are_tails_paired {
-    (@tail_count * @ratio.units, least_tails, wood - least_pins)
-  } else {
-    ((@tail_count - 1) * 1000, least_pins, wood - least_tails)
+  spec odd_one = (@width - @min_pin) % 2
+  claim if @fit() == :pins_widened {
+    result.pins == (@tail_count - 1) * @min_pin + if @tail_count % 2 == 0 { odd_one } else { 0 }
   }
 
-  nearest = 2 * ((wood * paired_parts + parts - 1) / (2 * parts))
-  paired = nearest.clamp(least, most - most % 2)
-  tails = if are_tails_paired { paired } else { wood - paired }
-  Shares { half_pin, tails, pins: wood - tails }
+  claim if @fit() == :tails_widened {
+    result.tails == @tail_count * @least_tail() + if @tail_count % 2 == 1 { odd_one } else { 0 }
+  }
+
+  spec pin_share = wood(self) * 1000
+  spec tail_share = wood(self) * @ratio.units
+  claim if @fit() == :as_asked {
+    spreads_well(result.tails, @tail_count, tail_share, parts(self))
+  }
+
+  claim if @fit() == :as_asked and @tail_count > 1 {
+    spreads_well(result.pins, @tail_count - 1, pin_share, parts(self))
+  }
+
+  claim if @fit() == :as_asked and pin_share % parts(self) == 0 and tail_share % parts(self) == 0 {
+    result.tails == @tail_count * (tail_share / parts(self))
+      and result.pins == (@tail_count - 1) * (pin_share / parts(self))
+  }
+
+  // The slope has no part in this.
+  claim if @fit() == :as_asked {
+    if @tail_count % 2 == 0 {
+      is_nearest_even(result.tails, @tail_count * tail_share, parts(self))
+    } else {
+      is_nearest_even(result.pins, (@tail_count - 1) * pin_share, parts(self))
+    }
+  }
+
+  (inside, divisor) = @to_share()
+  (least_tails, least_pins) = (@tail_count * @least_tail(), (@tail_count - 1) * @min_pin)
+  (exact_tails, exact_pins) =
+    (@tail_count * (inside * @ratio.units), (@tail_count - 1) * (inside * 1000))
+
+  prove inside == wood(self) and divisor == parts(self)
+  prove exact_tails + exact_pins == inside * divisor
+  prove if @fit() == :pins_widened { exact_pins <= least_pins * divisor }
+  prove if @fit() == :tails_widened { exact_tails <= least_tails * divisor }
+  prove if @fit() == :as_asked { exact_pins >= least_pins * divisor }
+  prove if @fit() == :as_asked { exact_tails >= least_tails * divisor }
+  prove if @tail_count % 2 == 0 {
+    least_tails % 2 == 0 and (least_pins - @min_pin) % 2 == 0
+  } else {
+    least_pins % 2 == 0 and (least_tails - @min_pin) % 2 == 0
+  }
+
+  // Either the tails or the full pins have no middle piece, and so need an even total. The others
+  // get the rest, since their middle piece can take an odd sixty-fourth.
+  tails = if @tail_count % 2 == 0 {
+    even_share(exact_tails, divisor, least_tails, inside - least_pins)
+  } else {
+    inside - even_share(exact_pins, divisor, least_pins, inside - least_tails)
+  }
+
+  pins = inside - tails
+
+  // The rest is the proof that the ratio is kept.
+  spec kept = @fit() == :as_asked
+  prove if kept {
+    is_within_one(tails, exact_tails, divisor) and is_within_one(pins, exact_pins, divisor)
+  }
+
+  prove if kept { spreads_well(tails, @tail_count, tail_share, divisor) } by {
+    near_total_spreads_well(tails, @tail_count, tail_share, divisor)
+  }
+
+  prove if kept and @tail_count > 1 { spreads_well(pins, @tail_count - 1, pin_share, divisor) } by {
+    near_total_spreads_well(pins, @tail_count - 1, pin_share, divisor)
+  }
+
+  prove if kept and pin_share % divisor == 0 and tail_share % divisor == 0 {
+    tails == @tail_count * (tail_share / divisor)
+      and pins == (@tail_count - 1) * (pin_share / divisor)
+  } by {
+    prove @tail_count * (tail_share / divisor) + (@tail_count - 1) * (pin_share / divisor) == inside
+    if @tail_count % 2 == 0 {
+      whole_pairs_are_kept(tails, @tail_count, tail_share, divisor)
+    } else {
+      whole_pairs_are_kept(pins, @tail_count - 1, pin_share, divisor)
+    }
+  }
+
+  Shares { half_pin, tails, pins }
+}
+
+// The even number from `least` to `most` that's nearest to `exact / divisor`. A tie goes down.
+fn even_share(exact: Int, divisor: Int, least: Int, most: Int) -> Int {
+  require exact >= 0, divisor > 0, 0 <= least <= most, least % 2 == 0
+  claim result % 2 == 0 and least <= result <= most
+  claim if exact <= least * divisor { result == least }
+  claim if exact >= most * divisor { result == most - most % 2 }
+  claim if least * divisor <= exact <= most * divisor { is_nearest_even(result, exact, divisor) }
+
+  pairs = (exact + divisor - 1) / (2 * divisor)
+  2 * pairs.clamp(least / 2, most / 2)
 }
 
 // Divides `total` into `count` widths that differ by at most one. The wider ones go in pairs at the
@@ -466,6 +656,10 @@ fn spread(total: Int, count: Int) -> List<Length> {
   require 0 <= count <= total <= max_length, count > 0 or total == 0
   claim result.size == count and result.sum() == total
   claim every width in result { total / count <= width <= total.ceil_div(count) }
+  claim every width in result {
+    every other in result { width - other <= 1 }
+  }
+
   claim if count % 2 == 1 or total % 2 == 0 { is_symmetrical(result) }
   claim if count % 2 == 1 and total % count == 1 {
     every i, width in result {

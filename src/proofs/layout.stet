@@ -1,4 +1,4 @@
-// Arithmetic for the proof that a layout keeps its ratio.
+// Arithmetic for the proofs about a layout's widths.
 part of layout
 
 // Whether `total` divides into `count` widths that are each within one of the exact width.
@@ -32,4 +32,100 @@ proof fn evened_total_spreads_well(
   require total > 0, total % 2 == 1, -1 <= step <= 1, count > 0, count % 2 == 0, denominator > 0
   require spreads_well(total, count, numerator, denominator)
   claim spreads_well(total + step, count, numerator, denominator)
+}
+
+proof fn near_total_spreads_well(total: Int, count: Int, numerator: Int, denominator: Int) {
+  require total >= 0, count > 0, denominator > 0
+  require is_within_one(total, count * numerator, denominator)
+  claim spreads_well(total, count, numerator, denominator)
+
+  close_total_spreads_well(total, count, count * numerator, denominator)
+}
+
+spec fn is_nearest_even(total: Int, numerator: Int, denominator: Int) -> Bool {
+  total % 2 == 0 and (total - 1) * denominator < numerator <= (total + 1) * denominator
+}
+
+// An even count of whole widths has an even total, so rounding leaves it alone.
+proof fn whole_pairs_are_kept(total: Int, count: Int, numerator: Int, denominator: Int) {
+  require count >= 0, count % 2 == 0, numerator >= 0, denominator > 0, numerator % denominator == 0
+  require is_nearest_even(total, count * numerator, denominator)
+  claim total == count * (numerator / denominator)
+
+  exact = count * (numerator / denominator)
+  prove exact % 2 == 0
+  prove count * numerator == exact * denominator
+  prove total - 1 < exact <= total + 1
+}
+
+proof fn one_is_nearest(total: Int, other: Int, numerator: Int, denominator: Int) {
+  require denominator > 0
+  require is_nearest_even(total, numerator, denominator)
+  require is_nearest_even(other, numerator, denominator)
+  claim total == other
+
+  prove total - 1 < other + 1 and other - 1 < total + 1
+}
+
+spec fn is_spread_of(widths: [Int], total: Int) -> Bool {
+  widths.size > 0
+    and every width in widths { total / widths.size <= width <= total.ceil_div(widths.size) }
+}
+
+proof fn each_has_least(widths: [Int], total: Int, least: Int) {
+  require least > 0, is_spread_of(widths, total), total >= widths.size * least
+  claim widths.all(width => width >= least)
+}
+
+proof fn each_is_within_one(widths: [Int], total: Int, numerator: Int, denominator: Int) {
+  require denominator > 0, is_spread_of(widths, total)
+  require spreads_well(total, widths.size, numerator, denominator)
+  claim widths.all(width => is_within_one(width, numerator, denominator))
+}
+
+proof fn divides_exactly(widths: [Int], total: Int, exact: Int) {
+  require exact >= 0, is_spread_of(widths, total), total == widths.size * exact
+  claim widths.all(width => width == exact)
+}
+
+proof fn symmetrical_marks_are_mirrored(
+  width: Int,
+  half_pins: [Int],
+  tails: [Int],
+  pins: [Int],
+  marks: [Int],
+) {
+  require half_pins.size == 2, half_pins[0] == half_pins[1], tails.size == pins.size + 1
+  require marks_divide(width, half_pins, tails, pins, marks)
+  require is_symmetrical(tails), is_symmetrical(pins)
+  claim are_mirrored(width, marks)
+}
+
+// On a board that's wide enough, the ratio can't make both the pins and the tails too small.
+proof fn one_kind_has_room(board: Board) {
+  require board.width >= board.needed_width()
+  claim wood(board) * 1000 >= board.min_pin * parts(board)
+    or wood(board) * board.ratio.units >= board.least_tail() * parts(board)
+
+  pin_count = if board.half_pin is none { Int(board.tail_count) } else { board.tail_count - 1 }
+  least = board.tail_count * board.least_tail() + pin_count * board.min_pin
+  prove wood(board) * parts(board) >= least * parts(board)
+  prove wood(board) * parts(board)
+    == board.tail_count * (wood(board) * board.ratio.units) + pin_count * (wood(board) * 1000)
+}
+
+spec fn is_least_but_middle(widths: [Int], least: Int, odd_one: Int) -> Bool {
+  every i, width in widths {
+    width == least + if 2 * i + 1 == widths.size { odd_one } else { 0 }
+  }
+}
+
+proof fn least_total_spreads(total: Int, count: Int, least: Int, odd_one: Int) {
+  require 0 < count <= total <= max_length, least > 0, 0 <= odd_one <= 1
+  require total == count * least + if count % 2 == 1 { odd_one } else { 0 }
+  claim is_least_but_middle(spread(total, count), least, odd_one)
+
+  prove if count > 1 {
+    total / count == least and total % count == if count % 2 == 1 { odd_one } else { 0 }
+  }
 }
