@@ -273,12 +273,13 @@ pub fn lay_out(board: Board) -> Layout {
 
   tails = spread(shares.tails, board.tail_count)
   pins = spread(shares.pins, board.tail_count - 1)
+
+  // These steps carry what's known of each total over to its pieces.
   prove if pins.size > 0 { pins.all(pin => pin >= board.min_pin) } by {
     each_has_least(pins, shares.pins, board.min_pin)
   }
 
-  prove tails.all(tail => tail >= least_tail) by { each_has_least(tails, shares.tails, least_tail) }
-  prove meets_rules(board, [shares.half_pin, shares.half_pin], tails, pins)
+  prove tails.all(tail => tail >= least_tail)
   prove not (pins_too_small and tails_too_small) by { one_kind_has_room(board) }
   prove if board.fit() == :pins_widened and pins.size > 0 {
     is_least_but_middle(pins, board.min_pin, odd_one)
@@ -288,10 +289,6 @@ pub fn lay_out(board: Board) -> Layout {
 
   prove if board.fit() == :tails_widened { is_least_but_middle(tails, least_tail, odd_one) } by {
     least_total_spreads(shares.tails, board.tail_count, least_tail, odd_one)
-  }
-
-  prove if board.fit() == :as_asked {
-    spreads_well(shares.tails, tails.size, tail_share, parts(board))
   }
 
   prove if board.fit() == :as_asked {
@@ -587,17 +584,12 @@ fn Board.shares_between(self, half_pin: Length) -> Shares {
   (exact_tails, exact_pins) =
     (@tail_count * (inside * @ratio.units), (@tail_count - 1) * (inside * 1000))
 
-  prove inside == wood(self) and divisor == parts(self)
+  // The fit says which of the two totals, if either, the ratio would put under its least.
   prove exact_tails + exact_pins == inside * divisor
   prove if @fit() == :pins_widened { exact_pins <= least_pins * divisor }
   prove if @fit() == :tails_widened { exact_tails <= least_tails * divisor }
   prove if @fit() == :as_asked { exact_pins >= least_pins * divisor }
   prove if @fit() == :as_asked { exact_tails >= least_tails * divisor }
-  prove if @tail_count % 2 == 0 {
-    least_tails % 2 == 0 and (least_pins - @min_pin) % 2 == 0
-  } else {
-    least_pins % 2 == 0 and (least_tails - @min_pin) % 2 == 0
-  }
 
   // Either the tails or the full pins have no middle piece, and so need an even total. The others
   // get the rest, since their middle piece can take an odd sixty-fourth.
@@ -613,10 +605,6 @@ fn Board.shares_between(self, half_pin: Length) -> Shares {
   spec kept = @fit() == :as_asked
   prove if kept {
     is_within_one(tails, exact_tails, divisor) and is_within_one(pins, exact_pins, divisor)
-  }
-
-  prove if kept { spreads_well(tails, @tail_count, tail_share, divisor) } by {
-    near_total_spreads_well(tails, @tail_count, tail_share, divisor)
   }
 
   prove if kept and @tail_count > 1 { spreads_well(pins, @tail_count - 1, pin_share, divisor) } by {

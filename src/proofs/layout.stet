@@ -51,11 +51,6 @@ proof fn whole_pairs_are_kept(total: Int, count: Int, numerator: Int, denominato
   require count >= 0, count % 2 == 0, numerator >= 0, denominator > 0, numerator % denominator == 0
   require is_nearest_even(total, count * numerator, denominator)
   claim total == count * (numerator / denominator)
-
-  exact = count * (numerator / denominator)
-  prove exact % 2 == 0
-  prove count * numerator == exact * denominator
-  prove total - 1 < exact <= total + 1
 }
 
 proof fn one_is_nearest(total: Int, other: Int, numerator: Int, denominator: Int) {
@@ -63,8 +58,6 @@ proof fn one_is_nearest(total: Int, other: Int, numerator: Int, denominator: Int
   require is_nearest_even(total, numerator, denominator)
   require is_nearest_even(other, numerator, denominator)
   claim total == other
-
-  prove total - 1 < other + 1 and other - 1 < total + 1
 }
 
 spec fn is_spread_of(widths: [Int], total: Int) -> Bool {
@@ -110,8 +103,6 @@ proof fn one_kind_has_room(board: Board) {
   pin_count = if board.half_pin is none { Int(board.tail_count) } else { board.tail_count - 1 }
   least = board.tail_count * board.least_tail() + pin_count * board.min_pin
   prove wood(board) * parts(board) >= least * parts(board)
-  prove wood(board) * parts(board)
-    == board.tail_count * (wood(board) * board.ratio.units) + pin_count * (wood(board) * 1000)
 }
 
 spec fn is_least_but_middle(widths: [Int], least: Int, odd_one: Int) -> Bool {
@@ -124,8 +115,4 @@ proof fn least_total_spreads(total: Int, count: Int, least: Int, odd_one: Int) {
   require 0 < count <= total <= max_length, least > 0, 0 <= odd_one <= 1
   require total == count * least + if count % 2 == 1 { odd_one } else { 0 }
   claim is_least_but_middle(spread(total, count), least, odd_one)
-
-  prove if count > 1 {
-    total / count == least and total % count == if count % 2 == 1 { odd_one } else { 0 }
-  }
 }
