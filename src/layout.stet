@@ -494,6 +494,8 @@ fn Board.shares(self) -> Shares {
   can_widen_pins = tails > least and fitted_pins < (@tail_count - 1) * (pin + 1)
   moved = if not is_lopsided { 0 } else if can_widen_pins { 1 } else { -1 }
 
+  prove if @fit() == :pins_widened { by_ratio <= @tail_count * @min_pin }
+  prove if @fit() == :pins_widened { pin == @min_pin and spare == 0 }
   prove if @fit() == :tails_widened { all_pins == @width - least }
 
   // The rest is the proof that the ratio is kept.
