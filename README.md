@@ -11,7 +11,7 @@ To try it on a development database instead, run `kit/bin/with-database tmp/main
 
 It listens on 127.0.0.1:8080, unless you set `HOST` or `PORT`. In production, set `HOSTS` to its host names, and put it behind a TLS proxy with `STET_BEHIND_PROXY=https`. Anyone may sign up and saves have no rate limit, so **a public service needs a rate limit in its proxy.**
 
-When you upgrade from a release without rule 7 of NOTES.md, stop its copies first. Once this one has started, the database refuses their thin or lopsided layouts, and those saves get 500. A release from before sloped joints still runs on this one's database, but shows and prints a sloped layout as a square one with the widths of its end.
+When you upgrade from a release without rule 7 of NOTES.md, stop its copies first. Once this one has started, the database refuses their thin or lopsided layouts, and those saves get 500. A release from before sloped joints still runs on this one's database, but shows and prints a sloped layout as a square one with the widths of its end. One from before `half_pin` does too, and shows a layout's widths as they were saved, but leaves `half_pin` out of its board.
 
 ## Using it
 **Every length is in sixty-fourths,** so a 6 in board is 384 and a 1/8 in pin is 8. `ratio` is a tail's width divided by a full pin's. Sign up, and lay out a board:
@@ -25,7 +25,7 @@ When you upgrade from a release without rule 7 of NOTES.md, stop its copies firs
  "marks": [12, 84, 108, 180, 204, 276, 300, 372]}
 ```
 
-Each list runs from left to right, and `marks` are measured from the left edge. A new layout reads the same from either edge. `min_pin` is the least for every tail and full pin, and half of it for a half-pin. `fit` is `pins_widened` if the ratio would have made the pins smaller than that, and `tails_widened` if it would have made the tails so. A board that has no layout gets 422, with the code `too_narrow` and the width that it would need.
+Each list runs from left to right, and `marks` are measured from the left edge. A new layout reads the same from either edge. `min_pin` is the least for every tail and full pin, and half of it for a half-pin. `fit` is `pins_widened` if the ratio would have made the pins smaller than that, and `tails_widened` if it would have made the tails so. A board that has no room for its pieces gets 422, with the code `too_narrow` and the width that it would need.
 
 For a sloped joint, add both the pin board's `thickness` (1 to 384) and a `slope` (2 to 20, where 8 is 1 in 8). The four lists are then measured at the tail board's end, where a tail has to be at least `min_pin` and two runs. The `run` is how far each side of a tail moves inward on its way to the baseline. With `"thickness": 48, "slope": 8`, the reply above also has:
 
@@ -33,6 +33,8 @@ For a sloped joint, add both the pin board's `thickness` (1 to 384) and a `slope
 {"run": 6, "baseline": {"half_pins": [18, 18], "tails": [60, 60, 60, 60], "pins": [36, 36, 36],
                         "marks": [18, 78, 114, 174, 210, 270, 306, 366]}}
 ```
+
+To choose the width of both half-pins, add a `half_pin`. On a sloped joint that's their width at the end. The tails and full pins share the wood between them, and `ratio` and `fit` are about those alone. A board of 400 with 4 tails, a ratio of 3 and `"half_pin": 20` gets tails of 72 and pins of 24. **A `half_pin` still has to be at least half of `min_pin`,** or it gets 422 with the code `half_pin_too_small`.
 
 Save a layout, and then open http://127.0.0.1:8080/layouts/1/sheet in a browser, sign in there and print at 100%. At a shared computer, press "Sign out" afterward.
 
@@ -43,7 +45,7 @@ Save a layout, and then open http://127.0.0.1:8080/layouts/1/sheet in a browser,
 | `POST /signup`, `POST /login` | `name`, `password` | Begins a session, which is kept in a cookie |
 | `POST /logout` | | Ends it |
 | `POST /password` | `old_password`, `new_password` | Changes your password, and ends your other sessions |
-| `POST /calculate` | `width`, `tail_count`, `ratio`, `min_pin`, and perhaps `thickness` and `slope` | Lays out a board, and saves nothing |
+| `POST /calculate` | `width`, `tail_count`, `ratio`, `min_pin`, and perhaps `half_pin`, and `thickness` with `slope` | Lays out a board, and saves nothing |
 | `POST /layouts` | `project`, `name`, `board` | Lays out a board, and saves the layout |
 | `GET /layouts`, `GET /layouts?project=Desk` | | Lists your layouts, newest first |
 | `GET /projects` | | Lists your projects, and counts their layouts |
@@ -65,29 +67,29 @@ A list is `{"items": […], "next": "…"}`. For its next page, pass `next` as `
 ## What's proved, and what's tested
 The numbers are those of the rules in NOTES.md.
 
-### The calculation (1 to 4, 7, 9 and 10)
+### The calculation (1 to 4, 7, 9, 10 and 12)
 These are proved in src/layout.stet, for every board within the limits. A sloped joint is measured at its end, unless the line says otherwise.
 - The tails, the pins and both half-pins add up to exactly the board's width, and each is at least a sixty-fourth.
-- The half-pins are equal. No two tails differ by more than a sixty-fourth, and nor do any two full pins.
+- The half-pins are equal, and exactly the `half_pin` if there is one. No two tails differ by more than a sixty-fourth, and nor do any two full pins.
 - Every full pin is at least the minimum, and each half-pin at least half of it. Every tail is at least the least tail, which is the minimum and, if it's sloped, two runs.
 - The marks fall exactly between the pieces.
-- A board is refused exactly when no widths at all could meet those rules, and the width that it's said to need is the least that would do.
+- A board is refused exactly when no widths at all could meet those rules, and the width that it's said to need is the least that would do. A `half_pin` that's under half of the minimum is refused as such, whatever the board's width.
 - The widths and the marks are the same from either edge, and no board is refused for the sake of that.
-- `fit` is `pins_widened` exactly when the ratio's exact pin is under the minimum, and `tails_widened` exactly when its exact tail is under the least tail.
-- When it's `as_asked`, every piece is within a sixty-fourth of the exact width that the ratio gives it.
-- When it's `pins_widened`, every full pin is the minimum, and a half-pin is half of that, rounded up. When it's `tails_widened`, every tail is the least tail. The exception is a widened piece in the joint's middle, which is a sixty-fourth more if the board's width is odd and the minimum even, or the other way around.
-- Whatever the fit, a half-pin is within a sixty-fourth of half of each full pin.
+- `fit` is `pins_widened` exactly when the ratio's exact pin is under the minimum, and `tails_widened` exactly when its exact tail is under the least tail. With a `half_pin`, the exact widths are shares of the wood between the half-pins, and a single tail takes it all and is `as_asked`.
+- When it's `as_asked`, every piece but a chosen half-pin is within a sixty-fourth of the exact width that the ratio gives it. With a `half_pin`, exact widths that are both whole are kept.
+- When it's `pins_widened`, every full pin is the minimum, and a half-pin that wasn't chosen is half of that, rounded up. When it's `tails_widened`, every tail is the least tail. The exception is a widened piece in the joint's middle, which is a sixty-fourth more if the board's width is odd and the minimum even, or the other way around.
+- Whatever the fit, a half-pin that wasn't chosen is within a sixty-fourth of half of each full pin.
 - A layout has a run and a baseline exactly when its board is sloped. The run is the thickness divided by the slope, to the nearest sixty-fourth with a half rounded up, and at least 1.
 - At the baseline each tail is two runs narrower, each full pin two runs wider and each half-pin one run wider. There too, every tail and full pin is at least the minimum, the pieces add up to the board's width, the marks fall exactly between them, and all read the same from either edge.
 - A sloped joint that's `as_asked` has the square joint's widths, if those tails are all at least the least tail.
 - The calculation never panics.
 
-It's also proved that /calculate's handler returns that result, and refuses only when the calculation does. Reading the request, writing the JSON, the wording of a refusal and that the wider pieces go at the ends are only tested. The limits on each number, and that a thickness and a slope come together, are checked as a request is read.
+It's also proved that /calculate's handler returns that result, and refuses only when the calculation does. Reading the request, writing the JSON, the code and wording of a refusal and that the wider pieces go at the ends are only tested. The limits on each number, and that a thickness and a slope come together, are checked as a request is read.
 
-### Saved layouts (1 to 3, 5, 7 and 9 to 11)
-It's proved that only two functions in src/access.stet get layouts to write, one to add and one to delete. Whichever route calls it, the first is only given a layout that meets rules 1 to 3 and 7, and whose baseline, if it's sloped, meets 9 and 10. `POST /layouts` gives it what the calculation made of the board that was sent.
+### Saved layouts (1 to 3, 5, 7 and 9 to 12)
+It's proved that only two functions in src/access.stet get layouts to write, one to add and one to delete. Whichever route calls it, the first is only given a layout that meets rules 1 to 3, 7 and 12, and whose baseline, if it's sloped, meets 9 and 10. `POST /layouts` gives it what the calculation made of the board that was sent.
 
-The proofs can't see what a SQL statement does. So **the database checks at each commit** that every stored layout meets rules 1 and 2 and has no full pin that's too small, and that every new one meets all of rules 3 and 7. A sloped one's baseline has to be its end moved in by its run, with no tail that's too small. It refuses any update to one, even from another program (src/database.stet). That those checks refuse bad rows and accept good ones is tested, and so is that a layout reopens as it was saved, with any run and baseline, even if an earlier release saved it.
+The proofs can't see what a SQL statement does. So **the database checks at each commit** that every stored layout meets rules 1 and 2 and has no full pin that's too small, and that every new one meets all of rules 3, 7 and 12. A sloped one's baseline has to be its end moved in by its run, with no tail that's too small. It refuses any update to one, even from another program (src/database.stet). That those checks refuse bad rows and accept good ones is tested, and so is that a layout reopens as it was saved, with any `half_pin`, run and baseline, even if an earlier release saved it.
 
 ### Who sees and deletes a layout (6)
 These are proved for every route, in src/main.stet and src/access.stet:
