@@ -29,3 +29,32 @@ SPEC.md allows each of these, so they were left as they are. The likeliest to hu
 6. **The quota doesn't bound the disk that one account uses.** The reply to a save with an `Idempotency-Key` is kept for a day, even if the layout is deleted. Saving and deleting the largest layout added 1 MB a second, where a full quota is about 120 MB. Anyone may sign up, so a public service needs a rate limit, here or in its proxy.
 7. **The first start after upgrading from the first release can be slow.** It checks every stored layout before it serves, which took 135 s for 300,000 ordinary layouts and 20,000 of the largest.
 8. **Layouts' ids show how many the others have saved in all,** as NOTES.md says.
+
+## 2027-01-07: second review, after sloped joints and `half_pin`
+**No bug was found.** README.md called three things proved that are partly only tested (see below).
+
+### What was tried
+All of it ran against the built server and Postgres. Boards are given as width, tail count, ratio and smallest pin.
+- **Numbers:** 120,000 square and sloped boards, with and without `half_pin`, many at the edge of refusal, checked against the tickets in exact fractions. Odd JSON numbers, and repeated, misspelled and misplaced fields.
+- **Sheets:** 1,337 layouts were saved, reopened and measured: the table, the labels, the shaded area, and each line across the joins. The largest boards saved and printed in 20 ms or less.
+- **Strangers and browsers:** an outsider and a member who had left, at layouts and sheets. Signing in and out at odd paths, from another site, and on top of someone else's session.
+- **Text:** look-alike names and 200-character ones, filtered and paged one at a time.
+- **Repeats and races:** 16 saves with one key, that key with another `half_pin`, 400 saves by one member from 40 callers, and 30 members joining and saving at once.
+- **Restarts:** 800 saves, each retried under its key, while the server was killed and its connections cut six times. Each was saved exactly once.
+- **Upgrades:** the releases from before slopes and before `half_pin` kept serving while this one started on their database. Their layouts, sheets and retried saves stayed the same byte for byte.
+- **Not tried:** a browser or a printer, since there was none. Nobody has yet seen the sheet on paper.
+
+### Claims
+These slips were planted together in a copy, and every claim was still proved. README.md now says that each job is only tested.
+- Saving refused every board with a `half_pin`. "Refused exactly when" is proved of /calculate alone.
+- A refusal gave a width that was a sixty-fourth too much.
+- A member who left a club removed everyone else instead, and set its code. Whoever joined became an organizer.
+- A saved row left out its `half_pin`. README.md already said that reopening is only tested.
+
+### For the owner to decide
+None of these breaks SPEC.md or NOTES.md. The likeliest to hurt someone come first.
+1. **A half-pin that the ticket allows can be refused.** 384, 4, 3, 16 with a `half_pin` of 7 gets 422 `half_pin_too_small`. This is the open question in NOTES.md.
+2. **A rollback to before slopes prints a sloped layout as a square one, with no warning.** 400, 4, 3, 8 with a `half_pin` of 20, a thickness of 48 and a slope of 8 prints square marks and no baseline. README.md tells whoever runs the server, but the maker at the printer isn't told. Such a rollback could be ruled out.
+3. **An old lopsided layout's sheet doesn't say that it's lopsided.** 382, 5, 2.5, 8 from before rule 7 has pins 22, 22, 21, 22. Its sheet looks like a new one, so a maker who has learned to use either edge will be a sixty-fourth off. It could have a warning.
+4. **The advice in a refusal can lead to another refusal.** 128, 8, 3, 16 with a `half_pin` of 8 needs 256, and is told to "use narrower half-pins or a smaller pin". Narrower ones get `half_pin_too_small`. Four tails would fit, but "use fewer tails" is only said of a square board without a `half_pin`.
+5. **On thin wood the sheet names a slope that it doesn't draw.** A thickness of 12 and a slope of 8 are drawn at 1 in 6, and 4 and 20 at 1 in 4. The sheet gives the slope asked for and the run, as the ticket says. A bevel set to that slope misses the baseline's mark by under a sixty-fourth. The sheet could give the drawn slope too.
