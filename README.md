@@ -11,7 +11,7 @@ To try it on a development database instead, run `kit/bin/with-database tmp/main
 
 It listens on 127.0.0.1:8080, unless you set `HOST` or `PORT`. In production, set `HOSTS` to its host names, and put it behind a TLS proxy with `STET_BEHIND_PROXY=https`. Anyone may sign up and saves have no rate limit, so **a public service needs a rate limit in its proxy.**
 
-When you upgrade from a release without rule 7 of NOTES.md, stop its copies first. Once this one has started, the database refuses their thin or lopsided layouts, and those saves get 500. A release from before sloped joints still runs on this one's database, but shows and prints a sloped layout as a square one with the widths of its end. One from before `half_pin` does too, and shows a layout's widths as they were saved, but leaves `half_pin` out of its board.
+When you upgrade from a release without rule 7 of NOTES.md, stop its copies first. Once this one has started, the database refuses their thin or lopsided layouts, and those saves get 500. A release from before sloped joints still runs on this one's database, but shows and prints a sloped layout as a square one with the widths of its end. One from before `half_pin` also runs on it, and shows and prints each layout as it was saved, but leaves `half_pin` out of its board.
 
 ## Using it
 **Every length is in sixty-fourths,** so a 6 in board is 384 and a 1/8 in pin is 8. `ratio` is a tail's width divided by a full pin's. Sign up, and lay out a board:
@@ -65,39 +65,49 @@ Save a layout, and then open http://127.0.0.1:8080/layouts/1/sheet in a browser,
 A list is `{"items": […], "next": "…"}`. For its next page, pass `next` as `?after=`. To retry a save without saving twice, send the same `Idempotency-Key` header.
 
 ## What's proved, and what's tested
-The numbers are those of the rules in NOTES.md.
+The numbers are those of the rules in NOTES.md. The proofs can't see what a SQL statement does, so what's stored and read back is checked by the database or only tested.
 
 ### The calculation (1 to 4, 7, 9, 10 and 12)
-These are proved in src/layout.stet, for every board within the limits. A sloped joint is measured at its end, unless the line says otherwise.
+These are proved in src/layout.stet, for every board within the limits. A sloped joint is measured at its end, unless the line says otherwise. An *exact width* is what the ratio gives a piece before rounding. With a `half_pin`, it's a share of the wood between the half-pins.
 - The tails, the pins and both half-pins add up to exactly the board's width, and each is at least a sixty-fourth.
 - The half-pins are equal, and exactly the `half_pin` if there is one. No two tails differ by more than a sixty-fourth, and nor do any two full pins.
-- Every full pin is at least the minimum, and each half-pin at least half of it. Every tail is at least the least tail, which is the minimum and, if it's sloped, two runs.
+- Every full pin is at least the minimum, `min_pin`, and each half-pin at least half of it. No tail is under the *least tail*, which is the minimum, plus two runs if the joint is sloped.
 - The marks fall exactly between the pieces.
-- A board is refused exactly when no widths at all could meet those rules, and the width that it's said to need is the least that would do. A `half_pin` that's under half of the minimum is refused as such, whatever the board's width.
+- The calculation refuses a board exactly when no widths at all could meet those rules. If the `half_pin` is under half of the minimum, that's the reason. Otherwise the board is too narrow, and the calculation finds the least width that would do.
 - The widths and the marks are the same from either edge, and no board is refused for the sake of that.
-- `fit` is `pins_widened` exactly when the ratio's exact pin is under the minimum, and `tails_widened` exactly when its exact tail is under the least tail. With a `half_pin`, the exact widths are shares of the wood between the half-pins, and a single tail takes it all and is `as_asked`.
-- When it's `as_asked`, every piece but a chosen half-pin is within a sixty-fourth of the exact width that the ratio gives it. With a `half_pin`, exact widths that are both whole are kept.
-- When it's `pins_widened`, every full pin is the minimum, and a half-pin that wasn't chosen is half of that, rounded up. When it's `tails_widened`, every tail is the least tail. The exception is a widened piece in the joint's middle, which is a sixty-fourth more if the board's width is odd and the minimum even, or the other way around.
+- `fit` is `pins_widened` exactly when a pin's exact width is under the minimum, and `tails_widened` exactly when a tail's is under the least tail. But a single tail between chosen half-pins is always `as_asked`.
+- When it's `as_asked`, every piece but a chosen half-pin is within a sixty-fourth of its exact width. With a `half_pin`, if the exact widths of a tail and a pin are both whole, they're kept.
+- When it's `pins_widened`, every full pin is the minimum, and a half-pin that wasn't chosen is half of that, rounded up. When it's `tails_widened`, every tail is the least tail. A widened piece in the joint's middle is a sixty-fourth more than that, just where symmetry needs it.
 - Whatever the fit, a half-pin that wasn't chosen is within a sixty-fourth of half of each full pin.
 - A layout has a run and a baseline exactly when its board is sloped. The run is the thickness divided by the slope, to the nearest sixty-fourth with a half rounded up, and at least 1.
 - At the baseline each tail is two runs narrower, each full pin two runs wider and each half-pin one run wider. There too, every tail and full pin is at least the minimum, the pieces add up to the board's width, the marks fall exactly between them, and all read the same from either edge.
-- A sloped joint that's `as_asked` has the square joint's widths, if those tails are all at least the least tail.
+- A sloped joint that's `as_asked` has the square joint's widths, unless that would put a tail under the least tail.
 - The calculation never panics.
 
-It's also proved that /calculate's handler returns that result, and refuses only when the calculation does. Reading the request, writing the JSON, the code and wording of a refusal and that the wider pieces go at the ends are only tested. The limits on each number, and that a thickness and a slope come together, are checked as a request is read.
+It's also proved that /calculate's handler returns that result, and refuses only when the calculation does. The limits on each number, and that a thickness and a slope come together, are checked as a request is read. These are only tested:
+- Reading the request and writing the reply, including a refusal's code, its wording and the width that it names.
+- That the wider pieces go at the ends.
 
 ### Saved layouts (1 to 3, 5, 7 and 9 to 12)
-It's proved that only two functions in src/access.stet get layouts to write, one to add and one to delete. Whichever route calls it, the first is only given a layout that meets rules 1 to 3, 7 and 12, and whose baseline, if it's sloped, meets 9 and 10. `POST /layouts` gives it what the calculation made of the board that was sent.
+It's proved that only two functions in src/access.stet can write layouts, one to add and one to delete. The first is only ever given a layout whose widths meet rules 1 to 3, 7 and 12, and also 9 and 10 if it's sloped. `POST /layouts` gives it what the calculation made of the board that was sent. That saving accepts every board that /calculate does, if the names are valid and the member has room, is only tested.
 
-The proofs can't see what a SQL statement does. So **the database checks at each commit** that every stored layout meets rules 1 and 2 and has no full pin that's too small, and that every new one meets all of rules 3, 7 and 12. A sloped one's baseline has to be its end moved in by its run, with no tail that's too small. It refuses any update to one, even from another program (src/database.stet). That those checks refuse bad rows and accept good ones is tested, and so is that a layout reopens as it was saved, with any `half_pin`, run and baseline, even if an earlier release saved it.
+**The database checks these at each commit,** even when another program writes to it (src/database.stet):
+- Every stored layout meets rules 1 and 2, and has no full pin that's too small.
+- Every new one meets rules 3, 7 and 12. If it's sloped, its baseline is its end moved in by its run, with no tail that's too small.
+- A saved layout is never updated.
+
+It's only tested that those checks refuse bad rows and accept good ones. So is that a layout reopens as it was saved, with any `half_pin`, run and baseline, even if an earlier release saved it.
 
 ### Who sees and deletes a layout (6)
 These are proved for every route, in src/main.stet and src/access.stet:
-- The layouts that a request may add to or delete from are its signed-in caller's own. So are those that it reads, unless it reads through a club.
-- It only reads through a club once the caller has been found among its members, in the same transaction.
-- Making a club's code, closing it and removing someone else all need a caller who was let in as its organizer, in the same transaction. That a caller is let in with their own role is only tested.
+- You can add and delete only your own layouts. Outside a club, you can read only your own.
+- You can read a club's layouts only if you're found among its members, in the same transaction.
+- The functions for making a club's code, closing it and removing someone else refuse you unless you were let in as its organizer, in the same transaction.
 
-They stop at the server library, which is trusted to say who is signed in, to find a membership, and to limit each statement to the rows that were asked for. They also go by the one declaration of the layout table in src/access.stet. That joining, leaving and closing change the right memberships is only tested, against a plain model and in races. So is that no reply to an outsider depends on a hidden layout, apart from the counter of ids (see NOTES.md).
+The proofs trust the server library to say who is signed in, to find a membership, and to limit each statement to the rows that were asked for. They also trust src/access.stet to name the column that has a layout's owner. These are only tested:
+- That joining takes the club's latest code, and that each caller is let in with their own role.
+- That joining, leaving, removing and closing change the right memberships, even in races. Joining and leaving write to a club without its organizer, so no proof stops them from changing its code or its other members.
+- That no reply to an outsider depends on a hidden layout, apart from the counter of ids (see NOTES.md).
 
 ### Signing out (8)
 It's proved that the function behind the button only succeeds once the library has logged its caller out. The rest is only tested: that the button reaches that function, that the cookie then stops working while other sessions don't, that another site can't press it, and that the 404 page is the same for every sheet.
