@@ -58,3 +58,28 @@ None of these breaks SPEC.md or NOTES.md. The likeliest to hurt someone come fir
 3. **An old lopsided layout's sheet doesn't say that it's lopsided.** 382, 5, 2.5, 8 from before rule 7 has pins 22, 22, 21, 22. Its sheet looks like a new one, so a maker who has learned to use either edge will be a sixty-fourth off. It could have a warning.
 4. **The advice in a refusal can lead to another refusal.** 128, 8, 3, 16 with a `half_pin` of 8 needs 256, and is told to "use narrower half-pins or a smaller pin". Narrower ones get `half_pin_too_small`. Four tails would fit, but "use fewer tails" is only said of a square board without a `half_pin`.
 5. **On thin wood the sheet names a slope that it doesn't draw.** A thickness of 12 and a slope of 8 are drawn at 1 in 6, and 4 and 20 at 1 in 4. The sheet gives the slope asked for and the run, as the ticket says. A bevel set to that slope misses the baseline's mark by under a sixty-fourth. The sheet could give the drawn slope too.
+
+## 2027-01-07: third review, of accounts, several copies and restores
+**No bug was found.** This one left the numbers and the sheet's drawings to the second review. It didn't check the claims against README.md.
+
+### What was tried
+All of it ran against the real server and Postgres.
+- **Accounts:** 30 odd names and 12 odd passwords, through both JSON and the sign-in form. Two password changes raced with four logins, 25 times, and only the winner's session was left. Sessions were aged to either side of 30 days. A session's last use is only recorded about once a minute, which can change which one a 21st ends.
+- **Browsers' headers and a proxy:** other cookies, `Origin: null`, links from another site, and signing in, printing and signing out with `HOSTS` and `STET_BEHIND_PROXY=https`.
+- **Lists:** clubs with the same name, paged one at a time, another list's `after`, and odd limits and filters.
+- **Keys:** one `Idempotency-Key` across routes, members and a password change, and on starting, joining and leaving a club. A repeated removal didn't remove someone who had joined again.
+- **Three copies on one database:** they started together on an empty schema, and took 3,000 saves from 60 members at once. Each of 100 keys, sent to all three at once, saved one layout. A removal or a sign-out at one held at once at the others, and so did the limit of 100 clubs.
+- **A failing database:** it went silent, and it lost its answer to 20 commits. Each of those saves got 503 "it may have been done", and was stored once.
+- **Another writer:** the database refused all ten bad rows, such as arrays with nulls or shifted bounds.
+- **A dump and restore:** square, sloped and `half_pin` layouts and their sheets came back byte for byte.
+- **A large club:** 301 members with 150,000 layouts, paged to the end while they saved. None was repeated, and the slowest page took 0.16 s. It closed cleanly during 300 saves.
+- **Not tried:** a browser or a printer, since there was none. Nobody has yet seen the sheet on paper.
+
+### For the owner to decide
+An owner could fairly accept each of these. The likeliest to hurt someone come first.
+1. **A new password doesn't shut out someone who had your session.** Eve finds Ann signed in at a shared computer, and joins her to Eve's club. Ann changes her password, and Eve still reads the layouts that Ann saves afterward. The only sign is one more entry in `GET /clubs`, which can have the same name as Ann's own club. A code that Eve made for Ann's club still works too. Joining could ask for the password.
+2. **Restoring a backup undoes sign-outs and removals, and README.md doesn't warn of it.** After a plain `pg_restore`, a cookie that had been signed out opened its sheet, and a removed member read the club's layouts. A lost layout's id went to the next one saved, so an old link shows another joint. Marking the restore as a copy (`stet doc SQL-OPERATIONS.backups`) ended the sessions. README.md could give that step, and say to repeat the removals.
+3. **One member can pass for another.** "bob" and "bоb", with a Cyrillic о, can both sign up and join a club. Its list of layouts gives only `saved_by`, so theirs look the same. The organizer could also remove the wrong one.
+4. **A club whose organizer forgets their password can't be run.** Nobody else can make a code or remove a member, and the organizer's layouts stay on show. The members can only leave and start another. A club could have a second organizer.
+5. **A filter that isn't understood lists everything.** `GET /layouts?project=` and `?Project=Desk` give every project's layouts with 200, though `?project=%20` gets 400. A club's list ignores `?project=Desk`. A script that deletes what it lists would delete them all. These could get 400.
+6. **Signing in at a mistyped sheet ends in JSON.** `/layouts/12x/sheet` shows the form, but the right password gets a 404 in JSON, and doesn't sign in. At a number that has no layout, it leads on to the sheet's address as usual.
