@@ -21,7 +21,9 @@ fn with_server(scene: fn()) { test_db.run(main, database.Migrations.steps, scene
 
 // ## Accounts
 
-fn credentials(name: Str, password: Str = "sharp chisels only") -> Text {
+const usual_password: Str = "sharp chisels only"
+
+fn credentials(name: Str, password: Str = usual_password) -> Text {
   json.object().put("name", name).put("password", password).finish()
 }
 
@@ -1173,6 +1175,71 @@ test "a member can be in a hundred clubs, and no more" {
     expect join(ann, new_code(bo, start_club(bo, "One more"))).text_at("code") == "too_many_clubs"
     expect join(ann, new_code(ann, clubs[0])).status() == 200
     expect test_db.rows("select 1 from st_seat").size == 101
+  })
+}
+
+// ## A borrowed session
+
+fn password_body(password: Str) -> Text { json.object().put("password", password).finish() }
+
+fn joining_body(code: Str, password: Str) -> Text {
+  json.object().put("code", code).put("password", password).finish()
+}
+
+fn is_bad_password(reply: Reply) -> Bool {
+  reply.status() == 403 and reply.text_at("code") == "bad_password"
+}
+
+test "joining a club takes the member's own password" {
+  with_server(() => {
+    ann = sign_up("ann")
+    eves_password = "quartersawn white oak"
+    eve = as_user("eve").with_login(anonymous().post("/signup", credentials("eve", eves_password)))
+    club = start_club(eve, "Guild")
+    code = eve.post("{club}/code", password_body(eves_password)).text_at("code")
+    path = "{club}/layouts/{save(ann, "Desk", "Drawer").int_at("id")}"
+
+    expect ann.post("/clubs/join", json.object().put("code", code).finish()).status() == 400
+    for guess in ["blunt chisels", "", eves_password] {
+      expect is_bad_password(ann.post("/clubs/join", joining_body(code, guess)))
+    }
+
+    expect column(ann.get("/clubs"), "name").is_empty() and eve.get(path).status() == 404
+
+    for _ in 0..2 {
+      joined = ann.post("/clubs/join", joining_body(code, usual_password))
+      expect joined.status() == 200 and joined.text_at("name") == "Guild"
+    }
+
+    expect eve.get(path).status() == 200
+    expect ann.post("/clubs/join", joining_body("no such code", usual_password)).status() == 404
+  })
+}
+
+test "making a club's code takes the organizer's password" {
+  with_server(() => {
+    (ann, bob, cy) = (sign_up("ann"), sign_up("bob"), sign_up("cy"))
+    club = start_club(ann, "Guild")
+    old_code = new_code(ann, club)
+    _ = join(bob, old_code)
+
+    for person in [ann, bob, cy] {
+      for body in ["", `{}`, `{"password":null}`] {
+        expect person.post("{club}/code", body).status() == 400
+      }
+
+      expect is_bad_password(person.post("{club}/code", password_body("blunt chisels")))
+    }
+
+    right = password_body(usual_password)
+    refusal = bob.post("{club}/code", right)
+    expect refusal.status() == 403 and refusal.contains("Only the club's organizer")
+    expect cy.post("{club}/code", right).status() == 404
+    expect join(bob, old_code).status() == 200  // None of those ended the code.
+
+    made = ann.post("{club}/code", right)
+    expect made.status() == 201 and join(cy, old_code).status() == 404
+    expect join(cy, made.text_at("code")).status() == 200
   })
 }
 
