@@ -82,7 +82,7 @@ data Seat is Row { role: Role }
 type Seats = tables.Seats<Seat>
 
 // A caller who is in the club that the path names. Anyone else gets 404.
-pub check InClub { club: owned.Tenant, id: Text, role: Role }
+pub check InClub { club: owned.Tenant, pub id: Text, role: Role }
 
 data ClubPath { club: Text }
 
@@ -117,6 +117,7 @@ pub fn new_club(member: SignedIn<Text>, edit tx: Tx) -> sql.Writable<Clubs> {
   Clubs.writable(owned.create_tenant(edit tx, member.owner(), Role.organizer.name))
 }
 
+// For making a code. A claim in main.stet keeps this to a caller who has given their password.
 pub fn club_for_organizer(caller: InClub) -> sql.Writable<Clubs> {
   claim if succeeds { caller.role == :organizer }
 
@@ -153,9 +154,11 @@ pub fn remove_from_club(caller: InClub, edit tx: Tx, member_id: Str) {
 
 // Its members keep their accounts and their layouts.
 pub fn close_club(caller: InClub, edit tx: Tx) {
+  claim before tables.OfTenant.writable(_) { caller.role == :organizer }
   claim before members_sql.remove_tenant(_, _) { caller.role == :organizer }
 
-  tx.must_change("delete from {club_for_organizer(caller)}")
+  caller.check_organizer()
+  tx.must_change("delete from {Clubs.writable(caller.club)}")
   members_sql.remove_tenant(edit tx, caller.club)
 }
 

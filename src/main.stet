@@ -8,6 +8,7 @@ import server/auth
 import server/config
 import server/db { Db }
 import server/http
+import server/members
 import server/members_sql
 import server/owned
 import server/session
@@ -58,6 +59,7 @@ claim never uses tables.OfTenant.writable except [
   access.join_club,
   access.club_for_organizer,
   access.remove_from_club,
+  access.close_club,
 ]
 
 claim never uses members_sql.remove_tenant except [access.close_club]
@@ -66,6 +68,17 @@ claim never uses members_sql.remove_tenant except [access.close_club]
 claim before access.club_for_organizer(caller) inside db.change { was_admitted(caller) }
 claim before access.remove_from_club(caller, _, _) inside db.change { was_admitted(caller) }
 claim before access.close_club(caller, _) inside db.change { was_admitted(caller) }
+
+// ## What a session alone can't do
+// A seat or a code shows layouts to other people, and outlasts a change of password. So whatever
+// gives one has to follow the caller's password, in the same request.
+
+claim before access.join_club(member, _, _) inside http.run_route { gave_password(member.id) }
+claim before access.club_for_organizer(caller) inside http.run_route { gave_password(caller.id) }
+
+spec fn gave_password(id: Str) -> Bool {
+  any members.confirm_password(_, by, _, _) returned _ { by.id == id }
+}
 
 // ## Serving
 
