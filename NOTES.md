@@ -2,6 +2,7 @@
 
 ## Open questions
 - **May a maker ask for a half-pin that's under half of their smallest pin?** The ticket for `half_pin` allows any width from 1, but rule 3 forbids those, and the ticket doesn't lift it. So rule 3 is kept, and such a board is refused: with a `min_pin` of 16, a `half_pin` of 7 is refused and 8 is laid out. To allow them, change rule 3, `meets_rules`, the refusal in `lay_out` and the database's `new_layout_can_be_chopped`.
+- **Should starting a club take the password too?** The owner's rule is that a session alone "can't put me in a club", but only joining and making a code were to ask for one. So `POST /clubs` doesn't, and a borrowed session can make me the organizer of a new club. Nobody else can get into it without my password, so it shows them nothing.
 
 ## Rules that must always hold
 1. My pins, tails and half-pins add up to exactly my board's width, and the marks fall exactly between them.
@@ -16,6 +17,7 @@
 10. At the baseline too, the pieces add up to my board's width and read the same from either edge.
 11. A sloped layout reopens as I saved it, and its sheet draws each line where the layout says.
 12. If I give a half-pin width, both half-pins of my layout are exactly that wide.
+13. Someone with my session but not my password can't put me in a club with anyone else, or make a code for mine.
 
 ## Other rules
 - A board's width and the minimum pin may each be up to 100 feet, and a joint may have up to 1,000 tails. A ratio is from 0.001 to 1000, with at most three decimal places. Anything else gets 400, and is never rounded.
@@ -39,7 +41,8 @@
 - A sloped layout's sheet shows the tail board's face at full size both ways, with the end above the baseline and the pins shaded. A line that crosses a join is on both strips, each as far as the join. The sheet states the thickness, the slope and the run, and that the drawing is also the pin board's end grain.
 - On that sheet the end's marks are labeled above and the baseline's below. From the left, each gets a label unless it's less than 1/8 in from the last that did. The table has each piece's start, finish and width at both, in inches alone.
 - Every marking sheet has a "Sign out" button, on screen and never on paper. It ends that session alone, and shows the sign-in form for the same sheet, even if the layout is gone or the session had already ended. Another site can't press it.
-- A club's code is enough to join it, and joining shows the club all of one's layouts, including the earlier ones. There are no private layouts.
+- A club's code and one's own password are enough to join it, and joining shows the club all of one's layouts, including the earlier ones. There are no private layouts.
+- Joining and making a code check the password before the code, the club or the caller's role, and ignore an `Idempotency-Key`. Wrong passwords there and at `POST /password` are counted together. After five in quick succession each try has to wait, and after ten it gets 429.
 - A club has one code at a time, which any number of people can use. It ends when the organizer makes another, and when anyone leaves or is removed, so that they can't come back unasked.
 - A club's organizer can't leave it or hand it on. Closing a club leaves everyone's layouts alone.
 - A layout or a club that isn't yours to see gets 404, as if it didn't exist. For a sheet, that's a page with the "Sign out" button.

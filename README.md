@@ -52,8 +52,8 @@ Save a layout, and then open http://127.0.0.1:8080/layouts/1/sheet in a browser,
 | `GET /layouts/:id`, `GET /layouts/:id/sheet` | | Reopens one of yours, or shows its marking sheet |
 | `DELETE /layouts/:id` | | Deletes it |
 | `POST /clubs` | `name` | Starts a club, with you as its organizer |
-| `POST /clubs/:club/code` | | Gives the organizer a new code to hand out |
-| `POST /clubs/join` | `code` | Joins a club, **whose members can then see all of your layouts** |
+| `POST /clubs/:club/code` | `password` | Gives the organizer a new code to hand out |
+| `POST /clubs/join` | `code`, `password` | Joins a club, **whose members can then see all of your layouts** |
 | `GET /clubs`, `GET /clubs/:club/members` | | Lists your clubs, or the members of one |
 | `GET /clubs/:club/layouts` | | Lists its members' layouts, newest first |
 | `GET /clubs/:club/layouts/:id`, `GET /clubs/:club/layouts/:id/sheet` | | Opens one, or shows its marking sheet |
@@ -61,6 +61,8 @@ Save a layout, and then open http://127.0.0.1:8080/layouts/1/sheet in a browser,
 | `DELETE /clubs/:club` | | Lets the organizer close the club |
 | `POST /layouts/:id/sheet/logout`, `POST /clubs/:club/layouts/:id/sheet/logout` | | A sheet's "Sign out" button. Ends the session, and leads back to the sheet |
 | `GET /healthz` | | Says whether the server is up |
+
+Joining a club and making its code take your own `password`, so that someone who finds you signed in can't do either. A wrong one gets 403 with the code `bad_password`.
 
 A list is `{"items": […], "next": "…"}`. For its next page, pass `next` as `?after=`. To retry a save without saving twice, send the same `Idempotency-Key` header.
 
@@ -111,6 +113,9 @@ The proofs trust the server library to say who is signed in, to find a membershi
 
 ### Signing out (8)
 It's proved that the function behind the button only succeeds once the library has logged its caller out. The rest is only tested: that the button reaches that function, that the cookie then stops working while other sessions don't, that another site can't press it, and that the 404 page is the same for every sheet.
+
+### A borrowed session (13)
+It's proved for every route that the functions for joining a club and for making its code are only called once the library has confirmed that caller's password, in the same request. These are only tested: the replies to a missing, a wrong and a right password, and the limit on guesses. No proof stops the statements that start, leave or close a club from setting a code or adding a member.
 
 ### Only tested
 Accounts, the quotas, the lists and the marking sheet (5 and 11) are only tested. The tests measure the sheet's 6 in line, marks, shading and labels, and follow each sloped line across the joins. They work out from its style that each drawing and the table fit whole on Letter and A4, and that the "Sign out" button is left off the paper. For the width of text, they assume a wide font. They fail on any element or style that src/printout.tests doesn't know. They don't run a browser or a printer, so still check the 6 in line against your rule.

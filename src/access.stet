@@ -84,7 +84,7 @@ type Seats = tables.Seats<Seat>
 // A caller who is in the club that the path names. Anyone else gets 404.
 pub check InClub { club: owned.Tenant, pub id: Text, role: Role }
 
-data ClubPath { club: Text }
+pub data ClubPath { club: Text }
 
 pub InClub is verbs.Caller<Text> {
   checks = ["in club"]

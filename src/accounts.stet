@@ -55,6 +55,12 @@ pub fn log_out_and_go_to(caller: SignedIn<Text>, request: Request, next: Href) -
   members.log_out(request, caller, accounts, http.redirect(next))
 }
 
+// For a route under `members.slow`. A wrong password gets 403, and counts toward the same limit as
+// one at POST /password.
+pub fn confirm_password(caller: SignedIn<Text>, request: Request, password: Password) {
+  members.confirm_password(request, caller, password, accounts)
+}
+
 data NewPassword is Json { old_password: Password, new_password: Password }
 
 // This ends all of the caller's sessions, and the reply begins a new one.

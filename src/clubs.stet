@@ -2,20 +2,22 @@
 import error
 import json { Json }
 import sql { Row }
+import server/account { Password }
 import server/auth
 import server/db { Page, Tx }
-import server/http { Created, SignedIn }
+import server/http { Created, Request, SignedIn }
+import server/members
 import server/row
 import server/row_ids { Id }
 import server/verbs { Verbs }
-import ./access { ClubMember, Clubs, InClub }
+import ./access { ClubMember, ClubPath, Clubs, InClub }
+import ./accounts
 import ./layout { Board }
 import ./layouts { Name, Paging, Saved }
 
 pub fn add_routes(edit router: http.Router<Text>) {
   router.change("POST /clubs", start)
   router.query("GET /clubs", list)
-  router.change("POST /clubs/join", join)
   router.query("GET /clubs/:club/members", list_members)
   router.change("DELETE /clubs/:club/members/:id", remove_member)
   router.change("DELETE /clubs/:club", access.close_club)
@@ -23,8 +25,12 @@ pub fn add_routes(edit router: http.Router<Text>) {
   router.query("GET /clubs/:club/layouts/:id", open_layout)
   router.query("GET /clubs/:club/layouts/:id/sheet", print_layout)
 
-  // A code is never stored, so a retry can't be sent the same one. It gets a new one.
-  router.change("POST /clubs/:club/code", replace_code, key: :ignored)
+  // These check the caller's password each time, so nothing is kept for a retry. Joining again
+  // changes nothing, and asking for a code again gets a new one.
+  router.with(members.slow, group => {
+    group.change_after("POST /clubs/join", confirm_joining, join, key: :ignored)
+    group.change_after("POST /clubs/:club/code", confirm_new_code, replace_code, key: :ignored)
+  })
 }
 
 data Club is Json, Row { id: Id<Clubs>, name: Text }
@@ -43,17 +49,42 @@ fn list(member: SignedIn<Text>, edit tx: Tx, paging: Paging) -> Page<Club> {
   tx.page<Club>(access.own_clubs(member), "name, id", paging.page())
 }
 
-// The club's last code stops working.
-fn replace_code(caller: InClub, edit tx: Tx) -> http.Response {
+data NewCode is Json { password: Password }
+
+fn confirm_new_code(
+  member: SignedIn<Text>,
+  take _: http.CallKey,
+  request: Request,
+  club: Str,
+  sent: NewCode,
+) -> ClubPath {
+  accounts.confirm_password(member, request, sent.password)
+  ClubPath { club }
+}
+
+// The club's last code stops working. The caller is let in here, so that the password comes first.
+fn replace_code(member: SignedIn<Text>, edit tx: Tx, path: ClubPath) -> http.Response {
+  caller = InClub.admit(copy member, path, edit tx)
   code = auth.new_token()
   tx.must_change("update {access.club_for_organizer(caller)} set code_hash = {code.hash}")
   http.json_with_token(201, "code", code)
 }
 
-data Joining is Json { code: Text }
+data Joining is Json { code: Text, password: Password }
 
-fn join(member: SignedIn<Text>, edit tx: Tx, sent: Joining) -> Club {
-  club = access.join_club(member, edit tx, sent.code)
+// Returns the code, for `join`.
+fn confirm_joining(
+  member: SignedIn<Text>,
+  take _: http.CallKey,
+  request: Request,
+  sent: Joining,
+) -> Text {
+  accounts.confirm_password(member, request, sent.password)
+  sent.code
+}
+
+fn join(member: SignedIn<Text>, edit tx: Tx, code: Text) -> Club {
+  club = access.join_club(member, edit tx, code)
   check_quota(member, edit tx)
   row.required(tx.one<Club>("select id, name from {club}"))
 }

@@ -946,12 +946,18 @@ fn start_club(organizer: TestClient, name: Str) -> Text {
   "/clubs/{organizer.post("/clubs", json.object().put("name", name).finish()).text_at("id")}"
 }
 
+fn password_body(password: Str) -> Text { json.object().put("password", password).finish() }
+
+fn joining_body(code: Str, password: Str) -> Text {
+  json.object().put("code", code).put("password", password).finish()
+}
+
 fn new_code(organizer: TestClient, club: Str) -> Text {
-  organizer.post("{club}/code", "").text_at("code")
+  organizer.post("{club}/code", password_body(usual_password)).text_at("code")
 }
 
 fn join(member: TestClient, code: Str) -> Reply {
-  member.post("/clubs/join", json.object().put("code", code).finish())
+  member.post("/clubs/join", joining_body(code, usual_password))
 }
 
 test "a member joins a club with its latest code, which only the organizer can make" {
@@ -966,7 +972,7 @@ test "a member joins a club with its latest code, which only the organizer can m
 
     expect join(bo, code).text_at("name") == "Guild"
     expect column(bo.get("/clubs"), "name") == ["Guild"]
-    expect bo.post("{club}/code", "").status() == 403
+    expect bo.post("{club}/code", password_body(usual_password)).status() == 403
 
     // Joining again changes nothing, even for the organizer.
     expect join(bo, code).status() == 200 and join(ann, code).status() == 200
@@ -1180,12 +1186,6 @@ test "a member can be in a hundred clubs, and no more" {
 
 // ## A borrowed session
 
-fn password_body(password: Str) -> Text { json.object().put("password", password).finish() }
-
-fn joining_body(code: Str, password: Str) -> Text {
-  json.object().put("code", code).put("password", password).finish()
-}
-
 fn is_bad_password(reply: Reply) -> Bool {
   reply.status() == 403 and reply.text_at("code") == "bad_password"
 }
@@ -1240,6 +1240,37 @@ test "making a club's code takes the organizer's password" {
     made = ann.post("{club}/code", right)
     expect made.status() == 201 and join(cy, old_code).status() == 404
     expect join(cy, made.text_at("code")).status() == 200
+  })
+}
+
+test "a retry's key doesn't stand in for the password" {
+  with_server(() => {
+    (ann, bo) = (sign_up("ann"), sign_up("bo").with_header("idempotency-key", "k"))
+    code = new_code(ann, start_club(ann, "Guild"))
+    expect join(bo, code).status() == 200
+    expect is_bad_password(bo.post("/clubs/join", joining_body(code, "blunt chisels")))
+    expect join(bo, code).status() == 200
+  })
+}
+
+test "wrong passwords are slowed and then refused, by one count for all the routes that ask" {
+  with_server(() => {
+    ann = sign_up("ann")
+    club = start_club(ann, "Guild")
+    guesses: List<(Text, Text)> = [
+      ("/password", `{"old_password":"blunt chisels","new_password":"quartersawn white oak"}`),
+      ("/clubs/join", joining_body(new_code(ann, club), "blunt chisels")),
+      ("{club}/code", password_body("blunt chisels")),
+    ]
+
+    (first, second) = (guesses[each(0..3)], guesses[each(0..3)])
+    began = Clock.monotonic()
+    for _ in 0..5 { expect is_bad_password(ann.post(first.0, first.1)) }
+    expect Clock.monotonic() - began < 1s
+
+    for _ in 0..5 { expect is_bad_password(ann.post(second.0, second.1)) }
+    expect Clock.monotonic() - began >= 7.5s
+    expect ann.post(second.0, second.1).status() == 429
   })
 }
 

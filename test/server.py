@@ -18,6 +18,7 @@ from math import ceil, floor
 from urllib.parse import urljoin
 
 PORT = int(os.environ["PORT"])
+PASSWORD = "sharp chisels only"
 LARGEST = {"width": 76800, "tail_count": 1000, "ratio": 2.345, "min_pin": 8}
 LARGEST_SLOPED = {**LARGEST, "thickness": 384, "slope": 19.5}
 LARGEST_WITH_HALF_PIN = {**LARGEST_SLOPED, "half_pin": 1000}
@@ -37,7 +38,7 @@ def start():
 class Member:
     def __init__(self, name):
         self.cookie = ""
-        self.call("POST", "/signup", {"name": name, "password": "sharp chisels only"})
+        self.call("POST", "/signup", {"name": name, "password": PASSWORD})
 
     def call(self, method, path, body=None, status=200):
         connection = http.client.HTTPConnection("127.0.0.1", PORT, timeout=60)
@@ -185,7 +186,9 @@ try:
         check_layout(board, sloped_layouts[-1]["layout"])
 
     club = "/clubs/" + ann.call("POST", "/clubs", {"name": "Guild"}, 201)["id"]
-    bo.call("POST", "/clubs/join", ann.call("POST", club + "/code", status=201))
+    code = ann.call("POST", club + "/code", {"password": PASSWORD}, 201)["code"]
+    bo.call("POST", "/clubs/join", {"code": code, "password": "x" * 65000}, 403)
+    bo.call("POST", "/clubs/join", {"code": code, "password": PASSWORD})
 
     # The sessions, the club and the layouts all outlast a crash.
     server.kill()
