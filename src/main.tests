@@ -1274,6 +1274,43 @@ test "wrong passwords are slowed and then refused, by one count for all the rout
   })
 }
 
+// ## Restoring a backup
+
+// Starts the server on the data that it has now, marked as README.md has a restored backup marked.
+fn restart_as_restored() {
+  kill()
+  expect refusal_of("update st_origin set is_copy = true") is none
+  start([])
+}
+
+test "a restore ends the backup's sessions and codes, and a restart ends neither" {
+  with_server(() => {
+    (ann, bob) = (sign_up("ann"), sign_up("bob"))
+    club = start_club(ann, "Guild")
+    old_code = new_code(ann, club)
+    saved = save(ann, "Desk", "Drawer")
+    path = "/layouts/{saved.int_at("id")}"
+    printed = ann.get("{path}/sheet")
+    kill()
+    start([])
+    expect ann.get(path).status() == 200 and join(bob, old_code).status() == 200
+
+    restart_as_restored()
+    cy = sign_up("cy")
+    expect ann.get(path).status() == 401
+    expect join(cy, old_code).status() == 404
+
+    ann_again = log_in("ann")
+    expect ann_again.get(path).body == saved.body
+    expect ann_again.get("{path}/sheet").body == printed.body
+
+    code = new_code(ann_again, club)
+    kill()
+    start([])
+    expect join(cy, code).status() == 200
+  })
+}
+
 // ## Keeping members apart
 
 type Person = ann | bo | cy
