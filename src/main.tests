@@ -1323,6 +1323,8 @@ type Action =
   | join_with_last_code(Person, Organizer)
   | remove(by: Person, who: Person, from: Organizer)
   | close(by: Person, club: Organizer)
+  | restart
+  | restore
 
 type Actions = List<Action> where it.size <= 10
 
@@ -1336,7 +1338,8 @@ data ModelClub {
   code_works: Bool = false,
 }
 
-// Rule 6 of NOTES.md, on plain lists. Each method acts on the server too, and compares its reply.
+// Rules 6 and 14 of NOTES.md, on plain lists. Each method acts on the server too, and compares its
+// reply.
 data Model {
   clients: List<TestClient>,
   member_ids: List<Text>,
@@ -1421,7 +1424,24 @@ fn Model.act(edit self, action: Action) {
         club.code_works = false
       }
     }
+    :restart => {
+      kill()
+      start([])
+      @check_last_codes()
+    }
+    :restore => {
+      restart_as_restored()
+      expect @clients.all(client => client.get("/layouts").status() == 401)
+      @clients = Person.all.map(person => log_in(person.name))
+      for edit club in @clubs { club.code_works = false }
+      @check_last_codes()
+    }
   }
+}
+
+// An organizer can try their own club's code without changing anything.
+fn Model.check_last_codes(edit self) {
+  for which in Organizer.all { @act_joining(@clubs[Int(which)].organizer, which) }
 }
 
 fn Model.act_joining(edit self, person: Person, which: Organizer) {
