@@ -18,6 +18,7 @@
 11. A sloped layout reopens as I saved it, and its sheet draws each line where the layout says.
 12. If I give a half-pin width, both half-pins of my layout are exactly that wide.
 13. Someone with my session but not my password can't put me in a club with anyone else, or make a code for mine.
+14. Once a backup is restored as README.md says, no session or club code from it works. An ordinary restart or upgrade ends neither.
 
 ## Other rules
 - A board's width and the minimum pin may each be up to 100 feet, and a joint may have up to 1,000 tails. A ratio is from 0.001 to 1000, with at most three decimal places. Anything else gets 400, and is never rounded.

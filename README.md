@@ -13,6 +13,22 @@ It listens on 127.0.0.1:8080, unless you set `HOST` or `PORT`. In production, se
 
 When you upgrade from a release without rule 7 of NOTES.md, stop its copies first. Once this one has started, the database refuses their thin or lopsided layouts, and those saves get 500. A release from before sloped joints still runs on this one's database, but shows and prints a sloped layout as a square one with the widths of its end. One from before `half_pin` also runs on it, and shows and prints each layout as it was saved, but leaves `half_pin` out of its board.
 
+## Backing up and restoring
+Take a backup at any time, even while the server runs. It has everyone's layouts and the hashes of their passwords, so keep it private.
+
+    pg_dump -Fc -f dovetails.dump "$DATABASE_URL"
+
+To restore it, stop every copy of the server. Make an empty database that the server's role owns, as with `createdb -O ROLE NAME`, and set `DATABASE_URL` to it. Then run both of these, **before any copy starts on it:**
+
+    pg_restore --no-owner --single-transaction -d "$DATABASE_URL" dovetails.dump
+    psql -d "$DATABASE_URL" -c "update st_origin set is_copy = true"
+
+Now start the server. The second command marked the data as a copy, so that start ends every session and club code in it. Members sign in again, and organizers make new codes. Start this release or a later one, since an earlier one would use up the mark and keep the codes. Set the mark after any other kind of restore too, such as from a snapshot. An ordinary restart or upgrade needs no mark, and ends no session or code.
+
+A restore undoes everything else that happened since the backup, so tell the members:
+- **Removals, departures and password changes since the backup must be repeated.** So must closing a club or deleting a layout. Until then, whoever was removed or left is back in their club and can read its layouts, and an old password works again.
+- **A lost layout's id can be reused.** Layouts saved since the backup are gone, so an old link to one may show a different joint.
+
 ## Using it
 **Every length is in sixty-fourths,** so a 6 in board is 384 and a 1/8 in pin is 8. `ratio` is a tail's width divided by a full pin's. Sign up, and lay out a board:
 
@@ -116,6 +132,9 @@ It's proved that the function behind the button only succeeds once the library h
 
 ### A borrowed session (13)
 It's proved for every route that the functions for joining a club and for making its code are only called once the library has confirmed that caller's password, in the same request. These are only tested: the replies to a missing, a wrong and a right password, and the limit on guesses. No proof stops the statements that start, leave or close a club from setting a code or adding a member.
+
+### Restoring (14)
+It's only tested that a restore ends sessions and codes, and that a restart doesn't. test/server.py runs the commands above on the built server's database.
 
 ### Only tested
 Accounts, the quotas, the lists and the marking sheet (5 and 11) are only tested. The tests measure the sheet's 6 in line, marks, shading and labels, and follow each sloped line across the joins. They work out from its style that each drawing and the table fit whole on Letter and A4, and that the "Sign out" button is left off the paper. For the width of text, they assume a wide font. They fail on any element or style that src/printout.tests doesn't know. They don't run a browser or a printer, so still check the 6 in line against your rule.

@@ -149,5 +149,8 @@ pub Migrations is db.Schema {
       "layout",
       "new.half_pin is null or new.half_pin = all(new.half_pins)",
     ),
+    // A backup has codes that have ended since. This runs at the first start after each restore, as
+    // README.md describes, when the library ends the backup's sessions too.
+    db.clear_in_copies("update club set code_hash = null"),
   ]
 }

@@ -1311,6 +1311,16 @@ test "a restore ends the backup's sessions and codes, and a restart ends neither
   })
 }
 
+const club_with_code: [Sql] = [
+  "insert into club (id, name, code_hash) values ('tenant:old', 'Guild', sha256('old code'))",
+]
+
+test "a code from before restores ended them outlasts the upgrade" {
+  test_db.run(main, database.Migrations.steps[..23], inserts: club_with_code, () => {
+    expect join(sign_up("ann"), "old code").text_at("name") == "Guild"
+  })
+}
+
 // ## Keeping members apart
 
 type Person = ann | bo | cy

@@ -1,7 +1,7 @@
 #!/usr/bin/env python3
 # Drives the built server over a real socket, with the largest boards that it accepts. It checks
 # each reply against the words of SPEC.md and NOTES.md, and measures the sheet as a printer would
-# draw it.
+# draw it. It also backs up and restores its database, by README.md's own commands.
 import http.client
 import json
 import os
@@ -15,6 +15,7 @@ from concurrent.futures import ThreadPoolExecutor
 from fractions import Fraction
 from itertools import accumulate
 from math import ceil, floor
+from pathlib import Path
 from urllib.parse import urljoin
 
 PORT = int(os.environ["PORT"])
@@ -36,9 +37,9 @@ def start():
 
 
 class Member:
-    def __init__(self, name):
+    def __init__(self, name, way_in="/signup"):
         self.cookie = ""
-        self.call("POST", "/signup", {"name": name, "password": PASSWORD})
+        self.call("POST", way_in, {"name": name, "password": PASSWORD})
 
     def call(self, method, path, body=None, status=200):
         connection = http.client.HTTPConnection("127.0.0.1", PORT, timeout=60)
@@ -145,6 +146,13 @@ def form_address(path, page):
     return urljoin(path, re.search(r"<form [^>]*action=.([^'\"]*)", page)[1])
 
 
+def shell(command):
+    subprocess.run(command, shell=True, check=True, stdout=subprocess.DEVNULL)
+
+
+readme = (Path(__file__).parent.parent / "README.md").read_text()
+back_up, *restore = re.findall(r"^    (.*)", readme.split("## Backing up and restoring")[1].split("\n## ")[0], re.M)
+
 server = start()
 try:
     ann, bo = Member("ann"), Member("bo")
@@ -203,6 +211,10 @@ try:
             assert member.call("GET", path) == sloped
             check_sloped_sheet(sloped["layout"], member.call("GET", path + "/sheet"))
 
+    sheet = ann.call("GET", f"/layouts/{saved[0]['id']}/sheet")
+    shell(back_up)
+    ann.call("DELETE", club + "/members/" + ann.call("GET", club + "/members")["items"][1]["id"], status=204)
+
     # Ann signs out at her sheet, and Bo at the 404 that he gets there. Neither cookie works again.
     path = f"/layouts/{saved[0]['id']}/sheet"
     for member, status in [(ann, 200), (bo, 404)]:
@@ -212,6 +224,25 @@ try:
         member.cookie = cookie
         member.call("GET", "/layouts", status=401)
         assert form_address(button, member.call("POST", button, status=401)) == path
+
+    # The backup has the sessions and the code that have just ended. Restoring it brings back none.
+    server.kill()
+    server.wait()
+    shell('psql -d "$DATABASE_URL" -c "drop schema public cascade; create schema public"')
+    for command in restore:
+        shell(command)
+    server = start()
+    for member in [ann, bo]:
+        member.call("GET", "/layouts", status=401)
+    ann, cy = Member("ann", "/login"), Member("cy")
+    cy.call("POST", "/clubs/join", {"code": code, "password": PASSWORD}, 404)
+    assert ann.call("GET", f"/layouts/{saved[0]['id']}") == saved[0] and ann.call("GET", path) == sheet
+
+    code = ann.call("POST", club + "/code", {"password": PASSWORD}, 201)["code"]
+    server.kill()
+    server.wait()
+    server = start()
+    cy.call("POST", "/clubs/join", {"code": code, "password": PASSWORD})
 finally:
     server.kill()
     server.wait()
