@@ -730,6 +730,50 @@ test "a member lists their layouts, newest first, by page and by project" {
   })
 }
 
+// The project and the name of each, oldest first.
+const desk_and_chest: List<(Text, Text)> = [
+  ("Desk", "Drawer"),
+  ("Desk", "Tray"),
+  ("Chest", "Sides"),
+]
+
+fn ann_with_desk_and_chest() -> TestClient {
+  ann = sign_up("ann")
+  for (project, name) in desk_and_chest { _ = save(ann, project, name) }
+  ann
+}
+
+test "a list of layouts refuses a filter that it doesn't understand, and names it" {
+  with_server(() => {
+    ann = ann_with_desk_and_chest()
+    for (query, field) in [
+      ("project=", "project"),
+      ("project", "project"),
+      ("Project=Desk", "Project"),
+      ("project=Desk&limt=1", "limt"),
+      ("?project=Desk", "?project"),
+      ("project%3DDesk", "project=Desk"),
+    ] {
+      refusal = ann.get("/layouts?{query}")
+      expect refusal.status() == 400 and refusal.text_at("field") == field
+      expect refusal.text_at("error").starts_with("{field}: ")
+    }
+
+    for query in ["=Desk", "%FF=Desk", "%zz"] { expect ann.get("/layouts?{query}").status() == 400 }
+    for query in ["project=Desk&limit=5", "%70roject=Desk&"] {
+      expect column(ann.get("/layouts?{query}"), "name") == ["Tray", "Drawer"]
+    }
+
+    expect column(ann.get("/layouts?project=Nope"), "name").is_empty()
+    expect column(ann.get("/layouts?after="), "name") == ["Sides", "Tray", "Drawer"]
+
+    club = start_club(ann, "Guild")
+    by_project = ann.get("{club}/layouts?project=Desk")
+    expect by_project.status() == 400 and by_project.text_at("field") == "project"
+    expect column(ann.get("{club}/layouts?limit=1"), "name") == ["Sides"]
+  })
+}
+
 // ## Printing
 
 test "a saved layout's sheet is a web page, for its owner" {
