@@ -774,6 +774,65 @@ test "a list of layouts refuses a filter that it doesn't understand, and names i
   })
 }
 
+type Limit = Int where 1 <= it <= 4
+
+type Parameter =
+  | desk
+  | chest
+  | no_project
+  | first_page
+  | limit(Limit)
+  | other(name: Text, value: Text)
+
+type Parameters = List<Parameter> where it.size <= 3
+
+fn Parameter.pair(self) -> (Text, Text) {
+  match self {
+    :desk => ("project", "Desk")
+    :chest => ("project", "Chest")
+    :no_project => ("project", "")
+    :first_page => ("after", "")
+    :limit(most) => ("limit", "{most}")
+    :other(name, value) => ("P{name}", value)  // No list takes a name that begins so.
+  }
+}
+
+// The names that a list should have, or none if it can't apply every one of the parameters.
+fn names_listed_for(parameters: [Parameter], is_club: Bool) -> List<Text>? {
+  if Set.of(parameters.map(it => it.pair().0)).size < parameters.size { return none }
+  var listed = desk_and_chest.reversed(), size = 100
+  for parameter in parameters {
+    match parameter {
+      :desk | :chest if not is_club => listed.retain(saved => saved.0 == parameter.pair().1)
+      :first_page => {}
+      :limit(most) => size = most
+      else => return none
+    }
+  }
+
+  listed.first_items(size).map(saved => saved.1)
+}
+
+test "a list of layouts applies every parameter that it's given, or refuses" (
+  parameters: Parameters,
+) {
+  query = parameters
+    .map(parameter => parameter.pair())
+    .map(((name, value)) => "{name.percent_encode()}={value.percent_encode()}")
+    .join("&")
+  with_server(() => {
+    ann = ann_with_desk_and_chest()
+    for prefix in ["", start_club(ann, "Guild")[..]] {
+      reply = ann.get("{prefix}/layouts?{query}")
+      if names_listed_for(parameters, is_club: prefix != "") is some(names) {
+        expect column(reply, "name") == names
+      } else {
+        expect reply.status() == 400
+      }
+    }
+  })
+}
+
 // ## Printing
 
 test "a saved layout's sheet is a web page, for its owner" {
