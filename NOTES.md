@@ -19,6 +19,7 @@
 12. If I give a half-pin width, both half-pins of my layout are exactly that wide.
 13. Someone with my session but not my password can't put me in a club with anyone else, or make a code for mine.
 14. Once a backup is restored as README.md says, no session or club code from it works. An ordinary restart or upgrade ends neither.
+15. A list of layouts never ignores a filter that I gave it.
 
 ## Other rules
 - A board's width and the minimum pin may each be up to 100 feet, and a joint may have up to 1,000 tails. A ratio is from 0.001 to 1000, with at most three decimal places. Anything else gets 400, and is never rounded.
@@ -35,6 +36,7 @@
 - The wider tails and pins go in pairs at the two ends, with an odd one in the middle.
 - A saved layout keeps its widths, its run and its baseline, and is never worked out again, even if its board would now be refused or laid out differently. So one from before rule 7 may be a sixty-fourth off, and has to be marked from the left. To change one, save another and delete the first.
 - A project is just the name that layouts are saved under, matched exactly. Names of projects, layouts and clubs have 1 to 200 characters, can't be blank, and needn't be unique.
+- An empty `after` means a list's first page. Only the lists of layouts refuse unknown parameters, and those of projects, clubs and members skip them.
 - A member may keep 10,000 layouts and be in 100 clubs.
 - Saves have no rate limit. A reply that's kept for a retry takes room for a day, and doesn't count toward the member's quota.
 - Everyone's layouts are numbered from one counter, so the gaps between a member's own ids show how many the others have saved in all. They don't show whose, or what.

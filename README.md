@@ -80,7 +80,7 @@ Save a layout, and then open http://127.0.0.1:8080/layouts/1/sheet in a browser,
 
 Joining a club and making its code take your own `password`, so that someone who finds you signed in can't do either. A wrong one gets 403 with the code `bad_password`.
 
-A list is `{"items": […], "next": "…"}`. For its next page, pass `next` as `?after=`. To retry a save without saving twice, send the same `Idempotency-Key` header.
+A list is `{"items": […], "next": "…"}`. For its next page, pass `next` as `?after=`, and for a shorter one pass `?limit=`. A list of layouts takes nothing else, apart from `project` on your own. Any other parameter, or an empty `project`, gets 400 with its name in `field`. To retry a save without saving twice, send the same `Idempotency-Key` header.
 
 ## What's proved, and what's tested
 The numbers are those of the rules in NOTES.md. The proofs can't see what a SQL statement does, so what's stored and read back is checked by the database or only tested.
@@ -137,4 +137,4 @@ It's proved for every route that the functions for joining a club and for making
 It's only tested that a restore ends sessions and codes, and that a restart doesn't. test/server.py runs the commands above on the built server's database.
 
 ### Only tested
-Accounts, the quotas, the lists and the marking sheet (5 and 11) are only tested. The tests measure the sheet's 6 in line, marks, shading and labels, and follow each sloped line across the joins. They work out from its style that each drawing and the table fit whole on Letter and A4, and that the "Sign out" button is left off the paper. For the width of text, they assume a wide font. They fail on any element or style that src/printout.tests doesn't know. They don't run a browser or a printer, so still check the 6 in line against your rule.
+Accounts, the quotas, the lists (15) and the marking sheet (5 and 11) are only tested. The tests measure the sheet's 6 in line, marks, shading and labels, and follow each sloped line across the joins. They work out from its style that each drawing and the table fit whole on Letter and A4, and that the "Sign out" button is left off the paper. For the width of text, they assume a wide font. They fail on any element or style that src/printout.tests doesn't know. They don't run a browser or a printer, so still check the 6 in line against your rule.

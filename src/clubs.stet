@@ -130,7 +130,13 @@ data SharedSummary is Json, Row {
   board: Board,
 }
 
-fn list_layouts(caller: InClub, edit tx: Tx, paging: Paging) -> Page<SharedSummary> {
+fn list_layouts(
+  caller: InClub,
+  edit tx: Tx,
+  request: Request,
+  paging: Paging,
+) -> Page<SharedSummary> {
+  layouts.refuse_other_parameters(request, ["after", "limit"])
   summaries: sql.Rows<SharedSummary> = """
     select saved.*, person.name as saved_by from {access.club_layouts<OwnedSummary>(caller)} saved
     join {access.club_members(caller)} person on person.id = saved.member_id

@@ -3,8 +3,9 @@ import error
 import json { Json }
 import sql { Row }
 import unicode
+import url
 import server/db { Page, Tx }
-import server/http { Created, SignedIn }
+import server/http { Created, Request, SignedIn }
 import server/owned
 import server/page
 import server/row
@@ -103,10 +104,31 @@ fn save(member: SignedIn<Text>, edit tx: Tx, new: NewLayout) -> Created<Saved> {
 // Reads a list's `after` and `limit` from the query string.
 pub type Paging = owned.Wanted<100>
 
-data Filter is http.Query { project: Name? = none }
+// The library skips a parameter that no input reads, so a misspelled filter would list everything.
+// This refuses one as the library does an unknown field of a body.
+pub fn refuse_other_parameters(request: Request, known: [Str]) {
+  query = request.target().cut('?').1 else return
+  for parameter in url.parse_query(query) {
+    if not known.has(parameter.name) {
+      refusal = error.bad_request("isn't a known parameter", code: "unknown_name")
+      fail error.with_field(refusal, parameter.name)
+    }
+  }
+}
+
+data Filter { project: Name? = none }
+Filter is http.Query { null_is_none = false }  // An empty project is refused, like a blank one.
+
 data Summary is Json, Row { id: Int, project: Text, name: Text, saved_at: Moment, board: Board }
 
-fn list(member: SignedIn<Text>, edit tx: Tx, filter: Filter, paging: Paging) -> Page<Summary> {
+fn list(
+  member: SignedIn<Text>,
+  edit tx: Tx,
+  request: Request,
+  filter: Filter,
+  paging: Paging,
+) -> Page<Summary> {
+  refuse_other_parameters(request, ["project", "after", "limit"])
   var layouts = access.own_layouts(member)
   if filter.project is some(project) { layouts = layouts.where("project = {project}") }
   tx.page<Summary>(layouts, "id desc", paging.page())
