@@ -254,6 +254,49 @@ test "a board with no room between its half-pins is refused with the reason, and
   })
 }
 
+fn square_board(width: Int, tail_count: Int, ratio: Int, min_pin: Int) -> Text {
+  "\{\"width\":{width},\"tail_count\":{tail_count},\"ratio\":{ratio},\"min_pin\":{min_pin}}"
+}
+
+// A reason's last sentence.
+fn advice_in(refusal: Reply) -> Text {
+  expect refusal.status() == 422 and refusal.text_at("code") == "too_narrow"
+  refusal.text_at("error").split_text(". ").last() else panic("it has a sentence")
+}
+
+test "a board that's too narrow is told just the changes that would each make it fit" {
+  with_server(() => {
+    ann = sign_up("ann")
+    for (board, needed, advice) in [
+      (with_half_pin(crowded, "8"), 256, "Use fewer tails or a smaller pin."),
+      (copy crowded, 256, "Use fewer tails or a smaller pin."),
+      (sloped(square_board(128, 8, 3, 8), "48", "6"), 256, "Use fewer tails."),
+      (
+        sloped(square_board(128, 8, 3, 4), "48", "6"),
+        192,
+        "Use fewer tails or a slope that's nearer to square.",
+      ),
+      (
+        sloped(with_half_pin(square_board(420, 4, 3, 16), "136"), "48", "8"),
+        432,
+        "Use fewer tails, narrower half-pins, a smaller pin, or a slope that's nearer to square.",
+      ),
+      (
+        with_half_pin(square_board(64, 1, 8, 16), "25"),
+        66,
+        "Use narrower half-pins or a smaller pin.",
+      ),
+      (with_half_pin(square_board(64, 1, 8, 16), "40"), 96, "Use narrower half-pins."),
+      (with_half_pin(square_board(24, 2, 3, 16), "12"), 72, "Use a wider board."),
+      (square_board(2, 1, 3, 1), 3, "Use a wider board."),
+    ] {
+      for reply in [ann.post("/calculate", board), save(ann, "Desk", "Drawer", board)] {
+        expect advice_in(reply) == advice and reply.contains("at least {needed}/64 in")
+      }
+    }
+  })
+}
+
 // ## Saving
 
 fn save(member: TestClient, project: Str, name: Str, board: Str = drawer) -> Reply {
