@@ -20,12 +20,14 @@
 13. Someone with my session but not my password can't put me in a club with anyone else, or make a code for mine.
 14. Once a backup is restored as README.md says, no session or club code from it works. An ordinary restart or upgrade ends neither.
 15. A list of layouts never ignores a filter that I gave it.
+16. Each change that a `too_narrow` refusal suggests can, by itself, get me a layout.
 
 ## Other rules
 - A board's width and the minimum pin may each be up to 100 feet, and a joint may have up to 1,000 tails. A ratio is from 0.001 to 1000, with at most three decimal places. Anything else gets 400, and is never rounded.
 - A sloped joint has both a thickness, from 1 to 384, and a slope, from 2 to 20 with at most three decimal places. One alone, or any other value, gets 400. That includes null. A slope may be sent in quotes, as a ratio may.
 - A board may have a `half_pin`, a whole number from 1 to 76,800. Any other value gets 400, including null.
 - A `half_pin` that breaks rule 3 gets 422 `half_pin_too_small`, with the least that would do. That comes before `too_narrow`, since no wider board would help.
+- A `too_narrow` reason ends by suggesting, in this order: fewer tails if one would fit, narrower half-pins if there's a `half_pin` and the least allowed would fit, a smaller pin if 1 would fit, and a slope that's nearer to square if it's sloped and 20 would fit. If none would, it suggests a wider board.
 - The run is the thickness divided by the slope, to the nearest sixty-fourth with a half rounded up, and at least 1. The lines follow the run, so on thin wood they can be well off the slope that was asked for.
 - The ratio and rules 1 to 4, 7 and 12 apply at a sloped joint's end, where a tail's least width is the minimum and two runs. At the baseline each side of a tail has moved inward by one run.
 - A sloped joint that's `as_asked` has the square joint's widths at the end, if those tails are all wide enough. If rounding left one too narrow, it's rounded the other way, and every piece is still within a sixty-fourth of the ratio's.

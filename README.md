@@ -41,7 +41,7 @@ A restore undoes everything else that happened since the backup, so tell the mem
  "marks": [12, 84, 108, 180, 204, 276, 300, 372]}
 ```
 
-Each list runs from left to right, and `marks` are measured from the left edge. A new layout reads the same from either edge. `min_pin` is the least for every tail and full pin, and half of it for a half-pin. `fit` is `pins_widened` if the ratio would have made the pins smaller than that, and `tails_widened` if it would have made the tails so. A board that has no room for its pieces gets 422, with the code `too_narrow` and the width that it would need.
+Each list runs from left to right, and `marks` are measured from the left edge. A new layout reads the same from either edge. `min_pin` is the least for every tail and full pin, and half of it for a half-pin. `fit` is `pins_widened` if the ratio would have made the pins smaller than that, and `tails_widened` if it would have made the tails so. A board that has no room for its pieces gets 422, with the code `too_narrow`, the width that it would need, and the changes that could each make it fit.
 
 For a sloped joint, add both the pin board's `thickness` (1 to 384) and a `slope` (2 to 20, where 8 is 1 in 8). The four lists are then measured at the tail board's end, where a tail has to be at least `min_pin` and two runs. The `run` is how far each side of a tail moves inward on its way to the baseline. With `"thickness": 48, "slope": 8`, the reply above also has:
 
@@ -85,13 +85,14 @@ A list is `{"items": […], "next": "…"}`. For its next page, pass `next` as `
 ## What's proved, and what's tested
 The numbers are those of the rules in NOTES.md. The proofs can't see what a SQL statement does, so what's stored and read back is checked by the database or only tested.
 
-### The calculation (1 to 4, 7, 9, 10 and 12)
+### The calculation (1 to 4, 7, 9, 10, 12 and 16)
 These are proved in src/layout.stet, for every board within the limits. A sloped joint is measured at its end, unless the line says otherwise. An *exact width* is what the ratio gives a piece before rounding. With a `half_pin`, it's a share of the wood between the half-pins.
 - The tails, the pins and both half-pins add up to exactly the board's width, and each is at least a sixty-fourth.
 - The half-pins are equal, and exactly the `half_pin` if there is one. No two tails differ by more than a sixty-fourth, and nor do any two full pins.
 - Every full pin is at least the minimum, `min_pin`, and each half-pin at least half of it. No tail is under the *least tail*, which is the minimum, plus two runs if the joint is sloped.
 - The marks fall exactly between the pieces.
 - The calculation refuses a board exactly when no widths at all could meet those rules. If the `half_pin` is under half of the minimum, that's the reason. Otherwise the board is too narrow, and the calculation finds the least width that would do.
+- For a board that's too narrow, fewer tails, narrower half-pins, a smaller pin or a slope that's nearer to square is found to help exactly when some such change, by itself, gets a layout.
 - The widths and the marks are the same from either edge, and no board is refused for the sake of that.
 - `fit` is `pins_widened` exactly when a pin's exact width is under the minimum, and `tails_widened` exactly when a tail's is under the least tail. But a single tail between chosen half-pins is always `as_asked`.
 - When it's `as_asked`, every piece but a chosen half-pin is within a sixty-fourth of its exact width. With a `half_pin`, if the exact widths of a tail and a pin are both whole, they're kept.
@@ -103,7 +104,7 @@ These are proved in src/layout.stet, for every board within the limits. A sloped
 - The calculation never panics.
 
 It's also proved that /calculate's handler returns that result, and refuses only when the calculation does. The limits on each number, and that a thickness and a slope come together, are checked as a request is read. These are only tested:
-- Reading the request and writing the reply, including a refusal's code, its wording and the width that it names.
+- Reading the request and writing the reply, including a refusal's code, its wording, the width that it names, and that it suggests just the changes that were found to help.
 - That the wider pieces go at the ends.
 
 ### Saved layouts (1 to 3, 5, 7 and 9 to 12)

@@ -12,7 +12,7 @@ import server/row
 import server/row_ids { Id }
 import server/verbs { Verbs }
 import ./access { Layouts }
-import ./layout { Board, HalfPinTooSmall, Layout, TooNarrow }
+import ./layout { Board, HalfPinTooSmall, Layout, Remedy, TooNarrow }
 import ./sheet
 
 pub fn add_routes(edit router: http.Router<Text>) {
@@ -35,7 +35,8 @@ fn calculate(_: SignedIn<Text>, board: Board) -> Layout uses nothing {
 fn lay_out_or_refuse(board: Board) -> Layout {
   layout.lay_out(board) catch e {
     match e {
-      TooNarrow(refusal) => fail error.new(422, reason(board, refusal.needed), code: "too_narrow")
+      TooNarrow(refusal) =>
+        fail error.new(422, "{reason(board, refusal.needed)} {advice(board)}", code: "too_narrow")
       HalfPinTooSmall(refusal) => fail error.new(
         422,
         "A half-pin needs half of the minimum of {board.min_pin}/64 in, so it has to be at least {refusal.least}/64 in. Use wider half-pins or a smaller pin.",
@@ -48,21 +49,39 @@ fn lay_out_or_refuse(board: Board) -> Layout {
 fn reason(board: Board, needed: Int) -> error.Sentence {
   if board.half_pin is some(half_pin) {
     if board.slope is not none {
-      return "Between half-pins of {half_pin}/64 in, every piece needs the minimum of {board.min_pin}/64 in, even where the slope narrows the tails. That takes a board of at least {needed}/64 in, and this one is {board.width}/64 in. Use narrower half-pins, a smaller pin, or a slope that's nearer to square."
+      return "Between half-pins of {half_pin}/64 in, every piece needs the minimum of {board.min_pin}/64 in, even where the slope narrows the tails. That takes a board of at least {needed}/64 in, and this one is {board.width}/64 in."
     }
 
-    return "Between half-pins of {half_pin}/64 in, every piece needs the minimum of {board.min_pin}/64 in. That takes a board of at least {needed}/64 in, and this one is {board.width}/64 in. Use narrower half-pins or a smaller pin."
+    return "Between half-pins of {half_pin}/64 in, every piece needs the minimum of {board.min_pin}/64 in. That takes a board of at least {needed}/64 in, and this one is {board.width}/64 in."
   }
 
   if board.slope is not none {
-    return "The slope narrows the tails, which still need the minimum of {board.min_pin}/64 in at the baseline. That takes a board of at least {needed}/64 in, and this one is {board.width}/64 in. Use a smaller pin, or a slope that's nearer to square."
+    return "The slope narrows the tails, which still need the minimum of {board.min_pin}/64 in at the baseline. That takes a board of at least {needed}/64 in, and this one is {board.width}/64 in."
   }
 
   if board.tail_count == 1 {
-    return "A tail needs the minimum of {board.min_pin}/64 in too, and each half-pin half of it. That takes a board of at least {needed}/64 in, and this one is {board.width}/64 in. Use a smaller pin."
+    return "A tail needs the minimum of {board.min_pin}/64 in too, and each half-pin half of it. That takes a board of at least {needed}/64 in, and this one is {board.width}/64 in."
   }
 
-  "Tails need the minimum of {board.min_pin}/64 in too, like the full pins, and each half-pin half of it. With {board.tail_count} tails that takes a board of at least {needed}/64 in, and this one is {board.width}/64 in. Use fewer tails or a smaller pin."
+  "Tails need the minimum of {board.min_pin}/64 in too, like the full pins, and each half-pin half of it. With {board.tail_count} tails that takes a board of at least {needed}/64 in, and this one is {board.width}/64 in."
+}
+
+fn advice(board: Board) -> error.Sentence {
+  match Remedy.all.filter(remedy => board.fits_with(remedy)).map(remedy => wording(remedy)) {
+    [] => "Use a wider board."
+    [a] => "Use {a}."
+    [a, b] => "Use {a} or {b}."
+    [a, b, c] => "Use {a}, {b}, or {c}."
+    [a, b, c, d] => "Use {a}, {b}, {c}, or {d}."
+    else => panic("there are only four remedies")
+  }
+}
+
+table wording(remedy: Remedy) -> Literal {
+  :fewer_tails        => "fewer tails"
+  :narrower_half_pins => "narrower half-pins"
+  :smaller_pin        => "a smaller pin"
+  :squarer_slope      => "a slope that's nearer to square"
 }
 
 pub type Name = Text

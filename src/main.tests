@@ -170,7 +170,7 @@ test "a board that's too narrow for its slope is refused with the reason, and is
     for reply in [ann.post("/calculate", board), save(ann, "Desk", "Drawer", board)] {
       expect reply.status() == 422 and reply.text_at("code") == "too_narrow"
       expect reply.text_at("error")
-        == "The slope narrows the tails, which still need the minimum of 16/64 in at the baseline. That takes a board of at least 192/64 in, and this one is 191/64 in. Use a smaller pin, or a slope that's nearer to square."
+        == "The slope narrows the tails, which still need the minimum of 16/64 in at the baseline. That takes a board of at least 192/64 in, and this one is 191/64 in. Use fewer tails, a smaller pin, or a slope that's nearer to square."
     }
 
     expect test_db.rows("select id from layout").is_empty()
@@ -233,11 +233,11 @@ test "a board with no room between its half-pins is refused with the reason, and
     for (board, reason) in [
       (
         with_half_pin(four_tails, "137"),
-        "Between half-pins of 137/64 in, every piece needs the minimum of 16/64 in. That takes a board of at least 386/64 in, and this one is 384/64 in. Use narrower half-pins or a smaller pin.",
+        "Between half-pins of 137/64 in, every piece needs the minimum of 16/64 in. That takes a board of at least 386/64 in, and this one is 384/64 in. Use fewer tails, narrower half-pins, or a smaller pin.",
       ),
       (
         sloped(with_half_pin(four_tails, "136"), "48", "8"),
-        "Between half-pins of 136/64 in, every piece needs the minimum of 16/64 in, even where the slope narrows the tails. That takes a board of at least 432/64 in, and this one is 384/64 in. Use narrower half-pins, a smaller pin, or a slope that's nearer to square.",
+        "Between half-pins of 136/64 in, every piece needs the minimum of 16/64 in, even where the slope narrows the tails. That takes a board of at least 432/64 in, and this one is 384/64 in. Use fewer tails, narrower half-pins, or a smaller pin.",
       ),
       (
         with_half_pin(`{"width":64,"tail_count":1,"ratio":8,"min_pin":16}`, "25"),
