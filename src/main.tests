@@ -1036,6 +1036,28 @@ test "a sheet that isn't yours gets the same page as one that doesn't exist, and
   })
 }
 
+// Ann has an account, and there's no sheet for her at `path`.
+fn check_form_works_at(path: Str) {
+  var browser = anonymous().with_cookies()
+  expect is_form_for(path, browser.get(path), path)
+
+  wrong = browser.post(path, "name=ann&password=blunt+chisels")
+  expect wrong.status() == 401 and wrong.contains("is wrong") and form_address(wrong, path) == path
+
+  page = browser.post(path, login_form)
+  expect browser.path == path and page.status() == 404 and page.body.contains("<button>Sign out")
+  expect browser.get("/layouts").status() == 200
+}
+
+test "the form at a mistyped sheet signs in, and leads back to its 404 page" {
+  with_server(() => {
+    club = start_club(sign_up("ann"), "Guild")
+    check_form_works_at(
+      "{each("", club[..])}/layouts/{each("12x", "99999999999999999999999")}/sheet"
+    )
+  })
+}
+
 test "another site can't press the button, or frame it" {
   with_server(() => {
     ann = sign_up("ann")
