@@ -1058,6 +1058,15 @@ test "the form at a mistyped sheet signs in, and leads back to its 404 page" {
   })
 }
 
+test "the form works wherever it's shown" (club: Text?, id: Text) {
+  prefix = club.map(name => "/clubs/{name.percent_encode()}") else ""
+  path = "{prefix}/layouts/{id.percent_encode()}/sheet"
+  with_server(() => {
+    _ = sign_up("ann")
+    if anonymous().get(path).body.contains("<form") { check_form_works_at(path) }
+  })
+}
+
 test "another site can't press the button, or frame it" {
   with_server(() => {
     ann = sign_up("ann")
