@@ -46,6 +46,7 @@
 - A sloped layout's sheet shows the tail board's face at full size both ways, with the end above the baseline and the pins shaded. A line that crosses a join is on both strips, each as far as the join. The sheet states the thickness, the slope and the run, and that the drawing is also the pin board's end grain.
 - On that sheet the end's marks are labeled above and the baseline's below. From the left, each gets a label unless it's less than 1/8 in from the last that did. The table has each piece's start, finish and width at both, in inches alone.
 - Every marking sheet has a "Sign out" button, on screen and never on paper. It ends that session alone, and shows the sign-in form for the same sheet, even if the layout is gone or the session had already ended. Another site can't press it.
+- Someone who isn't signed in gets the sign-in form at any sheet's address, even a mistyped one. The right password signs them in and leads back to that address, and a wrong one shows the form with a warning.
 - A club's code and one's own password are enough to join it, and joining shows the club all of one's layouts, including the earlier ones. There are no private layouts.
 - Joining and making a code check the password before the code, the club or the caller's role, and ignore an `Idempotency-Key`. Wrong passwords there and at `POST /password` are counted together. After five in quick succession each try has to wait, and after ten it gets 429.
 - A club has one code at a time, which any number of people can use. It ends when the organizer makes another, and when anyone leaves or is removed, so that they can't come back unasked.

@@ -138,4 +138,4 @@ It's proved for every route that the functions for joining a club and for making
 It's only tested that a restore ends sessions and codes, and that a restart doesn't. test/server.py runs the commands above on the built server's database.
 
 ### Only tested
-Accounts, the quotas, the lists (15) and the marking sheet (5 and 11) are only tested. The tests measure the sheet's 6 in line, marks, shading and labels, and follow each sloped line across the joins. They work out from its style that each drawing and the table fit whole on Letter and A4, and that the "Sign out" button is left off the paper. For the width of text, they assume a wide font. They fail on any element or style that src/printout.tests doesn't know. They don't run a browser or a printer, so still check the 6 in line against your rule.
+Accounts, the sign-in form, the quotas, the lists (15) and the marking sheet (5 and 11) are only tested. The tests measure the sheet's 6 in line, marks, shading and labels, and follow each sloped line across the joins. They work out from its style that each drawing and the table fit whole on Letter and A4, and that the "Sign out" button is left off the paper. For the width of text, they assume a wide font. They fail on any element or style that src/printout.tests doesn't know. They don't run a browser or a printer, so still check the 6 in line against your rule.

@@ -1052,9 +1052,9 @@ fn check_form_works_at(path: Str) {
 test "the form at a mistyped sheet signs in, and leads back to its 404 page" {
   with_server(() => {
     club = start_club(sign_up("ann"), "Guild")
-    check_form_works_at(
-      "{each("", club[..])}/layouts/{each("12x", "99999999999999999999999")}/sheet"
-    )
+    prefix = each("", club[..])
+    id = each("12x", "99999999999999999999999", "12%23", "12%3F", "12%5C", "%252e")
+    check_form_works_at("{prefix}/layouts/{id}/sheet")
   })
 }
 

@@ -10,29 +10,36 @@ import ./accounts
 
 const style: Html = embed "style.html"
 
+// These never look at the layout or the club, which may be gone. They take any id, since even a
+// mistyped one gets the form, or the page with the button.
 pub fn add_routes(edit router: http.Router<Text>) {
   router.with(members.slow, group => {
     group.write("POST /layouts/:id/sheet", log_in_for_own_sheet)
     group.write("POST /clubs/:club/layouts/:id/sheet", log_in_for_club_sheet)
   })
 
-  // These never look at the layout or the club, which may be gone. They take any id, since even
-  // a mistyped one gets the page with the button.
   router.write("POST /layouts/:id/sheet/logout", log_out_at_own_sheet)
   router.write("POST /clubs/:club/layouts/:id/sheet/logout", log_out_at_club_sheet)
 }
 
-fn log_in_for_own_sheet(_: Anyone<NoLimit>, request: Request, id: Int) -> http.Response {
-  accounts.log_in_and_go_to(request, "/layouts/{id}/sheet")
+fn log_in_for_own_sheet(_: Anyone<NoLimit>, request: Request, _id: Str) -> http.Response {
+  log_in_and_go_back(request)
 }
 
 fn log_in_for_club_sheet(
   _: Anyone<NoLimit>,
   request: Request,
-  club: Str,
-  id: Int,
+  _club: Str,
+  _id: Str,
 ) -> http.Response {
-  accounts.log_in_and_go_to(request, "/clubs/{club}/layouts/{id}/sheet")
+  log_in_and_go_back(request)
+}
+
+fn log_in_and_go_back(request: Request) -> http.Response {
+  // `request.path` has been decoded, so a %23 in it would lead somewhere else.
+  (path, _) = request.target().cut('?')
+  sheet = Href.on_this_site(path) else panic("a route's path is on this site")
+  accounts.log_in_and_go_to(request, sheet)
 }
 
 // Its address is relative, so the same button serves at any sheet.
