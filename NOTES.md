@@ -1,7 +1,6 @@
 # Notes
 
 ## Open questions
-- **May a maker ask for a half-pin that's under half of their smallest pin?** The ticket for `half_pin` allows any width from 1, but rule 3 forbids those, and the ticket doesn't lift it. So rule 3 is kept, and such a board is refused: with a `min_pin` of 16, a `half_pin` of 7 is refused and 8 is laid out. To allow them, change rule 3, `meets_rules`, the refusal in `lay_out` and the database's `new_layout_can_be_chopped`.
 - **Should starting a club take the password too?** The owner's rule is that a session alone "can't put me in a club", but only joining and making a code were to ask for one. So `POST /clubs` doesn't, and a borrowed session can make me the organizer of a new club. Nobody else can get into it without my password, so it shows them nothing.
 
 ## Rules that must always hold

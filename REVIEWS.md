@@ -52,8 +52,8 @@ These slips were planted together in a copy, and every claim was still proved. R
 - A saved row left out its `half_pin`. README.md already said that reopening is only tested.
 
 ### For the owner to decide
-None of these breaks SPEC.md or NOTES.md. The likeliest to hurt someone come first.
-1. **A half-pin that the ticket allows can be refused.** 384, 4, 3, 16 with a `half_pin` of 7 gets 422 `half_pin_too_small`. This is the open question in NOTES.md.
+None of these breaks SPEC.md or NOTES.md. The likeliest to hurt someone come first. The owner has since accepted 1, and had 4 changed.
+1. **A half-pin that the ticket allows can be refused.** 384, 4, 3, 16 with a `half_pin` of 7 gets 422 `half_pin_too_small`.
 2. **A rollback to before slopes prints a sloped layout as a square one, with no warning.** 400, 4, 3, 8 with a `half_pin` of 20, a thickness of 48 and a slope of 8 prints square marks and no baseline. README.md tells whoever runs the server, but the maker at the printer isn't told. Such a rollback could be ruled out.
 3. **An old lopsided layout's sheet doesn't say that it's lopsided.** 382, 5, 2.5, 8 from before rule 7 has pins 22, 22, 21, 22. Its sheet looks like a new one, so a maker who has learned to use either edge will be a sixty-fourth off. It could have a warning.
 4. **The advice in a refusal can lead to another refusal.** 128, 8, 3, 16 with a `half_pin` of 8 needs 256, and is told to "use narrower half-pins or a smaller pin". Narrower ones get `half_pin_too_small`. Four tails would fit, but "use fewer tails" is only said of a square board without a `half_pin`.
@@ -76,7 +76,7 @@ All of it ran against the real server and Postgres.
 - **Not tried:** a browser or a printer, since there was none. Nobody has yet seen the sheet on paper.
 
 ### For the owner to decide
-An owner could fairly accept each of these. The likeliest to hurt someone come first.
+An owner could fairly accept each of these. The likeliest to hurt someone come first. The owner has since had 1, 2, 5 and 6 changed.
 1. **A new password doesn't shut out someone who had your session.** Eve finds Ann signed in at a shared computer, and joins her to Eve's club. Ann changes her password, and Eve still reads the layouts that Ann saves afterward. The only sign is one more entry in `GET /clubs`, which can have the same name as Ann's own club. A code that Eve made for Ann's club still works too. Joining could ask for the password.
 2. **Restoring a backup undoes sign-outs and removals, and README.md doesn't warn of it.** After a plain `pg_restore`, a cookie that had been signed out opened its sheet, and a removed member read the club's layouts. A lost layout's id went to the next one saved, so an old link shows another joint. Marking the restore as a copy (`stet doc SQL-OPERATIONS.backups`) ended the sessions. README.md could give that step, and say to repeat the removals.
 3. **One member can pass for another.** "bob" and "bоb", with a Cyrillic о, can both sign up and join a club. Its list of layouts gives only `saved_by`, so theirs look the same. The organizer could also remove the wrong one.
