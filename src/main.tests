@@ -808,7 +808,9 @@ test "a list of layouts refuses a filter that it doesn't understand, and names i
     }
 
     expect column(ann.get("/layouts?project=Nope"), "name").is_empty()
-    expect column(ann.get("/layouts?after="), "name") == ["Sides", "Tray", "Drawer"]
+    for query in ["after=", "after=&after="] {
+      expect column(ann.get("/layouts?{query}"), "name") == ["Sides", "Tray", "Drawer"]
+    }
 
     club = start_club(ann, "Guild")
     by_project = ann.get("{club}/layouts?project=Desk")
@@ -842,7 +844,10 @@ fn Parameter.pair(self) -> (Text, Text) {
 
 // The names that a list should have, or none if it can't apply every one of the parameters.
 fn names_listed_for(parameters: [Parameter], is_club: Bool) -> List<Text>? {
-  if Set.of(parameters.map(it => it.pair().0)).size < parameters.size { return none }
+  // Only an empty `after` can be repeated, since it asks for nothing.
+  names = parameters.filter(it => it != :first_page).map(it => it.pair().0)
+  if Set.of(names).size < names.size { return none }
+
   var listed = desk_and_chest.reversed(), size = 100
   for parameter in parameters {
     match parameter {
@@ -943,7 +948,7 @@ fn is_form_for(path: Str, page: Reply, served_at: Str) -> Bool {
   page.status() == 401
     and page.body.contains("<button>Sign in")
     and not page.contains("is wrong")
-    and form_address(page, served_at).replace("%3A", ":") == path
+    and form_address(page, served_at).replace("%3A", ":") == path.replace("%3A", ":")
 }
 
 // Someone who has copied the cookie that this browser has now.
@@ -1053,7 +1058,7 @@ test "the form at a mistyped sheet signs in, and leads back to its 404 page" {
   with_server(() => {
     club = start_club(sign_up("ann"), "Guild")
     prefix = each("", club[..])
-    id = each("12x", "99999999999999999999999", "12%23", "12%3F", "12%5C", "%252e")
+    id = each("12x", "99999999999999999999999", "12%23", "12%3A", "12%3F", "12%5C", "%252e")
     check_form_works_at("{prefix}/layouts/{id}/sheet")
   })
 }
