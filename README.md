@@ -11,7 +11,7 @@ To try it on a development database instead, run `kit/bin/with-database tmp/main
 
 It listens on 127.0.0.1:8080, unless you set `HOST` or `PORT`. In production, set `HOSTS` to its host names, and put it behind a TLS proxy with `STET_BEHIND_PROXY=https`. Anyone may sign up and saves have no rate limit, so **a public service needs a rate limit in its proxy.**
 
-When you upgrade from a release without rule 7 of NOTES.md, stop its copies first. Once this one has started, the database refuses their thin or lopsided layouts, and those saves get 500. A release from before sloped joints still runs on this one's database, but shows and prints a sloped layout as a square one with the widths of its end. One from before `half_pin` also runs on it, and shows and prints each layout as it was saved, but leaves `half_pin` out of its board.
+When you upgrade from a release without rule 7 of NOTES.md, stop its copies first. Once this one has started, the database refuses their thin or lopsided layouts, and those saves get 500. A release from before sloped joints still runs on this one's database, but shows and prints a sloped layout as a square one with the widths of its end. One from before `half_pin` also runs on it, and shows and prints each layout as it was saved, but leaves `half_pin` out of its board. A release without rule 13 asks for no password to join a club or make its code, so leave no copy of one running.
 
 ## Backing up and restoring
 Take a backup at any time, even while the server runs. It has everyone's layouts and the hashes of their passwords, so keep it private.
