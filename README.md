@@ -11,7 +11,7 @@ To try it on a development database instead, run `kit/bin/with-database tmp/main
 
 It listens on 127.0.0.1:8080, unless you set `HOST` or `PORT`. In production, set `HOSTS` to its host names, and put it behind a TLS proxy with `STET_BEHIND_PROXY=https`. Anyone may sign up and saves have no rate limit, so **a public service needs a rate limit in its proxy.**
 
-When you upgrade from a release without rule 7 of NOTES.md, stop its copies first. Once this one has started, the database refuses their thin or lopsided layouts, and those saves get 500. A release from before sloped joints still runs on this one's database, but shows and prints a sloped layout as a square one with the widths of its end. One from before `half_pin` also runs on it, and shows and prints each layout as it was saved, but leaves `half_pin` out of its board. A release without rule 13 asks for no password to join a club or make its code, so leave no copy of one running.
+When you upgrade from a release from before layouts had to be symmetrical, stop its copies first. Once this one has started, the database refuses their thin or lopsided layouts, and those saves get 500. A release from before sloped joints still runs on this one's database, but shows and prints a sloped layout as a square one with the widths of its end. One from before `half_pin` also runs on it, and shows and prints each layout as it was saved, but leaves `half_pin` out of its board. Leave no copy running of a release that asks for no password to join a club or make its code.
 
 ## Backing up and restoring
 Take a backup at any time, even while the server runs. It has everyone's layouts and the hashes of their passwords, so keep it private.
@@ -85,7 +85,7 @@ A list is `{"items": […], "next": "…"}`. For its next page, pass `next` as `
 ## What's proved, and what's tested
 The numbers are those of the rules in NOTES.md. The proofs can't see what a SQL statement does, so what's stored and read back is checked by the database or only tested.
 
-### The calculation (1 to 4, 7, 9, 10, 12 and 16)
+### The calculation (1 to 4)
 These are proved in src/layout.stet, for every board within the limits. A sloped joint is measured at its end, unless the line says otherwise. An *exact width* is what the ratio gives a piece before rounding. With a `half_pin`, it's a share of the wood between the half-pins.
 - The tails, the pins and both half-pins add up to exactly the board's width, and each is at least a sixty-fourth.
 - The half-pins are equal, and exactly the `half_pin` if there is one. No two tails differ by more than a sixty-fourth, and nor do any two full pins.
@@ -107,12 +107,12 @@ It's also proved that /calculate's handler returns that result, and refuses only
 - Reading the request and writing the reply, including a refusal's code, its wording, the width that it names, and that it suggests just the changes that were found to help.
 - That the wider pieces go at the ends.
 
-### Saved layouts (1 to 3, 5, 7 and 9 to 12)
-It's proved that only two functions in src/access.stet can write layouts, one to add and one to delete. The first is only ever given a layout whose widths meet rules 1 to 3, 7 and 12, and also 9 and 10 if it's sloped. `POST /layouts` gives it what the calculation made of the board that was sent. That saving accepts every board that /calculate does, if the names are valid and the member has room, is only tested.
+### Saved layouts (1 to 3, and 5)
+It's proved that only two functions in src/access.stet can write layouts, one to add and one to delete. The first is only ever given a layout whose widths meet rules 1 to 3. `POST /layouts` gives it what the calculation made of the board that was sent. That saving accepts every board that /calculate does, if the names are valid and the member has room, is only tested.
 
 **The database checks these at each commit,** even when another program writes to it (src/database.stet):
-- Every stored layout meets rules 1 and 2, and has no full pin that's too small.
-- Every new one meets rules 3, 7 and 12. If it's sloped, its baseline is its end moved in by its run, with no tail that's too small.
+- Every stored layout adds up, has matching half-pins, even pieces and the right marks, and has no full pin that's too small.
+- Every new one has widths that meet all of rules 1 to 3. If it's sloped, its baseline is its end moved in by its run, with no tail that's too small.
 - A saved layout is never updated.
 
 It's only tested that those checks refuse bad rows and accept good ones. So is that a layout reopens as it was saved, with any `half_pin`, run and baseline, even if an earlier release saved it.
@@ -128,14 +128,14 @@ The proofs trust the server library to say who is signed in, to find a membershi
 - That joining, leaving, removing and closing change the right memberships, even in races. Joining and leaving write to a club without its organizer, so no proof stops them from changing its code or its other members.
 - That no reply to an outsider depends on a hidden layout, apart from the counter of ids (see NOTES.md).
 
-### Signing out (8)
+### Signing out (7)
 It's proved that the function behind the button only succeeds once the library has logged its caller out. The rest is only tested: that the button reaches that function, that the cookie then stops working while other sessions don't, that another site can't press it, and that the 404 page is the same for every sheet.
 
-### A borrowed session (13)
+### A borrowed session (8)
 It's proved for every route that the functions for joining a club and for making its code are only called once the library has confirmed that caller's password, in the same request. These are only tested: the replies to a missing, a wrong and a right password, and the limit on guesses. No proof stops the statements that start, leave or close a club from setting a code or adding a member.
 
-### Restoring (14)
+### Restoring (9)
 It's only tested that a restore ends sessions and codes, and that a restart doesn't. test/server.py runs the commands above on the built server's database.
 
 ### Only tested
-Accounts, the sign-in form, the quotas, the lists (15) and the marking sheet (5 and 11) are only tested. The tests measure the sheet's 6 in line, marks, shading and labels, and follow each sloped line across the joins. They work out from its style that each drawing and the table fit whole on Letter and A4, and that the "Sign out" button is left off the paper. For the width of text, they assume a wide font. They fail on any element or style that src/printout.tests doesn't know. They don't run a browser or a printer, so still check the 6 in line against your rule.
+Accounts, the sign-in form, the quotas, the lists (10) and the marking sheet (5) are only tested. The tests measure the sheet's 6 in line, marks, shading and labels, and follow each sloped line across the joins. They work out from its style that each drawing and the table fit whole on Letter and A4, and that the "Sign out" button is left off the paper. For the width of text, they assume a wide font. They fail on any element or style that src/printout.tests doesn't know. They don't run a browser or a printer, so still check the 6 in line against your rule.

@@ -1530,7 +1530,7 @@ data ModelClub {
   code_works: Bool = false,
 }
 
-// Rules 6 and 14 of NOTES.md, on plain lists. Each method acts on the server too, and compares its
+// Rules 6 and 9 of NOTES.md, on plain lists. Each method acts on the server too, and compares its
 // reply.
 data Model {
   clients: List<TestClient>,
