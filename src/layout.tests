@@ -317,3 +317,23 @@ test "a chosen half-pin still has to be half of the minimum, rounded up, however
 
   if chest.width > 10 { expect lay_out(chest.with_half_pin(8)).half_pins == [8, 8] }
 }
+
+// ## Rounding
+
+test "where the rules allow more than one rounding, a board keeps the one that it has" {
+  plain = lay_out(board(1024, 6, 2.5, 12))
+  expect plain.fit == :as_asked and plain.half_pins == [24, 24]
+  expect plain.tails == List.filled(6, 122) and plain.pins == [49, 49, 48, 49, 49]
+
+  chosen = lay_out(board(600, 6, 3, 8).with_half_pin(17))
+  expect chosen.fit == :as_asked and chosen.half_pins == [17, 17]
+  expect chosen.tails == [74, 74, 73, 73, 74, 74] and chosen.pins == [25, 25, 24, 25, 25]
+
+  joint = lay_out(board(705, 6, 4, 12).sloped(40, 7))
+  expect joint.fit == :as_asked and joint.run == 6 and joint.half_pins == [12, 12]
+  expect joint.tails == List.filled(6, 94) and joint.pins == [24, 23, 23, 23, 24]
+
+  baseline = joint.at_baseline()
+  expect baseline.half_pins == [18, 18]
+  expect baseline.tails == List.filled(6, 82) and baseline.pins == [36, 35, 35, 35, 36]
+}

@@ -178,6 +178,15 @@ test "a board that's too narrow for its slope is refused with the reason, and is
   })
 }
 
+test "a sloped board with one tail is refused for its slope" {
+  with_server(() => {
+    reply = sign_up("ann").post("/calculate", sloped(square_board(40, 1, 3, 16), "48", "6"))
+    expect reply.status() == 422 and reply.text_at("code") == "too_narrow"
+    expect reply.text_at("error")
+      == "The slope narrows the tails, which still need the minimum of 16/64 in at the baseline. That takes a board of at least 48/64 in, and this one is 40/64 in. Use a smaller pin or a slope that's nearer to square."
+  })
+}
+
 fn with_half_pin(board: Str, half_pin: Str) -> Text {
   board.replace("}", ",\"half_pin\":{half_pin}}")
 }
@@ -773,6 +782,22 @@ test "a member lists their layouts, newest first, by page and by project" {
   })
 }
 
+test "the lists of projects and clubs skip an unknown parameter, and a page has 1 to 100 items" {
+  with_server(() => {
+    ann = sign_up("ann")
+    for project in ["Box", "Desk", "Desk", "Stool"] { _ = save(ann, project, "Sides") }
+
+    first = ann.get("/projects?limit=2&foo=1")
+    expect first.status() == 200 and column(first, "project") == ["Box", "Desk"]
+    expect column(first, "layouts") == ["1", "2"]
+    expect ann.get("/projects?limit=2&foo=1&after={first.text_at("next")}").body
+      == `{"items":[{"project":"Stool","layouts":1}]}`
+
+    expect ann.get("/clubs?foo=1").status() == 200
+    expect [100, 101, 0].map(limit => ann.get("/layouts?limit={limit}").status()) == [200, 400, 400]
+  })
+}
+
 // The project and the name of each, oldest first.
 const desk_and_chest: List<(Text, Text)> = [
   ("Desk", "Drawer"),
@@ -1243,6 +1268,17 @@ test "a layout is listed with its half_pin, and a club's members see it as it wa
   })
 }
 
+test "a name alone starts a club, and an outsider gets 404 before their query is looked at" {
+  with_server(() => {
+    (ann, bob) = (sign_up("ann"), sign_up("bob"))
+    started = ann.post("/clubs", `{"name":"Guild"}`)
+    expect started.status() == 201
+
+    path = "/clubs/{started.text_at("id")}/layouts?foo=1"
+    expect ann.get(path).status() == 400 and bob.get(path).status() == 404
+  })
+}
+
 test "someone who is in two clubs doesn't open one to the other" {
   with_server(() => {
     (ann, bo, cy) = (sign_up("ann"), sign_up("bo"), sign_up("cy"))
@@ -1422,6 +1458,14 @@ test "making a club's code takes the organizer's password" {
     made = ann.post("{club}/code", right)
     expect made.status() == 201 and join(cy, old_code).status() == 404
     expect join(cy, made.text_at("code")).status() == 200
+  })
+}
+
+test "the password is checked before the club is looked for" {
+  with_server(() => {
+    ann = sign_up("ann")
+    expect is_bad_password(ann.post("/clubs/none/code", password_body("blunt chisels")))
+    expect ann.post("/clubs/none/code", password_body(usual_password)).status() == 404
   })
 }
 

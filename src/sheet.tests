@@ -142,6 +142,43 @@ test "every mark of any board is drawn at full size" (
   check_full_size(Board { width, tail_count, ratio, min_pin })
 }
 
+// Returns a square strip's labels from left to right, each with the side of the board that it's on.
+fn labels_on(strip: Drawing) -> List<Text> {
+  strip.shapes.filter(shape => shape.name == "text").map(label => {
+    side = if label.get("text-anchor") == "start" { "above" } else { "below" }
+    "{label.text_after} {side}"
+  })
+}
+
+test "a square joint's mark has no label if it's too near the last mark on its side" {
+  crowded = Board { width: 24, tail_count: 4, ratio: 2, min_pin: 2 }
+  expect layout.lay_out(crowded).marks == [1, 5, 7, 11, 13, 17, 19, 23]
+  strip = printout.drawings_of(sheet_of(crowded))[1]
+  expect strip.uprights("mark").size == 8 and rows_of(sheet_of(crowded)).size == 9
+  expect labels_on(strip) == ["1/64 above", "5/64 below"]
+
+  roomy = Board { width: 32, tail_count: 4, ratio: 3, min_pin: 2 }
+  expect layout.lay_out(roomy).marks == [1, 7, 9, 15, 17, 23, 25, 31]
+  expect labels_on(printout.drawings_of(sheet_of(roomy))[1]) == [
+    "1/64 above",
+    "7/64 below",
+    "9/64 above",
+    "15/64 below",
+    "17/64 above",
+    "23/64 below",
+    "25/64 above",
+    "31/64 below",
+  ]
+}
+
+test "a mark on a join is drawn and labeled on both strips" {
+  sheet = sheet_of(Board { width: 1000, tail_count: 1, ratio: 3, min_pin: 8, half_pin: 448 })
+  strips =
+    printout.drawings_of(sheet)[1..].map(strip => (strip.uprights("mark").size, labels_on(strip)))
+  expect strips == [(1, ["7 above"]), (2, ["7 above", "8 5/8 below"]), (0, [])]
+  expect sheet.contains("Strip 3 of 3, from 14 to 15 5/8 in.")
+}
+
 test "every drawing prints whole and at full size, on Letter and on A4" {
   joint = layout.lay_out(Board {
     width: each(64, 448, 76_800),
