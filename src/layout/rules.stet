@@ -1,0 +1,111 @@
+// What a right layout is. The claims are written in these terms, and none of this runs.
+part of layout
+
+// The rules of SPEC.md and the sizes that NOTES.md asks for, for any widths that someone might
+// propose.
+pub spec fn meets_rules(board: Board, half_pins: [Int], tails: [Int], pins: [Int]) -> Bool {
+  half_pins.size == 2
+    and tails.size == board.tail_count
+    and pins.size == board.tail_count - 1
+    and half_pins[0] + tails.sum() + pins.sum() + half_pins[1] == board.width
+    and half_pins[0] == half_pins[1]
+    and 2 * half_pins[0] >= board.min_pin
+    and (board.half_pin is none or board.half_pin == half_pins[0])
+    and every tail in tails {
+      tail - 2 * board.run() >= board.min_pin and every other in tails { tail - other <= 1 }
+    }
+    and every pin in pins {
+      pin >= board.min_pin and every other in pins { pin - other <= 1 }
+    }
+}
+
+pub spec fn marks_divide_pieces(joint: Layout) -> Bool {
+  marks_divide(joint.board.width, joint.half_pins, joint.tails, joint.pins, joint.marks)
+}
+
+// Whether the wood before, between and after the marks is exactly the pieces, in order.
+spec fn marks_divide(
+  width: Int,
+  half_pins: [Int],
+  tails: [Int],
+  pins: [Int],
+  marks: [Int],
+) -> Bool {
+  marks.size == 2 * tails.size
+    and marks[0] == half_pins[0]
+    and width - marks[marks.size - 1] == half_pins[1]
+    and every i, tail in tails { marks[2 * i + 1] - marks[2 * i] == tail }
+    and every i, pin in pins { marks[2 * i + 2] - marks[2 * i + 1] == pin }
+}
+
+spec fn are_mirrored(width: Int, marks: [Int]) -> Bool {
+  every i, mark in marks { width - mark == marks[marks.size - 1 - i] }
+}
+
+pub spec fn is_symmetrical(widths: [Int]) -> Bool {
+  every i in 0..widths.size { widths[i] == widths[widths.size - 1 - i] }
+}
+
+// Whether a joint has a run and a baseline just if it's sloped, and those keep the rules.
+pub spec fn keeps_slope(joint: Layout) -> Bool {
+  if joint.board.slope is none { return joint.run is none and joint.baseline is none }
+  joint.run == joint.board.run()
+    and joint.baseline is some(baseline)
+    and follows_end(joint, joint.board.run(), baseline.value)
+    and can_be_cut(joint.board, baseline.value)
+}
+
+spec fn follows_end(end: Layout, run: Int, baseline: Baseline) -> Bool {
+  is_wider_by(baseline.half_pins, end.half_pins, run)
+    and is_wider_by(baseline.tails, end.tails, -2 * run)
+    and is_wider_by(baseline.pins, end.pins, 2 * run)
+}
+
+spec fn is_wider_by(widths: [Int], others: [Int], step: Int) -> Bool {
+  widths.size == others.size and every i, width in widths { width == others[i] + step }
+}
+
+// What a maker needs of a baseline, however it was worked out.
+spec fn can_be_cut(board: Board, baseline: Baseline) -> Bool {
+  Baseline { half_pins, tails, pins, marks } = baseline
+  half_pins.size == 2
+    and tails.size == pins.size + 1
+    and half_pins[0] + tails.sum() + pins.sum() + half_pins[1] == board.width
+    and every tail in tails { tail >= board.min_pin }
+    and every pin in pins { pin >= board.min_pin }
+    and marks_divide(board.width, half_pins, tails, pins, marks)
+    and is_symmetrical(half_pins)
+    and is_symmetrical(tails)
+    and is_symmetrical(pins)
+    and are_mirrored(board.width, marks)
+}
+
+// Without rounding, a board is `tail_count` tails and as many pins, since the half-pins make one.
+// Half-pins of a chosen width are left out, and so is their wood. A pin's exact width is then
+// `wood * 1000 / parts`, and a tail's is `wood * ratio.units / parts`.
+spec fn wood(board: Board) -> Int { board.width - 2 * (board.half_pin else 0) }
+
+spec fn parts(board: Board) -> Int {
+  board.tail_count * (board.ratio.units + 1000) - if board.half_pin is none { 0 } else { 1000 }
+}
+
+spec fn is_within_one(width: Int, numerator: Int, denominator: Int) -> Bool {
+  (width - 1) * denominator <= numerator <= (width + 1) * denominator
+}
+
+spec fn keeps_ratio(joint: Layout) -> Bool {
+  board = joint.board
+  (board.half_pin is not none
+      or joint.half_pins.all(half => is_within_one(half, wood(board) * 500, parts(board))))
+    and joint.pins.all(pin => is_within_one(pin, wood(board) * 1000, parts(board)))
+    and joint.tails.all(tail => is_within_one(tail, wood(board) * board.ratio.units, parts(board)))
+}
+
+spec fn asks_too_little(board: Board) -> Bool {
+  board.half_pin is some(chosen) and 2 * chosen < board.min_pin
+}
+
+// `lay_out` claims to succeed for exactly these boards.
+spec fn can_be_laid_out(board: Board) -> Bool {
+  not asks_too_little(board) and board.width >= board.needed_width()
+}
