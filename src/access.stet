@@ -39,20 +39,22 @@ pub fn add_layout(
   name: Str,
   joint: Layout,
 ) -> Saved {
-  proved require layout.meets_rules(joint.board, joint.half_pins, joint.tails, joint.pins)
-  proved require layout.marks_divide_pieces(joint)
-  proved require layout.is_symmetrical(joint.tails) and layout.is_symmetrical(joint.pins)
+  proved require layout.meets_rules(joint.board, joint.end())
+  proved require layout.marks_divide(joint.board.width, joint.end())
+  proved require layout.is_symmetrical(joint.end().tails)
+    and layout.is_symmetrical(joint.end().pins)
   proved require layout.keeps_slope(joint)
 
   board = joint.board
+  end = joint.end()
   row.required(tx.execute_one<Saved>("""
     insert into {Layouts.writable(member.owner())}
       (project, name, width, tail_count, ratio, min_pin, thickness, slope, half_pin,
         fit, half_pins, tails, pins, marks, run, baseline)
     values ({project}, {name}, {board.width}, {board.tail_count}, {board.ratio},
       {board.min_pin}, {board.thickness}, {board.slope}, {board.half_pin},
-      {joint.fit}, {joint.half_pins}::int[], {joint.tails}::int[], {joint.pins}::int[],
-      {joint.marks}::int[], {joint.run}, {joint.baseline})
+      {joint.fit}, {end.half_pins}::int[], {end.tails}::int[], {end.pins}::int[],
+      {end.marks}::int[], {joint.run}, {joint.baseline})
     returning *
     """))
 }

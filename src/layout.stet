@@ -11,6 +11,7 @@
 // - proofs/ has steps for the prover. None of it runs, and you needn't read it to follow the rest.
 part layout/rules, layout/shares, layout/pieces, layout/advice, proofs/layout
 
+import format
 import json { Json }
 import sql { Row }
 
@@ -59,24 +60,41 @@ fn Board.run(self) -> Int {
 pub type Fit = as_asked | pins_widened | tails_widened
 pub Fit is Json, Row
 
-// Each list runs from left to right. `pins` has the full pins, and `marks` has the distance from
-// the left edge to each side of each tail. Only a sloped joint has a `run` and a `baseline`.
+// A joint as it's measured along one line across the board, which is its end or its baseline. Each
+// list runs from left to right. `pins` has the full pins, and `marks` has the distance from the
+// left edge to each side of each tail.
+pub data Pieces is Json, Row {
+  half_pins: List<Length>,
+  tails: List<Length>,
+  pins: List<Length>,
+  marks: List<Length>,
+}
+
+// The JSON and the stored rows fix this shape, so read it through `end` and `sloping`. They have
+// the end's lists as fields of the layout itself, and the baseline's as one JSON value. They also
+// keep what makes a joint sloped in four places: the board's `thickness` and `slope`, which were
+// asked for, and the `run` and `baseline` that were worked out. A layout has all four or none.
 pub data Layout is Json, Row {
   board: Board,
   fit: Fit,
-  half_pins: List<Length>,
-  tails: List<Length>,
-  pins: List<Length>,
-  marks: List<Length>,
+  at_end: format.Flat<Pieces>,
   run: Int? = none,
-  baseline: json.AsText<Baseline>? = none,
+  baseline: json.AsText<Pieces>? = none,
 }
 
-pub data Baseline is Json {
-  half_pins: List<Length>,
-  tails: List<Length>,
-  pins: List<Length>,
-  marks: List<Length>,
+pub fn Layout.end(self) -> read Pieces { @at_end.value }
+
+// What a sloped layout has that a square one doesn't.
+pub data Sloping { thickness: Thickness, slope: Slope, run: Int, baseline: read Pieces }
+
+// This uses the layout's own run and baseline, so a saved one is never worked out again.
+pub fn Layout.sloping(self) -> Sloping? {
+  some(Sloping {
+    thickness: try @board.thickness,
+    slope: try @board.slope,
+    run: try @run,
+    baseline: (try @baseline).value,
+  })
 }
 
 pub data TooNarrow { needed: Int }
@@ -104,16 +122,17 @@ pub fn lay_out(board: Board) -> Layout {
     asks_too_little(board) and refusal.least == board.min_pin.ceil_div(2)
   }
 
-  claim if succeeds {
-    result.board == board and meets_rules(board, result.half_pins, result.tails, result.pins)
-  }
+  claim if succeeds { result.board == board and meets_rules(board, result.end()) }
 
-  claim if succeeds { marks_divide_pieces(result) }
+  claim if succeeds { marks_divide(board.width, result.end()) }
 
   // It reads the same from either edge, so a mark that's measured from the wrong one is still
   // right.
-  claim if succeeds { is_symmetrical(result.tails) and is_symmetrical(result.pins) }
-  claim if succeeds { are_mirrored(board.width, result.marks) }
+  claim if succeeds {
+    is_symmetrical(result.end().tails) and is_symmetrical(result.end().pins)
+  }
+
+  claim if succeeds { are_mirrored(board.width, result.end().marks) }
 
   claim if succeeds { keeps_slope(result) }
 
@@ -125,8 +144,8 @@ pub fn lay_out(board: Board) -> Layout {
   spec tail_share = wood(board) * board.ratio.units
   spec are_whole = pin_share % parts(board) == 0 and tail_share % parts(board) == 0
   claim if succeeds and result.fit == :as_asked and board.half_pin is not none and are_whole {
-    result.pins.all(pin => pin == pin_share / parts(board))
-      and result.tails.all(tail => tail == tail_share / parts(board))
+    result.end().pins.all(pin => pin == pin_share / parts(board))
+      and result.end().tails.all(tail => tail == tail_share / parts(board))
   }
 
   // The ratio gives way exactly when the exact width of a pin, or of a tail, is too small. A single
@@ -144,21 +163,21 @@ pub fn lay_out(board: Board) -> Layout {
   // number of them, and otherwise a pin.
   spec odd_one = (board.width - board.min_pin) % 2
   claim if succeeds and result.fit == :pins_widened {
-    result.half_pins[0] == (board.half_pin else board.min_pin.ceil_div(2))
-      and every i, pin in result.pins {
+    result.end().half_pins[0] == (board.half_pin else board.min_pin.ceil_div(2))
+      and every i, pin in result.end().pins {
         pin == board.min_pin + if 2 * i + 2 == board.tail_count { odd_one } else { 0 }
       }
   }
 
   claim if succeeds and result.fit == :tails_widened {
-    every i, tail in result.tails {
+    every i, tail in result.end().tails {
       tail == least_tail + if 2 * i + 1 == board.tail_count { odd_one } else { 0 }
     }
   }
 
   // Whatever the fit, a half-pin that wasn't chosen is within one of half of each full pin.
   claim if succeeds and board.half_pin is none {
-    result.pins.all(pin => pin - 2 <= 2 * result.half_pins[0] <= pin + 2)
+    result.end().pins.all(pin => pin - 2 <= 2 * result.end().half_pins[0] <= pin + 2)
   }
 
   // A member may choose the half-pins' width, but not one that they can't chop.
@@ -224,32 +243,23 @@ pub fn lay_out(board: Board) -> Layout {
   }
 
   marks = marks_between(shares.half_pin, tails, pins)
-  proof symmetrical_marks_are_mirrored(
-    board.width,
-    [shares.half_pin, shares.half_pin],
-    tails,
-    pins,
-    marks,
-  )
-  end = Layout {
-    board,
-    fit: board.fit(),
-    half_pins: [shares.half_pin, shares.half_pin],
-    tails,
-    pins,
-    marks,
+  end = Pieces { half_pins: [shares.half_pin, shares.half_pin], tails, pins, marks }
+  proof symmetrical_marks_are_mirrored(board.width, end)
+
+  if board.slope is none {
+    return Layout { board, fit: board.fit(), at_end: format.Flat(end) }
   }
 
-  if board.slope is none { return end }
-  baseline = baseline_of(end, board.run())
-  Layout { ..end, run: board.run(), baseline: json.AsText(baseline) }
+  baseline = json.AsText(board.baseline_below(end))
+  Layout { board, fit: board.fit(), at_end: format.Flat(end), run: board.run(), baseline }
 }
 
 // A refusal is never needless: no widths at all meet the rules on a board that's refused.
-pub proof fn refused_only_if_impossible(board: Board, half_pins: [Int], tails: [Int], pins: [Int]) {
-  require meets_rules(board, half_pins, tails, pins)
+pub proof fn refused_only_if_impossible(board: Board, end: Pieces) {
+  require meets_rules(board, end)
   claim not asks_too_little(board) and board.width >= board.needed_width()
 
+  Pieces { tails, pins, .. } = end
   sum_bounds(tails, tail => tail, board.least_tail(), tails[0] + 1)
   if pins.size > 0 { sum_bounds(pins, pin => pin, board.min_pin, pins[0] + 1) }
 }
@@ -259,10 +269,10 @@ pub proof fn slope_keeps_square_widths(board: Board, square: Board) {
   require square == Board { ..board, thickness: none, slope: none }
   require not asks_too_little(board) and board.width >= board.needed_width()
   require board.fit() == :as_asked
-  claim if lay_out(square).tails.all(tail => tail >= board.least_tail()) {
-    lay_out(board).half_pins == lay_out(square).half_pins
-      and lay_out(board).tails == lay_out(square).tails
-      and lay_out(board).pins == lay_out(square).pins
+  claim if lay_out(square).end().tails.all(tail => tail >= board.least_tail()) {
+    lay_out(board).end().half_pins == lay_out(square).end().half_pins
+      and lay_out(board).end().tails == lay_out(square).end().tails
+      and lay_out(board).end().pins == lay_out(square).end().pins
   }
 
   by_ratio = board.width * 1000 / (board.ratio.units + 1000)
@@ -298,7 +308,7 @@ pub proof fn slope_keeps_square_widths(board: Board, square: Board) {
   }
 
   tails = spread(square.shares().tails, square.tail_count)
-  prove lay_out(square).tails == tails
+  prove lay_out(square).end().tails == tails
   if tails.all(tail => tail >= board.least_tail()) {
     sum_bounds(tails, tail => tail, board.least_tail(), max_length)
   }

@@ -3,7 +3,7 @@
 import decimal
 import markup
 import ./inches { sixty_fourths_per_inch }
-import ./layout { Layout, Slope, Thickness }
+import ./layout { Layout, Sloping, Thickness }
 import ./sign_in_page
 
 const style: Html = embed "style.html"
@@ -24,17 +24,17 @@ const sloped_margin = 60
 
 pub fn page(project: Str, name: Str, joint: Layout) -> Html {
   board = joint.board
-  pieces = pieces_of(joint.marks, board.width)
+  pieces = pieces_of(joint.end().marks, board.width)
   strips = strips_of(board.width)
-  (slope_note, figures, widths): (Html, List<Html>, Html) = if sloping_of(joint) is some(sloping) {
-    at_baseline = pieces_of(sloping.baseline_marks, board.width)
+  (note, figures, widths): (Html, List<Html>, Html) = if joint.sloping() is some(sloping) {
+    at_baseline = pieces_of(sloping.baseline.marks, board.width)
     (
-      sloping.note(),
+      slope_note(sloping),
       strips.map(strip => strip.sloped(pieces, at_baseline, sloping.thickness)),
       sloped_table(pieces, at_baseline),
     )
   } else {
-    ("", strips.map(strip => strip.square(joint.marks, pieces)), table_of(pieces))
+    ("", strips.map(strip => strip.square(joint.end().marks, pieces)), table_of(pieces))
   }
 
   """
@@ -48,7 +48,7 @@ pub fn page(project: Str, name: Str, joint: Layout) -> Html {
     <p>A board of {inches.text(board.width)} in with {board.tail_count.with_noun("tail", "tails")}.
     The ratio asked for is {board.ratio.text().without_trailing_zeros()}:1, and the smallest pin {inches.text(board.min_pin)} in.
     Pins are shaded, and are the waste on the tail board. Marks are in inches from the left edge.</p>
-    {slope_note}{warning(joint)}
+    {note}{warning(joint)}
     {scale_check()}
     {figures}
     {widths}
@@ -64,22 +64,10 @@ fn warning(joint: Layout) -> Html {
   }
 }
 
-// What a sloped layout has that a square one doesn't, as it was saved.
-data Sloping { thickness: Thickness, slope: Slope, run: Int, baseline_marks: List<layout.Length> }
-
-fn sloping_of(joint: Layout) -> Sloping? {
-  some(Sloping {
-    thickness: try joint.board.thickness,
-    slope: try joint.board.slope,
-    run: try joint.run,
-    baseline_marks: (try joint.baseline).value.marks,
-  })
-}
-
-fn Sloping.note(self) -> Html {
+fn slope_note(sloping: Sloping) -> Html {
   """
-    <p>The pin board's thickness is {inches.text(@thickness)} in, so the baseline is that far from the end.
-    The slope asked for is 1 in {@slope.text().without_trailing_zeros()}, which gives each side of a tail a run of {inches.text(@run)} in.
+    <p>The pin board's thickness is {inches.text(sloping.thickness)} in, so the baseline is that far from the end.
+    The slope asked for is 1 in {sloping.slope.text().without_trailing_zeros()}, which gives each side of a tail a run of {inches.text(sloping.run)} in.
     The drawing is the tail board's face. It is also the pin board's end grain, where the tails are the waste and the pins are narrow on the outside face.</p>
     """
 }

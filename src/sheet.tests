@@ -1,4 +1,4 @@
-import ./layout { Board }
+import ./layout { Board, Slope }
 import ./printout { Drawing, Paper }
 
 fn sheet_of(board: Board) -> Text { page("Desk", "Drawer", layout.lay_out(board)).into_text() }
@@ -85,7 +85,7 @@ fn check_full_size(board: Board) {
   }
 
   marked.dedup()  // A mark that falls on a join is on both strips.
-  expect marked == joint.marks
+  expect marked == joint.end().marks
 
   for at, strip in printout.drawings_of(sheet_of(board))[1..] {
     check_strip(joint, strip, at * 7 * 64)
@@ -100,16 +100,16 @@ fn check_strip(joint: Layout, strip: printout.Drawing, start: Int) {
     (strip.uprights("edge") + strip.uprights("join")).sorted() else panic("a strip has two ends")
   expect (right - left) * 64.0 == F64(end - start)
   expect strip.uprights("mark").map(x => (x - left) * 64.0)
-    == joint.marks.filter(mark => start <= mark <= end).map(mark => F64(mark - start))
+    == joint.end().marks.filter(mark => start <= mark <= end).map(mark => F64(mark - start))
 
   // Shading a tail as waste would ruin the board. A pin has an even number of marks before it.
   var reached = start
   for shape in strip.shapes.filter(shape => shape.name == "rect") {
     expect (strip.point(shape.get("x"), shape.get("y")).x - left) * 64.0 == F64(reached - start)
-    marks_before = joint.marks.count(mark => mark <= reached)
+    marks_before = joint.end().marks.count(mark => mark <= reached)
     expect shape.get("class") == if marks_before % 2 == 0 { "pin" } else { "tail" }
     reached += shape.get("width").to_int() else panic("not a number")
-    expect reached == min(joint.marks.get(marks_before) else end, end)
+    expect reached == min(joint.end().marks.get(marks_before) else end, end)
   }
 
   expect reached == end
@@ -117,7 +117,8 @@ fn check_strip(joint: Layout, strip: printout.Drawing, start: Int) {
   for label in strip.shapes.filter(shape => shape.name == "text") {
     (x, y) = between(label.get("transform"), "translate(", ")")[0].cut(' ')
     place = F64(start) + (strip.point(x, y else "").x - left) * 64.0
-    expect joint.marks.any(mark => F64(mark) == place and inches.text(mark) == label.text_after)
+    expect joint.end().marks
+      .any(mark => F64(mark) == place and inches.text(mark) == label.text_after)
   }
 }
 
@@ -152,13 +153,13 @@ fn labels_on(strip: Drawing) -> List<Text> {
 
 test "a square joint's mark has no label if it's too near the last mark on its side" {
   crowded = Board { width: 24, tail_count: 4, ratio: 2, min_pin: 2 }
-  expect layout.lay_out(crowded).marks == [1, 5, 7, 11, 13, 17, 19, 23]
+  expect layout.lay_out(crowded).end().marks == [1, 5, 7, 11, 13, 17, 19, 23]
   strip = printout.drawings_of(sheet_of(crowded))[1]
   expect strip.uprights("mark").size == 8 and rows_of(sheet_of(crowded)).size == 9
   expect labels_on(strip) == ["1/64 above", "5/64 below"]
 
   roomy = Board { width: 32, tail_count: 4, ratio: 3, min_pin: 2 }
-  expect layout.lay_out(roomy).marks == [1, 7, 9, 15, 17, 23, 25, 31]
+  expect layout.lay_out(roomy).end().marks == [1, 7, 9, 15, 17, 23, 25, 31]
   expect labels_on(printout.drawings_of(sheet_of(roomy))[1]) == [
     "1/64 above",
     "7/64 below",
@@ -411,7 +412,7 @@ test "the longest labels fit their strip, and the most crowded don't overlap" {
 fn check_sloped_labels(board: Board) {
   joint = layout.lay_out(board)
   rows = laid_strips(board).map(strip => strip.rows(F64(board.thickness else panic("it's square"))))
-  check_labels(joint.marks, rows.flat_map(row => row.0))
+  check_labels(joint.end().marks, rows.flat_map(row => row.0))
   check_labels((joint.baseline else panic("it's square")).value.marks, rows.flat_map(row => row.1))
 }
 
@@ -421,7 +422,10 @@ fn check_sloped_drawing(board: Board) {
   check_sloped_labels(board)
   baseline = (joint.baseline else panic("it's square")).value
   thickness = F64(board.thickness else panic("it's square"))
-  sides = List.filled_by(joint.marks.size, at => (F64(joint.marks[at]), F64(baseline.marks[at])))
+  sides = List.filled_by(
+    joint.end().marks.size,
+    at => (F64(joint.end().marks[at]), F64(baseline.marks[at])),
+  )
 
   for strip in laid_strips(board) {
     (start, end) = (F64(strip.start), F64(strip.end))
@@ -509,7 +513,7 @@ test "the table lists chosen half-pins at their width" {
 test "chosen half-pins are drawn at full size, even if they end at a join or fill a strip" {
   half_pin = each(4, 432, 440, 448, 900)
   board = Board { ..chest, width: 2 * half_pin + 200, tail_count: each(1, 4), half_pin }
-  expect layout.lay_out(board).half_pins == [half_pin, half_pin]
+  expect layout.lay_out(board).end().half_pins == [half_pin, half_pin]
   check_sloped_drawing(board)
   check_full_size(Board { ..board, thickness: none, slope: none })
 }

@@ -50,15 +50,15 @@ fn marks_between(half_pin: Length, tails: [Length], pins: [Length]) -> List<Leng
 }
 
 // Each side of a tail gives one run to the pin beside it.
-fn baseline_of(end: Layout, run: Int) -> Baseline {
-  proved require run == end.board.run()
-  proved require meets_rules(end.board, end.half_pins, end.tails, end.pins)
-  proved require marks_divide_pieces(end) and are_mirrored(end.board.width, end.marks)
+fn Board.baseline_below(self, end: Pieces) -> Pieces {
+  proved require meets_rules(self, end)
+  proved require marks_divide(@width, end) and are_mirrored(@width, end.marks)
   proved require is_symmetrical(end.tails) and is_symmetrical(end.pins)
   claim never panics
-  claim follows_end(end, run, result) and can_be_cut(end.board, result)
+  claim follows_end(end, @run(), result) and can_be_cut(self, result)
 
-  Baseline {
+  run = @run()
+  Pieces {
     half_pins: end.half_pins.map(half => Length(half + run)),
     tails: end.tails.map(tail => Length(tail - 2 * run)),
     pins: end.pins.map(pin => Length(pin + 2 * run)),

@@ -3,7 +3,8 @@ part of layout
 
 // The rules of SPEC.md and the sizes that NOTES.md asks for, for any widths that someone might
 // propose.
-pub spec fn meets_rules(board: Board, half_pins: [Int], tails: [Int], pins: [Int]) -> Bool {
+pub spec fn meets_rules(board: Board, end: Pieces) -> Bool {
+  Pieces { half_pins, tails, pins, .. } = end
   half_pins.size == 2
     and tails.size == board.tail_count
     and pins.size == board.tail_count - 1
@@ -19,18 +20,9 @@ pub spec fn meets_rules(board: Board, half_pins: [Int], tails: [Int], pins: [Int
     }
 }
 
-pub spec fn marks_divide_pieces(joint: Layout) -> Bool {
-  marks_divide(joint.board.width, joint.half_pins, joint.tails, joint.pins, joint.marks)
-}
-
 // Whether the wood before, between and after the marks is exactly the pieces, in order.
-spec fn marks_divide(
-  width: Int,
-  half_pins: [Int],
-  tails: [Int],
-  pins: [Int],
-  marks: [Int],
-) -> Bool {
+pub spec fn marks_divide(width: Int, pieces: Pieces) -> Bool {
+  Pieces { half_pins, tails, pins, marks } = pieces
   marks.size == 2 * tails.size
     and marks[0] == half_pins[0]
     and width - marks[marks.size - 1] == half_pins[1]
@@ -51,11 +43,11 @@ pub spec fn keeps_slope(joint: Layout) -> Bool {
   if joint.board.slope is none { return joint.run is none and joint.baseline is none }
   joint.run == joint.board.run()
     and joint.baseline is some(baseline)
-    and follows_end(joint, joint.board.run(), baseline.value)
+    and follows_end(joint.end(), joint.board.run(), baseline.value)
     and can_be_cut(joint.board, baseline.value)
 }
 
-spec fn follows_end(end: Layout, run: Int, baseline: Baseline) -> Bool {
+spec fn follows_end(end: Pieces, run: Int, baseline: Pieces) -> Bool {
   is_wider_by(baseline.half_pins, end.half_pins, run)
     and is_wider_by(baseline.tails, end.tails, -2 * run)
     and is_wider_by(baseline.pins, end.pins, 2 * run)
@@ -66,14 +58,14 @@ spec fn is_wider_by(widths: [Int], others: [Int], step: Int) -> Bool {
 }
 
 // What a maker needs of a baseline, however it was worked out.
-spec fn can_be_cut(board: Board, baseline: Baseline) -> Bool {
-  Baseline { half_pins, tails, pins, marks } = baseline
+spec fn can_be_cut(board: Board, baseline: Pieces) -> Bool {
+  Pieces { half_pins, tails, pins, marks } = baseline
   half_pins.size == 2
     and tails.size == pins.size + 1
     and half_pins[0] + tails.sum() + pins.sum() + half_pins[1] == board.width
     and every tail in tails { tail >= board.min_pin }
     and every pin in pins { pin >= board.min_pin }
-    and marks_divide(board.width, half_pins, tails, pins, marks)
+    and marks_divide(board.width, baseline)
     and is_symmetrical(half_pins)
     and is_symmetrical(tails)
     and is_symmetrical(pins)
@@ -96,9 +88,10 @@ spec fn is_within_one(width: Int, numerator: Int, denominator: Int) -> Bool {
 spec fn keeps_ratio(joint: Layout) -> Bool {
   board = joint.board
   (board.half_pin is not none
-      or joint.half_pins.all(half => is_within_one(half, wood(board) * 500, parts(board))))
-    and joint.pins.all(pin => is_within_one(pin, wood(board) * 1000, parts(board)))
-    and joint.tails.all(tail => is_within_one(tail, wood(board) * board.ratio.units, parts(board)))
+      or joint.end().half_pins.all(half => is_within_one(half, wood(board) * 500, parts(board))))
+    and joint.end().pins.all(pin => is_within_one(pin, wood(board) * 1000, parts(board)))
+    and joint.end().tails
+      .all(tail => is_within_one(tail, wood(board) * board.ratio.units, parts(board)))
 }
 
 spec fn asks_too_little(board: Board) -> Bool {

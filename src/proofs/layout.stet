@@ -81,17 +81,11 @@ proof fn divides_exactly(widths: [Int], total: Int, exact: Int) {
   claim widths.all(width => width == exact)
 }
 
-proof fn symmetrical_marks_are_mirrored(
-  width: Int,
-  half_pins: [Int],
-  tails: [Int],
-  pins: [Int],
-  marks: [Int],
-) {
-  require half_pins.size == 2, half_pins[0] == half_pins[1], tails.size == pins.size + 1
-  require marks_divide(width, half_pins, tails, pins, marks)
-  require is_symmetrical(tails), is_symmetrical(pins)
-  claim are_mirrored(width, marks)
+proof fn symmetrical_marks_are_mirrored(width: Int, end: Pieces) {
+  require end.half_pins.size == 2, end.half_pins[0] == end.half_pins[1]
+  require end.tails.size == end.pins.size + 1, marks_divide(width, end)
+  require is_symmetrical(end.tails), is_symmetrical(end.pins)
+  claim are_mirrored(width, end.marks)
 }
 
 // On a board that's wide enough, the ratio can't make both the pins and the tails too small.
