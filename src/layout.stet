@@ -25,6 +25,9 @@ pub type Ratio = Decimal(3) where 0.001 <= it <= 1000
 pub type Thickness = Int where 1 <= it <= 384
 pub type Slope = Decimal(3) where 2 <= it <= 20
 
+// A ratio or a slope is a whole number of thousandths, which is its `units`.
+const thousandths_in_one = Ratio(1).units
+
 // What a member asks for. `ratio` is a tail's width divided by a full pin's. A sloped joint has the
 // pin board's `thickness`, which is how far the baseline is from the end, and a `slope` of 8 for
 // 1 in 8. A `half_pin` is the width of both half-pins, which the ratio then has no say in.
@@ -47,12 +50,12 @@ fn Board.run(self) -> Int {
   // It's within a half of the thickness divided by the slope, unless that would make it 0.
   claim if @thickness is some(thickness) and @slope is some(slope) {
     result >= 1
-      and 2000 * thickness < (2 * result + 1) * slope.units
-      and (result == 1 or (2 * result - 1) * slope.units <= 2000 * thickness)
+      and 2 * thousandths_in_one * thickness < (2 * result + 1) * slope.units
+      and (result == 1 or (2 * result - 1) * slope.units <= 2 * thousandths_in_one * thickness)
   }
 
   (thickness, slope) = (@thickness else return 0, @slope else return 0)
-  max((2000 * thickness + slope.units) / (2 * slope.units), 1)
+  max((2 * thousandths_in_one * thickness + slope.units) / (2 * slope.units), 1)
 }
 
 // The ratio is an aim and not a rule, so it gives way when it would make the pins or the tails
@@ -113,7 +116,7 @@ fn Board.least_half_pin(self) -> Length { (@min_pin + 1) / 2 }
 
 pub fn lay_out(board: Board) -> Layout {
   claim never panics
-  claim fails == (asks_too_little(board) or board.width < board.needed_width())
+  claim succeeds == can_be_laid_out(board)
   claim if fails TooNarrow(refusal) {
     not asks_too_little(board) and refusal.needed == board.needed_width()
   }
@@ -140,38 +143,33 @@ pub fn lay_out(board: Board) -> Layout {
   claim if succeeds and result.fit == :as_asked { keeps_ratio(result) }
 
   // Between chosen half-pins, exact widths that are both whole are kept.
-  spec pin_share = wood(board) * 1000
-  spec tail_share = wood(board) * board.ratio.units
-  spec are_whole = pin_share % parts(board) == 0 and tail_share % parts(board) == 0
+  spec are_whole = pin_share(board) % parts(board) == 0 and tail_share(board) % parts(board) == 0
   claim if succeeds and result.fit == :as_asked and board.half_pin is not none and are_whole {
-    result.end().pins.all(pin => pin == pin_share / parts(board))
-      and result.end().tails.all(tail => tail == tail_share / parts(board))
+    result.end().pins.all(pin => pin == pin_share(board) / parts(board))
+      and result.end().tails.all(tail => tail == tail_share(board) / parts(board))
   }
 
   // The ratio gives way exactly when the exact width of a pin, or of a tail, is too small. A single
   // tail between chosen half-pins has no pin beside it.
   spec has_pin = board.half_pin is none or board.tail_count > 1
-  spec pins_too_small = has_pin and pin_share < board.min_pin * parts(board)
+  spec pins_too_small = has_pin and pin_share(board) < board.min_pin * parts(board)
   spec least_tail = board.min_pin + 2 * board.run()
-  spec tails_too_small = has_pin and tail_share < least_tail * parts(board)
+  spec tails_too_small = has_pin and tail_share(board) < least_tail * parts(board)
   claim if succeeds { (result.fit == :pins_widened) == pins_too_small }
   claim if succeeds { (result.fit == :tails_widened) == tails_too_small }
 
   // Pins are widened no further than the minimum, and half-pins that weren't chosen than half of
-  // it, rounded up. Nor are tails than their least. A symmetrical joint's other pieces come in
-  // pairs, so its middle one has to be odd or even as the board is. That's a tail if there's an odd
-  // number of them, and otherwise a pin.
-  spec odd_one = (board.width - board.min_pin) % 2
+  // it, rounded up. Nor are tails than their least.
   claim if succeeds and result.fit == :pins_widened {
     result.end().half_pins[0] == (board.half_pin else board.min_pin.ceil_div(2))
       and every i, pin in result.end().pins {
-        pin == board.min_pin + if 2 * i + 2 == board.tail_count { odd_one } else { 0 }
+        pin == board.min_pin + if 2 * i + 2 == board.tail_count { odd_one(board) } else { 0 }
       }
   }
 
   claim if succeeds and result.fit == :tails_widened {
     every i, tail in result.end().tails {
-      tail == least_tail + if 2 * i + 1 == board.tail_count { odd_one } else { 0 }
+      tail == least_tail + if 2 * i + 1 == board.tail_count { odd_one(board) } else { 0 }
     }
   }
 
@@ -204,37 +202,39 @@ pub fn lay_out(board: Board) -> Layout {
   prove tails.all(tail => tail >= least_tail)
   prove not (pins_too_small and tails_too_small) by { one_kind_has_room(board) }
   prove if board.fit() == :pins_widened and pins.size > 0 {
-    is_least_but_middle(pins, board.min_pin, odd_one)
+    is_least_but_middle(pins, board.min_pin, odd_one(board))
   } by {
-    least_total_spreads(shares.pins, board.tail_count - 1, board.min_pin, odd_one)
+    least_total_spreads(shares.pins, board.tail_count - 1, board.min_pin, odd_one(board))
   }
 
-  prove if board.fit() == :tails_widened { is_least_but_middle(tails, least_tail, odd_one) } by {
-    least_total_spreads(shares.tails, board.tail_count, least_tail, odd_one)
+  prove if board.fit() == :tails_widened {
+    is_least_but_middle(tails, least_tail, odd_one(board))
+  } by {
+    least_total_spreads(shares.tails, board.tail_count, least_tail, odd_one(board))
   }
 
   prove if board.fit() == :as_asked {
-    tails.all(tail => is_within_one(tail, tail_share, parts(board)))
+    tails.all(tail => is_within_one(tail, tail_share(board), parts(board)))
   } by {
-    each_is_within_one(tails, shares.tails, tail_share, parts(board))
+    each_is_within_one(tails, shares.tails, tail_share(board), parts(board))
   }
 
   prove if board.fit() == :as_asked and pins.size > 0 {
-    pins.all(pin => is_within_one(pin, pin_share, parts(board)))
+    pins.all(pin => is_within_one(pin, pin_share(board), parts(board)))
   } by {
-    each_is_within_one(pins, shares.pins, pin_share, parts(board))
+    each_is_within_one(pins, shares.pins, pin_share(board), parts(board))
   }
 
   prove if board.fit() == :as_asked and board.half_pin is not none and are_whole {
-    tails.all(tail => tail == tail_share / parts(board))
+    tails.all(tail => tail == tail_share(board) / parts(board))
   } by {
-    divides_exactly(tails, shares.tails, tail_share / parts(board))
+    divides_exactly(tails, shares.tails, tail_share(board) / parts(board))
   }
 
   prove if board.fit() == :as_asked and board.half_pin is not none and are_whole and pins.size > 0 {
-    pins.all(pin => pin == pin_share / parts(board))
+    pins.all(pin => pin == pin_share(board) / parts(board))
   } by {
-    divides_exactly(pins, shares.pins, pin_share / parts(board))
+    divides_exactly(pins, shares.pins, pin_share(board) / parts(board))
   }
 
   prove if board.half_pin is none and pins.size > 0 {
@@ -257,7 +257,7 @@ pub fn lay_out(board: Board) -> Layout {
 // A refusal is never needless: no widths at all meet the rules on a board that's refused.
 pub proof fn refused_only_if_impossible(board: Board, end: Pieces) {
   require meets_rules(board, end)
-  claim not asks_too_little(board) and board.width >= board.needed_width()
+  claim can_be_laid_out(board)
 
   Pieces { tails, pins, .. } = end
   sum_bounds(tails, tail => tail, board.least_tail(), tails[0] + 1)
@@ -267,7 +267,7 @@ pub proof fn refused_only_if_impossible(board: Board, end: Pieces) {
 // A slope changes nothing at the end of a joint that's as asked, unless a tail would be too narrow.
 pub proof fn slope_keeps_square_widths(board: Board, square: Board) {
   require square == Board { ..board, thickness: none, slope: none }
-  require not asks_too_little(board) and board.width >= board.needed_width()
+  require can_be_laid_out(board)
   require board.fit() == :as_asked
   claim if lay_out(square).end().tails.all(tail => tail >= board.least_tail()) {
     lay_out(board).end().half_pins == lay_out(square).end().half_pins
@@ -275,7 +275,7 @@ pub proof fn slope_keeps_square_widths(board: Board, square: Board) {
       and lay_out(board).end().pins == lay_out(square).end().pins
   }
 
-  by_ratio = board.width * 1000 / (board.ratio.units + 1000)
+  by_ratio = board.width * pin_parts / (board.ratio.units + pin_parts)
   prove square.least_tail() == board.min_pin
   prove board.tail_count * board.least_tail() >= board.tail_count * square.least_tail()
   if board.half_pin is some(chosen) {
@@ -283,17 +283,12 @@ pub proof fn slope_keeps_square_widths(board: Board, square: Board) {
     prove square.fit() == :as_asked
     (ours, theirs) = (board.shares_between(chosen), square.shares_between(chosen))
     if board.tail_count % 2 == 0 {
-      one_is_nearest(
-        ours.tails,
-        theirs.tails,
-        board.tail_count * (wood(board) * board.ratio.units),
-        parts(board),
-      )
+      one_is_nearest(ours.tails, theirs.tails, board.tail_count * tail_share(board), parts(board))
     } else {
       one_is_nearest(
         ours.pins,
         theirs.pins,
-        (board.tail_count - 1) * (wood(board) * 1000),
+        (board.tail_count - 1) * pin_share(board),
         parts(board),
       )
     }

@@ -38,7 +38,7 @@ spec fn takes_advice(board: Board, remedy: Remedy, changed: Board) -> Bool {
 }
 
 pub proof fn advice_gets_a_layout(board: Board, remedy: Remedy) {
-  require not asks_too_little(board) and board.width < board.needed_width()
+  require not can_be_laid_out(board) and not asks_too_little(board)
   require board.fits_with(remedy)
   claim takes_advice(board, remedy, board.with_most_of(remedy))
   claim can_be_laid_out(board.with_most_of(remedy))

@@ -73,13 +73,22 @@ spec fn can_be_cut(board: Board, baseline: Pieces) -> Bool {
 }
 
 // Without rounding, a board is `tail_count` tails and as many pins, since the half-pins make one.
-// Half-pins of a chosen width are left out, and so is their wood. A pin's exact width is then
-// `wood * 1000 / parts`, and a tail's is `wood * ratio.units / parts`.
+// Half-pins of a chosen width are left out, and so is their wood.
 spec fn wood(board: Board) -> Int { board.width - 2 * (board.half_pin else 0) }
 
 spec fn parts(board: Board) -> Int {
-  board.tail_count * (board.ratio.units + 1000) - if board.half_pin is none { 0 } else { 1000 }
+  board.tail_count * (board.ratio.units + pin_parts)
+    - if board.half_pin is none { 0 } else { pin_parts }
 }
+
+// A piece's exact width is its share divided by `parts`.
+spec fn tail_share(board: Board) -> Int { wood(board) * board.ratio.units }
+spec fn pin_share(board: Board) -> Int { wood(board) * pin_parts }
+spec fn half_pin_share(board: Board) -> Int { wood(board) * (pin_parts / 2) }
+
+// A symmetrical joint's other pieces come in pairs, so its middle one has to be odd or even as the
+// board is. This is what that adds to a middle piece that would otherwise be at its least.
+spec fn odd_one(board: Board) -> Int { (board.width - board.min_pin) % 2 }
 
 spec fn is_within_one(width: Int, numerator: Int, denominator: Int) -> Bool {
   (width - 1) * denominator <= numerator <= (width + 1) * denominator
@@ -88,10 +97,10 @@ spec fn is_within_one(width: Int, numerator: Int, denominator: Int) -> Bool {
 spec fn keeps_ratio(joint: Layout) -> Bool {
   board = joint.board
   (board.half_pin is not none
-      or joint.end().half_pins.all(half => is_within_one(half, wood(board) * 500, parts(board))))
-    and joint.end().pins.all(pin => is_within_one(pin, wood(board) * 1000, parts(board)))
-    and joint.end().tails
-      .all(tail => is_within_one(tail, wood(board) * board.ratio.units, parts(board)))
+      or joint.end().half_pins
+        .all(half => is_within_one(half, half_pin_share(board), parts(board))))
+    and joint.end().pins.all(pin => is_within_one(pin, pin_share(board), parts(board)))
+    and joint.end().tails.all(tail => is_within_one(tail, tail_share(board), parts(board)))
 }
 
 spec fn asks_too_little(board: Board) -> Bool {

@@ -1,19 +1,22 @@
 // Shares a board out among its half-pins, its tails and its full pins.
 part of layout
 
+// The ratio gives a tail `ratio.units` parts of the wood, and a full pin this many.
+const pin_parts = thousandths_in_one
+
 fn Board.fit(self) -> Fit {
   if @half_pin is not none and @tail_count == 1 { return :as_asked }  // There's no pin to compare.
   (shared, parts) = @to_share()
-  if shared * 1000 < @min_pin * parts { return :pins_widened }
+  if shared * pin_parts < @min_pin * parts { return :pins_widened }
   if shared * @ratio.units < @least_tail() * parts { :tails_widened } else { :as_asked }
 }
 
-// The wood that the ratio shares out, and into how many parts, of which a pin gets 1000.
+// The wood that the ratio shares out, and into how many parts, of which a pin gets `pin_parts`.
 fn Board.to_share(self) -> (Int, Int) {
   claim result.0 == wood(self) and result.1 == parts(self)
 
-  chosen = @half_pin else return (@width, @tail_count * (@ratio.units + 1000))
-  (@width - 2 * chosen, @tail_count * @ratio.units + (@tail_count - 1) * 1000)
+  chosen = @half_pin else return (@width, @tail_count * (@ratio.units + pin_parts))
+  (@width - 2 * chosen, @tail_count * @ratio.units + (@tail_count - 1) * pin_parts)
 }
 
 // The width of one half-pin, of all the tails together, and of all the full pins together.
@@ -28,32 +31,35 @@ fn Board.shares(self) -> Shares {
   claim if @tail_count == 1 { result.pins == 0 }
   claim if @tail_count % 2 == 0 { result.tails % 2 == 0 } else { result.pins % 2 == 0 }
 
-  spec odd_one = (@width - @min_pin) % 2
   claim if @fit() == :pins_widened {
     result.half_pin == @least_half_pin()
       and result.pins
-        == (@tail_count - 1) * @min_pin + if @tail_count % 2 == 0 { odd_one } else { 0 }
+        == (@tail_count - 1) * @min_pin + if @tail_count % 2 == 0 { odd_one(self) } else { 0 }
   }
 
   claim if @fit() == :tails_widened {
-    result.tails == @tail_count * @least_tail() + if @tail_count % 2 == 1 { odd_one } else { 0 }
+    result.tails
+      == @tail_count * @least_tail() + if @tail_count % 2 == 1 { odd_one(self) } else { 0 }
   }
 
   claim result.pins >= (@tail_count - 1) * (2 * result.half_pin - 2)
   claim result.pins <= (@tail_count - 1) * (2 * result.half_pin + 2)
 
-  claim if @fit() == :as_asked { is_within_one(result.half_pin, @width * 500, parts(self)) }
   claim if @fit() == :as_asked {
-    spreads_well(result.tails, @tail_count, @width * @ratio.units, parts(self))
+    is_within_one(result.half_pin, half_pin_share(self), parts(self))
+  }
+
+  claim if @fit() == :as_asked {
+    spreads_well(result.tails, @tail_count, tail_share(self), parts(self))
   }
 
   claim if @fit() == :as_asked and @tail_count > 1 {
-    spreads_well(result.pins, @tail_count - 1, @width * 1000, parts(self))
+    spreads_well(result.pins, @tail_count - 1, pin_share(self), parts(self))
   }
 
   // The two half-pins make one pin, so there's a pin for each tail. What widened tails take comes
   // out of all the pins alike, and not just the full ones.
-  by_ratio = @width * 1000 / (@ratio.units + 1000)
+  by_ratio = @width * pin_parts / (@ratio.units + pin_parts)
   least = @tail_count * @least_tail()
   all_pins = max(min(by_ratio, @width - least), @tail_count * @min_pin)
   (pin, spare) = (all_pins / @tail_count, all_pins % @tail_count)
@@ -80,13 +86,16 @@ fn Board.shares(self) -> Shares {
   prove if @fit() == :tails_widened { all_pins == @width - least }
 
   // The rest is the proof that the ratio is kept.
-  spec (divisor, pin_share, tail_share) =
-    (@ratio.units + 1000, @width * 1000, @width * @ratio.units)
+  spec divisor = @ratio.units + pin_parts
   spec kept = @fit() == :as_asked
-  prove if kept { all_pins * divisor <= pin_share < (all_pins + 1) * divisor }
+  prove if kept {
+    all_pins * divisor <= pin_share(self) < (all_pins + 1) * divisor
+  }
 
   prove if kept { pin >= @min_pin and @width - all_pins >= least }
-  prove if kept { pin * parts(self) <= pin_share <= (pin + 1) * parts(self) }
+  prove if kept {
+    pin * parts(self) <= pin_share(self) <= (pin + 1) * parts(self)
+  }
 
   // The pins only give way here if a tail's exact width is its least, and a pin's is whole.
   spec gave_way = fitted_half_pin != half_pin or fitted_pins != pins
@@ -95,24 +104,24 @@ fn Board.shares(self) -> Shares {
   prove if kept { pin - 1 <= 2 * fitted_half_pin <= pin + 1 }
 
   prove if kept {
-    spreads_well(tails - moved, @tail_count, tail_share, parts(self))
+    spreads_well(tails - moved, @tail_count, tail_share(self), parts(self))
   } by {
     if is_lopsided and @tail_count % 2 == 0 {
-      close_total_spreads_well(tails, @tail_count, tail_share, divisor)
-      evened_total_spreads_well(tails, -moved, @tail_count, tail_share, parts(self))
+      close_total_spreads_well(tails, @tail_count, tail_share(self), divisor)
+      evened_total_spreads_well(tails, -moved, @tail_count, tail_share(self), parts(self))
     } else {
-      close_total_spreads_well(tails - moved, @tail_count, tail_share, divisor)
+      close_total_spreads_well(tails - moved, @tail_count, tail_share(self), divisor)
     }
   }
 
   prove if kept and @tail_count > 1 {
-    spreads_well(fitted_pins + moved, @tail_count - 1, pin_share, parts(self))
+    spreads_well(fitted_pins + moved, @tail_count - 1, pin_share(self), parts(self))
   } by {
     neighbors_spread_well(
       fitted_pins + moved,
       @tail_count - 1,
       if fitted_pins == pins { pin } else { pin - 1 },
-      pin_share,
+      pin_share(self),
       parts(self),
     )
   }
@@ -129,43 +138,44 @@ fn Board.shares_between(self, half_pin: Length) -> Shares {
   claim if @tail_count == 1 { result.pins == 0 }
   claim if @tail_count % 2 == 0 { result.tails % 2 == 0 } else { result.pins % 2 == 0 }
 
-  spec odd_one = (@width - @min_pin) % 2
   claim if @fit() == :pins_widened {
-    result.pins == (@tail_count - 1) * @min_pin + if @tail_count % 2 == 0 { odd_one } else { 0 }
+    result.pins
+      == (@tail_count - 1) * @min_pin + if @tail_count % 2 == 0 { odd_one(self) } else { 0 }
   }
 
   claim if @fit() == :tails_widened {
-    result.tails == @tail_count * @least_tail() + if @tail_count % 2 == 1 { odd_one } else { 0 }
+    result.tails
+      == @tail_count * @least_tail() + if @tail_count % 2 == 1 { odd_one(self) } else { 0 }
   }
 
-  spec pin_share = wood(self) * 1000
-  spec tail_share = wood(self) * @ratio.units
   claim if @fit() == :as_asked {
-    spreads_well(result.tails, @tail_count, tail_share, parts(self))
+    spreads_well(result.tails, @tail_count, tail_share(self), parts(self))
   }
 
   claim if @fit() == :as_asked and @tail_count > 1 {
-    spreads_well(result.pins, @tail_count - 1, pin_share, parts(self))
+    spreads_well(result.pins, @tail_count - 1, pin_share(self), parts(self))
   }
 
-  claim if @fit() == :as_asked and pin_share % parts(self) == 0 and tail_share % parts(self) == 0 {
-    result.tails == @tail_count * (tail_share / parts(self))
-      and result.pins == (@tail_count - 1) * (pin_share / parts(self))
+  claim if @fit() == :as_asked
+      and pin_share(self) % parts(self) == 0
+      and tail_share(self) % parts(self) == 0 {
+    result.tails == @tail_count * (tail_share(self) / parts(self))
+      and result.pins == (@tail_count - 1) * (pin_share(self) / parts(self))
   }
 
   // The slope has no part in this.
   claim if @fit() == :as_asked {
     if @tail_count % 2 == 0 {
-      is_nearest_even(result.tails, @tail_count * tail_share, parts(self))
+      is_nearest_even(result.tails, @tail_count * tail_share(self), parts(self))
     } else {
-      is_nearest_even(result.pins, (@tail_count - 1) * pin_share, parts(self))
+      is_nearest_even(result.pins, (@tail_count - 1) * pin_share(self), parts(self))
     }
   }
 
   (inside, divisor) = @to_share()
   (least_tails, least_pins) = (@tail_count * @least_tail(), (@tail_count - 1) * @min_pin)
   (exact_tails, exact_pins) =
-    (@tail_count * (inside * @ratio.units), (@tail_count - 1) * (inside * 1000))
+    (@tail_count * (inside * @ratio.units), (@tail_count - 1) * (inside * pin_parts))
 
   // The fit says which of the two totals, if either, the ratio would put under its least.
   prove exact_tails + exact_pins == inside * divisor
@@ -190,19 +200,23 @@ fn Board.shares_between(self, half_pin: Length) -> Shares {
     is_within_one(tails, exact_tails, divisor) and is_within_one(pins, exact_pins, divisor)
   }
 
-  prove if kept and @tail_count > 1 { spreads_well(pins, @tail_count - 1, pin_share, divisor) } by {
-    near_total_spreads_well(pins, @tail_count - 1, pin_share, divisor)
+  prove if kept and @tail_count > 1 {
+    spreads_well(pins, @tail_count - 1, pin_share(self), divisor)
+  } by {
+    near_total_spreads_well(pins, @tail_count - 1, pin_share(self), divisor)
   }
 
-  prove if kept and pin_share % divisor == 0 and tail_share % divisor == 0 {
-    tails == @tail_count * (tail_share / divisor)
-      and pins == (@tail_count - 1) * (pin_share / divisor)
+  prove if kept and pin_share(self) % divisor == 0 and tail_share(self) % divisor == 0 {
+    tails == @tail_count * (tail_share(self) / divisor)
+      and pins == (@tail_count - 1) * (pin_share(self) / divisor)
   } by {
-    prove @tail_count * (tail_share / divisor) + (@tail_count - 1) * (pin_share / divisor) == inside
+    prove @tail_count * (tail_share(self) / divisor)
+        + (@tail_count - 1) * (pin_share(self) / divisor)
+      == inside
     if @tail_count % 2 == 0 {
-      whole_pairs_are_kept(tails, @tail_count, tail_share, divisor)
+      whole_pairs_are_kept(tails, @tail_count, tail_share(self), divisor)
     } else {
-      whole_pairs_are_kept(pins, @tail_count - 1, pin_share, divisor)
+      whole_pairs_are_kept(pins, @tail_count - 1, pin_share(self), divisor)
     }
   }
 

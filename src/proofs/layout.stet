@@ -91,22 +91,22 @@ proof fn symmetrical_marks_are_mirrored(width: Int, end: Pieces) {
 // On a board that's wide enough, the ratio can't make both the pins and the tails too small.
 proof fn one_kind_has_room(board: Board) {
   require board.width >= board.needed_width()
-  claim wood(board) * 1000 >= board.min_pin * parts(board)
-    or wood(board) * board.ratio.units >= board.least_tail() * parts(board)
+  claim pin_share(board) >= board.min_pin * parts(board)
+    or tail_share(board) >= board.least_tail() * parts(board)
 
   pin_count = if board.half_pin is none { Int(board.tail_count) } else { board.tail_count - 1 }
   least = board.tail_count * board.least_tail() + pin_count * board.min_pin
   prove wood(board) * parts(board) >= least * parts(board)
 }
 
-spec fn is_least_but_middle(widths: [Int], least: Int, odd_one: Int) -> Bool {
+spec fn is_least_but_middle(widths: [Int], least: Int, extra: Int) -> Bool {
   every i, width in widths {
-    width == least + if 2 * i + 1 == widths.size { odd_one } else { 0 }
+    width == least + if 2 * i + 1 == widths.size { extra } else { 0 }
   }
 }
 
-proof fn least_total_spreads(total: Int, count: Int, least: Int, odd_one: Int) {
-  require 0 < count <= total <= max_length, least > 0, 0 <= odd_one <= 1
-  require total == count * least + if count % 2 == 1 { odd_one } else { 0 }
-  claim is_least_but_middle(spread(total, count), least, odd_one)
+proof fn least_total_spreads(total: Int, count: Int, least: Int, extra: Int) {
+  require 0 < count <= total <= max_length, least > 0, 0 <= extra <= 1
+  require total == count * least + if count % 2 == 1 { extra } else { 0 }
+  claim is_least_but_middle(spread(total, count), least, extra)
 }
