@@ -9,7 +9,7 @@
 // - layout/pieces.stet turns those totals into widths and marks.
 // - layout/advice.stet finds what would help a board that's too narrow.
 // - proofs/ has steps for the prover. None of it runs, and you needn't read it to follow the rest.
-part layout/rules, layout/shares, layout/pieces, layout/advice, proofs/layout
+part layout/rules, layout/shares, layout/pieces, layout/advice, proofs/layout, proofs/shares
 
 import format
 import json { Json }
@@ -185,12 +185,7 @@ pub fn lay_out(board: Board) -> Layout {
   needed = board.needed_width()
   if board.width < needed { fail TooNarrow { needed } }
 
-  shares = if board.half_pin is some(chosen) {
-    board.shares_between(chosen)
-  } else {
-    board.shares()
-  }
-
+  shares = board.shares()
   tails = spread(shares.tails, board.tail_count)
   pins = spread(shares.pins, board.tail_count - 1)
 
@@ -282,6 +277,8 @@ pub proof fn slope_keeps_square_widths(board: Board, square: Board) {
     prove wood(board) == wood(square) and parts(board) == parts(square)
     prove square.fit() == :as_asked
     (ours, theirs) = (board.shares_between(chosen), square.shares_between(chosen))
+    chosen_half_pins_leave_room(board, chosen)
+    chosen_half_pins_leave_room(square, chosen)
     if board.tail_count % 2 == 0 {
       one_is_nearest(ours.tails, theirs.tails, board.tail_count * tail_share(board), parts(board))
     } else {

@@ -86,6 +86,10 @@ spec fn tail_share(board: Board) -> Int { wood(board) * board.ratio.units }
 spec fn pin_share(board: Board) -> Int { wood(board) * pin_parts }
 spec fn half_pin_share(board: Board) -> Int { wood(board) * (pin_parts / 2) }
 
+spec fn exact_widths_are_whole(board: Board) -> Bool {
+  pin_share(board) % parts(board) == 0 and tail_share(board) % parts(board) == 0
+}
+
 // A symmetrical joint's other pieces come in pairs, so its middle one has to be odd or even as the
 // board is. This is what that adds to a middle piece that would otherwise be at its least.
 spec fn odd_one(board: Board) -> Int { (board.width - board.min_pin) % 2 }
