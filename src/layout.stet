@@ -126,57 +126,12 @@ pub fn lay_out(board: Board) -> Layout {
   }
 
   claim if succeeds { result.board == board and meets_rules(board, result.end()) }
-
   claim if succeeds { marks_divide(board.width, result.end()) }
-
-  // It reads the same from either edge, so a mark that's measured from the wrong one is still
-  // right.
-  claim if succeeds {
-    is_symmetrical(result.end().tails) and is_symmetrical(result.end().pins)
-  }
-
-  claim if succeeds { are_mirrored(board.width, result.end().marks) }
-
+  claim if succeeds { reads_same_from_either_edge(board.width, result.end()) }
   claim if succeeds { keeps_slope(result) }
-
-  // Unless the layout says that the ratio gave way, each piece is within one of its exact width.
-  claim if succeeds and result.fit == :as_asked { keeps_ratio(result) }
-
-  // Between chosen half-pins, exact widths that are both whole are kept.
-  spec are_whole = pin_share(board) % parts(board) == 0 and tail_share(board) % parts(board) == 0
-  claim if succeeds and result.fit == :as_asked and board.half_pin is not none and are_whole {
-    result.end().pins.all(pin => pin == pin_share(board) / parts(board))
-      and result.end().tails.all(tail => tail == tail_share(board) / parts(board))
-  }
-
-  // The ratio gives way exactly when the exact width of a pin, or of a tail, is too small. A single
-  // tail between chosen half-pins has no pin beside it.
-  spec has_pin = board.half_pin is none or board.tail_count > 1
-  spec pins_too_small = has_pin and pin_share(board) < board.min_pin * parts(board)
-  spec least_tail = board.min_pin + 2 * board.run()
-  spec tails_too_small = has_pin and tail_share(board) < least_tail * parts(board)
-  claim if succeeds { (result.fit == :pins_widened) == pins_too_small }
-  claim if succeeds { (result.fit == :tails_widened) == tails_too_small }
-
-  // Pins are widened no further than the minimum, and half-pins that weren't chosen than half of
-  // it, rounded up. Nor are tails than their least.
-  claim if succeeds and result.fit == :pins_widened {
-    result.end().half_pins[0] == (board.half_pin else board.min_pin.ceil_div(2))
-      and every i, pin in result.end().pins {
-        pin == board.min_pin + if 2 * i + 2 == board.tail_count { odd_one(board) } else { 0 }
-      }
-  }
-
-  claim if succeeds and result.fit == :tails_widened {
-    every i, tail in result.end().tails {
-      tail == least_tail + if 2 * i + 1 == board.tail_count { odd_one(board) } else { 0 }
-    }
-  }
-
-  // Whatever the fit, a half-pin that wasn't chosen is within one of half of each full pin.
-  claim if succeeds and board.half_pin is none {
-    result.end().pins.all(pin => pin - 2 <= 2 * result.end().half_pins[0] <= pin + 2)
-  }
+  claim if succeeds { is_true_fit(board, result.fit) }
+  claim if succeeds { is_sized_for(result.fit, board, result.end()) }
+  claim if succeeds { has_half_pins_in_step(board, result.end()) }
 
   // A member may choose the half-pins' width, but not one that they can't chop.
   least = board.least_half_pin()
@@ -185,123 +140,10 @@ pub fn lay_out(board: Board) -> Layout {
   needed = board.needed_width()
   if board.width < needed { fail TooNarrow { needed } }
 
-  shares = board.shares()
-  tails = spread(shares.tails, board.tail_count)
-  pins = spread(shares.pins, board.tail_count - 1)
-
-  // These steps carry what's known of each total over to its pieces.
-  prove if pins.size > 0 { pins.all(pin => pin >= board.min_pin) } by {
-    each_has_least(pins, shares.pins, board.min_pin)
-  }
-
-  prove tails.all(tail => tail >= least_tail)
-  prove not (pins_too_small and tails_too_small) by { one_kind_has_room(board) }
-  prove if board.fit() == :pins_widened and pins.size > 0 {
-    is_least_but_middle(pins, board.min_pin, odd_one(board))
-  } by {
-    least_total_spreads(shares.pins, board.tail_count - 1, board.min_pin, odd_one(board))
-  }
-
-  prove if board.fit() == :tails_widened {
-    is_least_but_middle(tails, least_tail, odd_one(board))
-  } by {
-    least_total_spreads(shares.tails, board.tail_count, least_tail, odd_one(board))
-  }
-
-  prove if board.fit() == :as_asked {
-    tails.all(tail => is_within_one(tail, tail_share(board), parts(board)))
-  } by {
-    each_is_within_one(tails, shares.tails, tail_share(board), parts(board))
-  }
-
-  prove if board.fit() == :as_asked and pins.size > 0 {
-    pins.all(pin => is_within_one(pin, pin_share(board), parts(board)))
-  } by {
-    each_is_within_one(pins, shares.pins, pin_share(board), parts(board))
-  }
-
-  prove if board.fit() == :as_asked and board.half_pin is not none and are_whole {
-    tails.all(tail => tail == tail_share(board) / parts(board))
-  } by {
-    divides_exactly(tails, shares.tails, tail_share(board) / parts(board))
-  }
-
-  prove if board.fit() == :as_asked and board.half_pin is not none and are_whole and pins.size > 0 {
-    pins.all(pin => pin == pin_share(board) / parts(board))
-  } by {
-    divides_exactly(pins, shares.pins, pin_share(board) / parts(board))
-  }
-
-  prove if board.half_pin is none and pins.size > 0 {
-    2 * shares.half_pin - 2 <= shares.pins / pins.size
-      and shares.pins.ceil_div(pins.size) <= 2 * shares.half_pin + 2
-  }
-
-  marks = marks_between(shares.half_pin, tails, pins)
-  end = Pieces { half_pins: [shares.half_pin, shares.half_pin], tails, pins, marks }
-  proof symmetrical_marks_are_mirrored(board.width, end)
-
-  if board.slope is none {
-    return Layout { board, fit: board.fit(), at_end: format.Flat(end) }
-  }
+  fit = board.fit()
+  end = board.end_from(board.shares())
+  if board.slope is none { return Layout { board, fit, at_end: format.Flat(end) } }
 
   baseline = json.AsText(board.baseline_below(end))
-  Layout { board, fit: board.fit(), at_end: format.Flat(end), run: board.run(), baseline }
-}
-
-// A refusal is never needless: no widths at all meet the rules on a board that's refused.
-pub proof fn refused_only_if_impossible(board: Board, end: Pieces) {
-  require meets_rules(board, end)
-  claim can_be_laid_out(board)
-
-  Pieces { tails, pins, .. } = end
-  sum_bounds(tails, tail => tail, board.least_tail(), tails[0] + 1)
-  if pins.size > 0 { sum_bounds(pins, pin => pin, board.min_pin, pins[0] + 1) }
-}
-
-// A slope changes nothing at the end of a joint that's as asked, unless a tail would be too narrow.
-pub proof fn slope_keeps_square_widths(board: Board, square: Board) {
-  require square == Board { ..board, thickness: none, slope: none }
-  require can_be_laid_out(board)
-  require board.fit() == :as_asked
-  claim if lay_out(square).end().tails.all(tail => tail >= board.least_tail()) {
-    lay_out(board).end().half_pins == lay_out(square).end().half_pins
-      and lay_out(board).end().tails == lay_out(square).end().tails
-      and lay_out(board).end().pins == lay_out(square).end().pins
-  }
-
-  by_ratio = board.width * pin_parts / (board.ratio.units + pin_parts)
-  prove square.least_tail() == board.min_pin
-  prove board.tail_count * board.least_tail() >= board.tail_count * square.least_tail()
-  if board.half_pin is some(chosen) {
-    prove wood(board) == wood(square) and parts(board) == parts(square)
-    prove square.fit() == :as_asked
-    (ours, theirs) = (board.shares_between(chosen), square.shares_between(chosen))
-    chosen_half_pins_leave_room(board, chosen)
-    chosen_half_pins_leave_room(square, chosen)
-    if board.tail_count % 2 == 0 {
-      one_is_nearest(ours.tails, theirs.tails, board.tail_count * tail_share(board), parts(board))
-    } else {
-      one_is_nearest(
-        ours.pins,
-        theirs.pins,
-        (board.tail_count - 1) * pin_share(board),
-        parts(board),
-      )
-    }
-
-    prove ours == theirs
-    return
-  }
-
-  prove by_ratio <= board.width - board.tail_count * board.least_tail()
-  prove if square.shares().tails >= board.tail_count * board.least_tail() {
-    board.shares() == square.shares()
-  }
-
-  tails = spread(square.shares().tails, square.tail_count)
-  prove lay_out(square).end().tails == tails
-  if tails.all(tail => tail >= board.least_tail()) {
-    sum_bounds(tails, tail => tail, board.least_tail(), max_length)
-  }
+  Layout { board, fit, at_end: format.Flat(end), run: board.run(), baseline }
 }

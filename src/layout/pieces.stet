@@ -1,6 +1,19 @@
 // Turns a board's shares into its pieces' widths and marks.
 part of layout
 
+fn Board.end_from(self, shares: Shares) -> Pieces {
+  proved require can_be_laid_out(self) and are_right_shares(self, shares)
+  claim never panics
+  claim is_right_end(self, result)
+
+  tails = spread(shares.tails, @tail_count)
+  pins = spread(shares.pins, @tail_count - 1)
+  marks = marks_between(shares.half_pin, tails, pins)
+  end = Pieces { half_pins: [shares.half_pin, shares.half_pin], tails, pins, marks }
+  proof right_shares_make_a_right_end(self, shares, end)
+  end
+}
+
 // Divides `total` into `count` widths that differ by at most one. The wider ones go in pairs at the
 // two ends, and an odd one in the middle, so that the joint looks the same from either edge.
 fn spread(total: Int, count: Int) -> List<Length> {
@@ -51,9 +64,8 @@ fn marks_between(half_pin: Length, tails: [Length], pins: [Length]) -> List<Leng
 
 // Each side of a tail gives one run to the pin beside it.
 fn Board.baseline_below(self, end: Pieces) -> Pieces {
-  proved require meets_rules(self, end)
-  proved require marks_divide(@width, end) and are_mirrored(@width, end.marks)
-  proved require is_symmetrical(end.tails) and is_symmetrical(end.pins)
+  proved require meets_rules(self, end) and marks_divide(@width, end)
+  proved require reads_same_from_either_edge(@width, end)
   claim never panics
   claim follows_end(end, @run(), result) and can_be_cut(self, result)
 

@@ -13,6 +13,9 @@ fn Board.to_share(self) -> (Int, Int) {
 }
 
 fn Board.fit(self) -> Fit {
+  claim if can_be_laid_out(self) { is_true_fit(self, result) }
+
+  proof one_kind_has_room(self)
   if @half_pin is not none and @tail_count == 1 { return :as_asked }  // There's no pin to compare.
   (shared, parts) = @to_share()
   if shared * pin_parts < @min_pin * parts { return :pins_widened }

@@ -85,28 +85,83 @@ proof fn symmetrical_marks_are_mirrored(width: Int, end: Pieces) {
   require end.half_pins.size == 2, end.half_pins[0] == end.half_pins[1]
   require end.tails.size == end.pins.size + 1, marks_divide(width, end)
   require is_symmetrical(end.tails), is_symmetrical(end.pins)
-  claim are_mirrored(width, end.marks)
+  claim reads_same_from_either_edge(width, end)
 }
 
 // On a board that's wide enough, the ratio can't make both the pins and the tails too small.
 proof fn one_kind_has_room(board: Board) {
-  require board.width >= board.needed_width()
-  claim pin_share(board) >= board.min_pin * parts(board)
-    or tail_share(board) >= board.least_tail() * parts(board)
+  claim if can_be_laid_out(board) {
+    pin_share(board) >= board.min_pin * parts(board)
+      or tail_share(board) >= board.least_tail() * parts(board)
+  }
 
+  if not can_be_laid_out(board) { return }
   pin_count = if board.half_pin is none { Int(board.tail_count) } else { board.tail_count - 1 }
   least = board.tail_count * board.least_tail() + pin_count * board.min_pin
   prove wood(board) * parts(board) >= least * parts(board)
-}
-
-spec fn is_least_but_middle(widths: [Int], least: Int, extra: Int) -> Bool {
-  every i, width in widths {
-    width == least + if 2 * i + 1 == widths.size { extra } else { 0 }
-  }
 }
 
 proof fn least_total_spreads(total: Int, count: Int, least: Int, extra: Int) {
   require 0 < count <= total <= max_length, least > 0, 0 <= extra <= 1
   require total == count * least + if count % 2 == 1 { extra } else { 0 }
   claim is_least_but_middle(spread(total, count), least, extra)
+}
+
+proof fn sum_is_at_least(widths: [Length], least: Int) {
+  require widths.all(width => width >= least)
+  claim widths.sum() >= widths.size * least
+
+  sum_bounds(widths, width => width, least, max_length)
+}
+
+// What `lay_out` claims of a joint's end.
+spec fn is_right_end(board: Board, end: Pieces) -> Bool {
+  meets_rules(board, end)
+    and marks_divide(board.width, end)
+    and reads_same_from_either_edge(board.width, end)
+    and is_sized_for(board.fit(), board, end)
+    and has_half_pins_in_step(board, end)
+}
+
+// This carries what's known of each total over to its pieces.
+proof fn right_shares_make_a_right_end(board: Board, shares: Shares, end: Pieces) {
+  require can_be_laid_out(board), are_right_shares(board, shares)
+  require end.half_pins == [shares.half_pin, shares.half_pin]
+  require end.tails == spread(shares.tails, board.tail_count)
+  require end.pins == spread(shares.pins, board.tail_count - 1)
+  require marks_divide(board.width, end)
+  claim meets_rules(board, end)
+  claim reads_same_from_either_edge(board.width, end)
+  claim is_sized_for(board.fit(), board, end)
+  claim has_half_pins_in_step(board, end)
+
+  Pieces { tails, pins, .. } = end
+  each_has_least(tails, shares.tails, board.least_tail())
+  if pins.size > 0 { each_has_least(pins, shares.pins, board.min_pin) }
+  symmetrical_marks_are_mirrored(board.width, end)
+  prove if board.half_pin is none and pins.size > 0 {
+    2 * shares.half_pin - 2 <= shares.pins / pins.size
+      and shares.pins.ceil_div(pins.size) <= 2 * shares.half_pin + 2
+  }
+
+  match board.fit() {
+    :pins_widened => if pins.size > 0 {
+      least_total_spreads(shares.pins, pins.size, board.min_pin, odd_one(board))
+    }
+    :tails_widened =>
+      least_total_spreads(shares.tails, tails.size, board.least_tail(), odd_one(board))
+    :as_asked => {
+      each_is_within_one(tails, shares.tails, tail_share(board), parts(board))
+      if pins.size > 0 {
+        each_is_within_one(pins, shares.pins, pin_share(board), parts(board))
+      }
+
+      if board.half_pin is not none and exact_widths_are_whole(board) {
+        divides_exactly(tails, shares.tails, tail_share(board) / parts(board))
+        if pins.size > 0 {
+          divides_exactly(pins, shares.pins, pin_share(board) / parts(board))
+        }
+      }
+    }
+  }
 }

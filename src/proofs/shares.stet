@@ -206,3 +206,42 @@ proof fn chosen_half_pins_keep_ratio(board: Board, half_pin: Length) {
     }
   }
 }
+
+// ## With and without a slope
+
+proof fn slope_keeps_square_shares(board: Board, square: Board) {
+  require square == Board { ..board, thickness: none, slope: none }
+  require can_be_laid_out(board), board.fit() == :as_asked
+  claim can_be_laid_out(square)
+  claim if lay_out(square).end().tails.all(tail => tail >= board.least_tail()) {
+    board.shares() == square.shares()
+  }
+
+  prove square.least_tail() == board.min_pin
+  prove board.least_for_tails() >= square.least_for_tails()
+
+  if board.half_pin is some(chosen) {
+    prove wood(board) == wood(square) and parts(board) == parts(square)
+    prove square.fit() == :as_asked
+    (ours, theirs) = (board.shares_between(chosen), square.shares_between(chosen))
+    chosen_half_pins_leave_room(board, chosen)
+    chosen_half_pins_leave_room(square, chosen)
+    count = board.tail_count
+    if count % 2 == 0 {
+      one_is_nearest(ours.tails, theirs.tails, count * tail_share(board), parts(board))
+    } else {
+      one_is_nearest(ours.pins, theirs.pins, (count - 1) * pin_share(board), parts(board))
+    }
+
+    prove ours == theirs
+    return
+  }
+
+  by_ratio = board.width * pin_parts / (board.ratio.units + pin_parts)
+  prove by_ratio <= board.width - board.least_for_tails()
+  prove if square.shares().tails >= board.least_for_tails() { board.shares() == square.shares() }
+
+  tails = lay_out(square).end().tails
+  prove tails.sum() == square.shares().tails
+  if tails.all(tail => tail >= board.least_tail()) { sum_is_at_least(tails, board.least_tail()) }
+}
