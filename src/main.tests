@@ -1,5 +1,5 @@
 // These tests run the real server beside an empty database, on a simulated network and clock.
-import json
+import json { Json }
 import keys { FakeKeys }
 import sql
 import tasks
@@ -8,7 +8,7 @@ import server/db { Schema }
 import server/scenarios { BrowserClient, Reply, TestClient, anonymous, as_user, kill, start }
 import server/test_db
 import server/two_worlds
-import ./layout
+import ./layout { Board }
 import ./printout
 import ./sheet
 
@@ -70,190 +70,198 @@ test "a new password takes the old one, and ends the other sessions" {
 
 // ## Calculating
 
-const drawer: Str = `{"width":384,"tail_count":4,"ratio":3,"min_pin":8}`
-const crowded: Str = `{"width":128,"tail_count":8,"ratio":3,"min_pin":16}`
+const drawer = Board { width: 384, tail_count: 4, ratio: 3, min_pin: 8 }
+const sloped_drawer = Board { ..drawer, thickness: 48, slope: 8 }
+const crowded = Board { width: 128, tail_count: 8, ratio: 3, min_pin: 16 }
 
+// A board with some of its fields written in by hand, for values that a Board can't hold.
+fn with_fields(board: Board, fields: [(Str, Str)]) -> json.Tree {
+  var sent = json.parse(json.encode(board)).tree()
+  for (name, value) in fields { _ = sent.put(name, json.parse(value).tree()) }
+  sent
+}
+
+fn calculate<Sent: Json>(member: TestClient, board: Sent) -> Reply {
+  member.post("/calculate", json.encode(board))
+}
+
+// Sends a board to both routes that take one.
+fn calculate_and_save<Sent: Json>(member: TestClient, board: Sent) -> List<Reply> {
+  [calculate(member, board), member.post("/layouts", saving_body("Desk", "Drawer", board))]
+}
+
+// A reason's last sentence.
+fn advice_in(refusal: Reply) -> Text {
+  expect refusal.status() == 422 and refusal.text_at("code") == "too_narrow"
+  refusal.text_at("error").split_text(". ").last() else panic("it has a sentence")
+}
+
+// These three write out their requests as well as their replies, to pin down the JSON both ways.
 test "a member gets every width and mark, and a stranger gets none" {
   with_server(() => {
-    reply = sign_up("ann").post("/calculate", drawer)
+    sent = `{"width":384,"tail_count":4,"ratio":3,"min_pin":8}`
+    reply = sign_up("ann").post("/calculate", sent)
     expect reply.status() == 200 and reply.text_at("fit") == "as_asked"
     expect reply.json_at("half_pins") == "[12,12]"
     expect reply.json_at("tails") == "[72,72,72,72]"
     expect reply.json_at("pins") == "[24,24,24]"
     expect reply.json_at("marks") == "[12,84,108,180,204,276,300,372]"
 
-    expect anonymous().post("/calculate", drawer).status() == 401
+    expect anonymous().post("/calculate", sent).status() == 401
   })
 }
 
-test "a board that has no layout is refused with the reason" {
+test "a sloped board gets its run and its baseline, and a square one no new fields" {
   with_server(() => {
     ann = sign_up("ann")
-    reply = ann.post("/calculate", crowded)
-    expect reply.status() == 422 and reply.text_at("code") == "too_narrow"
-    expect reply.text_at("error")
-      == "Tails need the minimum of 16/64 in too, like the full pins, and each half-pin half of it. With 8 tails that takes a board of at least 256/64 in, and this one is 128/64 in. Use fewer tails or a smaller pin."
+    expect ann.post("/calculate", `{"width":384,"tail_count":4,"ratio":3,"min_pin":8}`).body
+      == `{"board":{"width":384,"tail_count":4,"ratio":3.000,"min_pin":8},"fit":"as_asked","half_pins":[12,12],"tails":[72,72,72,72],"pins":[24,24,24],"marks":[12,84,108,180,204,276,300,372]}`
 
-    expect ann.post("/calculate", `{"width":31,"tail_count":1,"ratio":3,"min_pin":16}`)
-        .text_at("error")
-      == "A tail needs the minimum of 16/64 in too, and each half-pin half of it. That takes a board of at least 32/64 in, and this one is 31/64 in. Use a smaller pin."
+    sloped = `{"width":384,"tail_count":4,"ratio":3,"min_pin":8,"thickness":48,"slope":8}`
+    expect ann.post("/calculate", sloped).body
+      == `{"board":{"width":384,"tail_count":4,"ratio":3.000,"min_pin":8,"thickness":48,"slope":8.000},"fit":"as_asked","half_pins":[12,12],"tails":[72,72,72,72],"pins":[24,24,24],"marks":[12,84,108,180,204,276,300,372],"run":6,"baseline":{"half_pins":[18,18],"tails":[60,60,60,60],"pins":[36,36,36],"marks":[18,78,114,174,210,270,306,366]}}`
+  })
+}
+
+test "a board's half_pin is in its layout, and a board without one gets no new field" {
+  with_server(() => {
+    ann = sign_up("ann")
+    chosen = `{"width":256,"tail_count":3,"ratio":14,"min_pin":4,"half_pin":16}`
+    expect ann.post("/calculate", chosen).body
+      == `{"board":{"width":256,"tail_count":3,"ratio":14.000,"min_pin":4,"half_pin":16},"fit":"as_asked","half_pins":[16,16],"tails":[71,72,71],"pins":[5,5],"marks":[16,87,92,164,169,240]}`
+    expect ann.post("/calculate", `{"width":256,"tail_count":3,"ratio":14,"min_pin":4}`).body
+      == `{"board":{"width":256,"tail_count":3,"ratio":14.000,"min_pin":4},"fit":"as_asked","half_pins":[3,3],"tails":[79,80,79],"pins":[6,6],"marks":[3,82,88,168,174,253]}`
   })
 }
 
 test "a number that's out of range, or finer than its unit, is refused and not rounded" {
   with_server(() => {
     ann = sign_up("ann")
-    for (field, good, bad_values) in [
-      ("width", "384", ["0", "-384", "384.5", "76801"]),
-      ("tail_count", "4", ["0", "-1", "2.5", "1001"]),
-      ("ratio", "3", ["0", "-3", "2.0001", "1000.001"]),
-      ("min_pin", "8", ["0", "-8", "7.5", "9223372036854775807"]),
+    for (field, bad_values) in [
+      ("width", ["0", "-384", "384.5", "76801"]),
+      ("tail_count", ["0", "-1", "2.5", "1001"]),
+      ("ratio", ["0", "-3", "2.0001", "1000.001"]),
+      ("min_pin", ["0", "-8", "7.5", "9223372036854775807"]),
     ] {
       for bad in bad_values {
-        reply = ann.post("/calculate", drawer.replace("\"{field}\":{good}", "\"{field}\":{bad}"))
+        reply = calculate(ann, with_fields(drawer, [(field, bad)]))
         expect reply.status() == 400 and reply.text_at("field") == field
       }
     }
   })
 }
 
-fn sloped(board: Str, thickness: Str, slope: Str) -> Text {
-  board.replace("}", ",\"thickness\":{thickness},\"slope\":{slope}}")
-}
-
-test "a sloped board gets its run and its baseline, and a square one no new fields" {
-  with_server(() => {
-    ann = sign_up("ann")
-    square = `{"board":{"width":384,"tail_count":4,"ratio":3.000,"min_pin":8},"fit":"as_asked","half_pins":[12,12],"tails":[72,72,72,72],"pins":[24,24,24],"marks":[12,84,108,180,204,276,300,372]}`
-    expect ann.post("/calculate", drawer).body == square
-    expect ann.post("/calculate", sloped(drawer, "48", "8")).body
-      == square
-        .replace(`"min_pin":8`, `"min_pin":8,"thickness":48,"slope":8.000`)
-        .replace(
-          "372]",
-          `372],"run":6,"baseline":{"half_pins":[18,18],"tails":[60,60,60,60],"pins":[36,36,36],"marks":[18,78,114,174,210,270,306,366]}`,
-        )
-  })
-}
-
 test "a thickness and a slope come together, and each has its limits" {
   with_server(() => {
     ann = sign_up("ann")
-    for alone in [`,"thickness":48}`, `,"slope":8}`] {
-      board = drawer.replace("}", alone)
-      for reply in [ann.post("/calculate", board), save(ann, "Desk", "Drawer", board)] {
+    for alone in [("thickness", "48"), ("slope", "8")] {
+      for reply in calculate_and_save(ann, with_fields(drawer, [alone])) {
         expect reply.status() == 400 and reply.text_at("error").contains("both thickness and slope")
       }
     }
 
     for bad in ["0", "-48", "385", "47.5", "null", `"48"`] {
-      reply = ann.post("/calculate", sloped(drawer, bad, "8"))
+      reply = calculate(ann, with_fields(sloped_drawer, [("thickness", bad)]))
       expect reply.status() == 400 and reply.text_at("field") == "thickness"
     }
 
     for bad in ["0", "1.999", "20.001", "6.0005", "null", `"steep"`] {
-      reply = ann.post("/calculate", sloped(drawer, "48", bad))
+      reply = calculate(ann, with_fields(sloped_drawer, [("slope", bad)]))
       expect reply.status() == 400 and reply.text_at("field") == "slope"
     }
 
-    expect ann.post("/calculate", sloped(drawer, "null", "null")).status() == 400
-    expect ann.post("/calculate", sloped(drawer, "1", "2")).status() == 200
-    expect ann.post("/calculate", sloped(drawer, "384", "20")).status() == 200
-  })
-}
-
-test "a board that's too narrow for its slope is refused with the reason, and isn't saved" {
-  with_server(() => {
-    ann = sign_up("ann")
-    square = `{"width":191,"tail_count":4,"ratio":1,"min_pin":16}`
-    board = sloped(square, "48", "6")
-    for reply in [ann.post("/calculate", board), save(ann, "Desk", "Drawer", board)] {
-      expect reply.status() == 422 and reply.text_at("code") == "too_narrow"
-      expect reply.text_at("error")
-        == "The slope narrows the tails, which still need the minimum of 16/64 in at the baseline. That takes a board of at least 192/64 in, and this one is 191/64 in. Use fewer tails, a smaller pin, or a slope that's nearer to square."
-    }
-
-    expect test_db.rows("select id from layout").is_empty()
-    expect ann.post("/calculate", square).text_at("fit") == "as_asked"
-  })
-}
-
-test "a sloped board with one tail is refused for its slope" {
-  with_server(() => {
-    reply = sign_up("ann").post("/calculate", sloped(square_board(40, 1, 3, 16), "48", "6"))
-    expect reply.status() == 422 and reply.text_at("code") == "too_narrow"
-    expect reply.text_at("error")
-      == "The slope narrows the tails, which still need the minimum of 16/64 in at the baseline. That takes a board of at least 48/64 in, and this one is 40/64 in. Use a smaller pin or a slope that's nearer to square."
-  })
-}
-
-fn with_half_pin(board: Str, half_pin: Str) -> Text {
-  board.replace("}", ",\"half_pin\":{half_pin}}")
-}
-
-const fine_pins: Str = `{"width":256,"tail_count":3,"ratio":14,"min_pin":4}`
-
-test "a board's half_pin is in its layout, and a board without one gets no new field" {
-  with_server(() => {
-    ann = sign_up("ann")
-    expect ann.post("/calculate", with_half_pin(fine_pins, "16")).body
-      == `{"board":{"width":256,"tail_count":3,"ratio":14.000,"min_pin":4,"half_pin":16},"fit":"as_asked","half_pins":[16,16],"tails":[71,72,71],"pins":[5,5],"marks":[16,87,92,164,169,240]}`
-    expect ann.post("/calculate", fine_pins).body
-      == `{"board":{"width":256,"tail_count":3,"ratio":14.000,"min_pin":4},"fit":"as_asked","half_pins":[3,3],"tails":[79,80,79],"pins":[6,6],"marks":[3,82,88,168,174,253]}`
+    both_null = with_fields(drawer, [("thickness", "null"), ("slope", "null")])
+    expect calculate(ann, both_null).status() == 400
+    expect calculate(ann, Board { ..drawer, thickness: 1, slope: 2 }).status() == 200
+    expect calculate(ann, Board { ..drawer, thickness: 384, slope: 20 }).status() == 200
   })
 }
 
 test "a half_pin is a whole number from 1 to 76,800" {
   with_server(() => {
     ann = sign_up("ann")
-    board = `{"width":400,"tail_count":4,"ratio":3,"min_pin":2}`
+    board = Board { width: 400, tail_count: 4, ratio: 3, min_pin: 2 }
     for bad in ["0", "-20", "20.5", "76801", "null", `"20"`] {
-      sent = with_half_pin(board, bad)
-      expect ann.post("/calculate", sent).text_at("field") == "half_pin"
-      for reply in [ann.post("/calculate", sent), save(ann, "Desk", "Drawer", sent)] {
-        expect reply.status() == 400
-      }
+      sent = with_fields(board, [("half_pin", bad)])
+      expect calculate(ann, sent).text_at("field") == "half_pin"
+      for reply in calculate_and_save(ann, sent) { expect reply.status() == 400 }
     }
 
-    expect ann.post("/calculate", with_half_pin(board, "1")).json_at("half_pins") == "[1,1]"
-    expect ann.post("/calculate", with_half_pin(board, "76800")).text_at("code") == "too_narrow"
+    expect calculate(ann, Board { ..board, half_pin: 1 }).json_at("half_pins") == "[1,1]"
+    expect calculate(ann, Board { ..board, half_pin: 76_800 }).text_at("code") == "too_narrow"
+  })
+}
+
+test "a board that has no layout is refused with the reason" {
+  with_server(() => {
+    ann = sign_up("ann")
+    reply = calculate(ann, crowded)
+    expect reply.status() == 422 and reply.text_at("code") == "too_narrow"
+    expect reply.text_at("error")
+      == "Tails need the minimum of 16/64 in too, like the full pins, and each half-pin half of it. With 8 tails that takes a board of at least 256/64 in, and this one is 128/64 in. Use fewer tails or a smaller pin."
+
+    expect calculate(ann, Board { ..crowded, width: 31, tail_count: 1 }).text_at("error")
+      == "A tail needs the minimum of 16/64 in too, and each half-pin half of it. That takes a board of at least 32/64 in, and this one is 31/64 in. Use a smaller pin."
+  })
+}
+
+test "a board that's too narrow for its slope is refused with the reason, and isn't saved" {
+  with_server(() => {
+    ann = sign_up("ann")
+    square = Board { width: 191, tail_count: 4, ratio: 1, min_pin: 16 }
+    for reply in calculate_and_save(ann, Board { ..square, thickness: 48, slope: 6 }) {
+      expect reply.status() == 422 and reply.text_at("code") == "too_narrow"
+      expect reply.text_at("error")
+        == "The slope narrows the tails, which still need the minimum of 16/64 in at the baseline. That takes a board of at least 192/64 in, and this one is 191/64 in. Use fewer tails, a smaller pin, or a slope that's nearer to square."
+    }
+
+    expect test_db.rows("select id from layout").is_empty()
+    expect calculate(ann, square).text_at("fit") == "as_asked"
+  })
+}
+
+test "a sloped board with one tail is refused for its slope" {
+  with_server(() => {
+    board = Board { width: 40, tail_count: 1, ratio: 3, min_pin: 16, thickness: 48, slope: 6 }
+    reply = calculate(sign_up("ann"), board)
+    expect reply.status() == 422 and reply.text_at("code") == "too_narrow"
+    expect reply.text_at("error")
+      == "The slope narrows the tails, which still need the minimum of 16/64 in at the baseline. That takes a board of at least 48/64 in, and this one is 40/64 in. Use a smaller pin or a slope that's nearer to square."
   })
 }
 
 test "a half_pin that's too small to chop is refused with the reason, and isn't saved" {
   with_server(() => {
     ann = sign_up("ann")
-    board = with_half_pin(drawer, "3")
-    for reply in [ann.post("/calculate", board), save(ann, "Desk", "Drawer", board)] {
+    for reply in calculate_and_save(ann, Board { ..drawer, half_pin: 3 }) {
       expect reply.status() == 422 and reply.text_at("code") == "half_pin_too_small"
       expect reply.text_at("error")
         == "A half-pin needs half of the minimum of 8/64 in, so it has to be at least 4/64 in. Use wider half-pins or a smaller pin."
     }
 
     expect test_db.rows("select id from layout").is_empty()
-    expect save(ann, "Desk", "Drawer", with_half_pin(drawer, "4")).status() == 201
+    expect save(ann, "Desk", "Drawer", Board { ..drawer, half_pin: 4 }).status() == 201
   })
 }
 
 test "a board with no room between its half-pins is refused with the reason, and isn't saved" {
   with_server(() => {
     ann = sign_up("ann")
-    four_tails = `{"width":384,"tail_count":4,"ratio":3,"min_pin":16}`
     for (board, reason) in [
       (
-        with_half_pin(four_tails, "137"),
+        Board { ..drawer, min_pin: 16, half_pin: 137 },
         "Between half-pins of 137/64 in, every piece needs the minimum of 16/64 in. That takes a board of at least 386/64 in, and this one is 384/64 in. Use fewer tails, narrower half-pins, or a smaller pin.",
       ),
       (
-        sloped(with_half_pin(four_tails, "136"), "48", "8"),
+        Board { ..sloped_drawer, min_pin: 16, half_pin: 136 },
         "Between half-pins of 136/64 in, every piece needs the minimum of 16/64 in, even where the slope narrows the tails. That takes a board of at least 432/64 in, and this one is 384/64 in. Use fewer tails, narrower half-pins, or a smaller pin.",
       ),
       (
-        with_half_pin(`{"width":64,"tail_count":1,"ratio":8,"min_pin":16}`, "25"),
+        Board { width: 64, tail_count: 1, ratio: 8, min_pin: 16, half_pin: 25 },
         "Between half-pins of 25/64 in, every piece needs the minimum of 16/64 in. That takes a board of at least 66/64 in, and this one is 64/64 in. Use narrower half-pins or a smaller pin.",
       ),
     ] {
-      for reply in [ann.post("/calculate", board), save(ann, "Desk", "Drawer", board)] {
+      for reply in calculate_and_save(ann, board) {
         expect reply.status() == 422 and reply.text_at("code") == "too_narrow"
         expect reply.text_at("error") == reason
       }
@@ -263,43 +271,27 @@ test "a board with no room between its half-pins is refused with the reason, and
   })
 }
 
-fn square_board(width: Int, tail_count: Int, ratio: Int, min_pin: Int) -> Text {
-  "\{\"width\":{width},\"tail_count\":{tail_count},\"ratio\":{ratio},\"min_pin\":{min_pin}}"
-}
-
-// A reason's last sentence.
-fn advice_in(refusal: Reply) -> Text {
-  expect refusal.status() == 422 and refusal.text_at("code") == "too_narrow"
-  refusal.text_at("error").split_text(". ").last() else panic("it has a sentence")
-}
-
 test "a board that's too narrow is told just the changes that would each make it fit" {
   with_server(() => {
     ann = sign_up("ann")
+    steep = Board { ..crowded, thickness: 48, slope: 6 }
+    one_tail = Board { width: 64, tail_count: 1, ratio: 8, min_pin: 16 }
     for (board, needed, advice) in [
-      (with_half_pin(crowded, "8"), 256, "Use fewer tails or a smaller pin."),
-      (copy crowded, 256, "Use fewer tails or a smaller pin."),
-      (sloped(square_board(128, 8, 3, 8), "48", "6"), 256, "Use fewer tails."),
+      (Board { ..crowded, half_pin: 8 }, 256, "Use fewer tails or a smaller pin."),
+      (crowded, 256, "Use fewer tails or a smaller pin."),
+      (Board { ..steep, min_pin: 8 }, 256, "Use fewer tails."),
+      (Board { ..steep, min_pin: 4 }, 192, "Use fewer tails or a slope that's nearer to square."),
       (
-        sloped(square_board(128, 8, 3, 4), "48", "6"),
-        192,
-        "Use fewer tails or a slope that's nearer to square.",
-      ),
-      (
-        sloped(with_half_pin(square_board(420, 4, 3, 16), "136"), "48", "8"),
+        Board { ..sloped_drawer, width: 420, min_pin: 16, half_pin: 136 },
         432,
         "Use fewer tails, narrower half-pins, a smaller pin, or a slope that's nearer to square.",
       ),
-      (
-        with_half_pin(square_board(64, 1, 8, 16), "25"),
-        66,
-        "Use narrower half-pins or a smaller pin.",
-      ),
-      (with_half_pin(square_board(64, 1, 8, 16), "40"), 96, "Use narrower half-pins."),
-      (with_half_pin(square_board(24, 2, 3, 16), "12"), 72, "Use a wider board."),
-      (square_board(2, 1, 3, 1), 3, "Use a wider board."),
+      (Board { ..one_tail, half_pin: 25 }, 66, "Use narrower half-pins or a smaller pin."),
+      (Board { ..one_tail, half_pin: 40 }, 96, "Use narrower half-pins."),
+      (Board { ..crowded, width: 24, tail_count: 2, half_pin: 12 }, 72, "Use a wider board."),
+      (Board { width: 2, tail_count: 1, ratio: 3, min_pin: 1 }, 3, "Use a wider board."),
     ] {
-      for reply in [ann.post("/calculate", board), save(ann, "Desk", "Drawer", board)] {
+      for reply in calculate_and_save(ann, board) {
         expect advice_in(reply) == advice and reply.contains("at least {needed}/64 in")
       }
     }
@@ -308,21 +300,22 @@ test "a board that's too narrow is told just the changes that would each make it
 
 // ## Saving
 
-fn save(member: TestClient, project: Str, name: Str, board: Str = drawer) -> Reply {
-  member.post(
-    "/layouts",
-    "\{\"project\":{json.quote(project)},\"name\":{json.quote(name)},\"board\":{board}}",
-  )
+fn saving_body<Sent: Json>(project: Str, name: Str, board: Sent) -> Text {
+  json.object().put("project", project).put("name", name).put("board", board).finish()
+}
+
+fn save(member: TestClient, project: Str, name: Str, board: Board = drawer) -> Reply {
+  member.post("/layouts", saving_body(project, name, board))
 }
 
 test "a saved layout reopens as it was calculated, even after a crash" {
   with_server(() => {
     ann = sign_up("ann")
     boards = [
-      `{"width":373,"tail_count":5,"ratio":1.618,"min_pin":8}`,
-      `{"width":384,"tail_count":4,"ratio":1000,"min_pin":16}`,
-      `{"width":76800,"tail_count":1,"ratio":0.001,"min_pin":38400}`,
-      `{"width":76800,"tail_count":3,"ratio":2,"min_pin":8,"thickness":384,"slope":19.999}`,
+      Board { width: 373, tail_count: 5, ratio: 1.618, min_pin: 8 },
+      Board { width: 384, tail_count: 4, ratio: 1000, min_pin: 16 },
+      Board { width: 76_800, tail_count: 1, ratio: 0.001, min_pin: 38_400 },
+      Board { width: 76_800, tail_count: 3, ratio: 2, min_pin: 8, thickness: 384, slope: 19.999 },
     ]
 
     replies = boards.map(board => save(ann, "Tool chest", "Sides", board))
@@ -332,7 +325,7 @@ test "a saved layout reopens as it was calculated, even after a crash" {
       reopened = ann.get("/layouts/{saved.int_at("id")}")
       expect saved.status() == 201 and reopened.body == saved.body
       expect reopened.text_at("project") == "Tool chest" and reopened.text_at("name") == "Sides"
-      expect reopened.json_at("layout") == ann.post("/calculate", boards[at]).body
+      expect reopened.json_at("layout") == calculate(ann, boards[at]).body
     }
   })
 }
@@ -340,7 +333,7 @@ test "a saved layout reopens as it was calculated, even after a crash" {
 test "nothing is saved for a board that's refused, or without a project and a name" {
   with_server(() => {
     ann = sign_up("ann")
-    for board in [copy crowded, crowded.replace("128", "255")] {
+    for board in [crowded, Board { ..crowded, width: 255 }] {
       refusal = save(ann, "Tool chest", "Sides", board)
       expect refusal.status() == 422 and refusal.text_at("code") == "too_narrow"
       expect refusal.text_at("error").contains("at least 256/64 in")
@@ -643,7 +636,7 @@ test "a layout from before there were slopes lists, reopens and prints as it did
     for prefix in ["", start_club(ann, "Guild")[..]] {
       expect ann.get("{prefix}/layouts").json_at("items.0.board")
         == `{"width":384,"tail_count":4,"ratio":3.000,"min_pin":8}`
-      expect ann.get("{prefix}/layouts/1").json_at("layout") == ann.post("/calculate", drawer).body
+      expect ann.get("{prefix}/layouts/1").json_at("layout") == calculate(ann, drawer).body
 
       page = ann.get("{prefix}/layouts/1/sheet")
       expect printed_widths(page) == "12 72 24 72 24 72 24 72 12"
@@ -674,8 +667,8 @@ test "layouts from before half-pins could be chosen list, reopen and print as th
     ann = log_in_as_inserted("ann")
     for prefix in ["", start_club(ann, "Guild")[..]] {
       listed = ann.get("{prefix}/layouts")
-      for at, board in [copy drawer, sloped(drawer, "48", "8")] {
-        joint = layout.lay_out(json.decode<layout.Board>(board))
+      for at, board in [drawer, sloped_drawer] {
+        joint = layout.lay_out(board)
         expect listed.json_at("items.{1 - at}.board") == json.encode(joint.board)
 
         path = "{prefix}/layouts/{at + 1}"
@@ -689,8 +682,8 @@ test "layouts from before half-pins could be chosen list, reopen and print as th
 }
 
 // A database that refused everything would keep the rules too.
-fn check_saves_as_calculated(member: TestClient, board: layout.Board) {
-  saved = save(member, "Desk", "Drawer", json.encode(board))
+fn check_saves_as_calculated(member: TestClient, board: Board) {
+  saved = save(member, "Desk", "Drawer", board)
   joint = layout.lay_out(board) catch _ {
     expect saved.status() == 422
     return
@@ -700,7 +693,7 @@ fn check_saves_as_calculated(member: TestClient, board: layout.Board) {
   expect member.get("/layouts/{saved.int_at("id")}").json_at("layout") == json.encode(joint)
 }
 
-type Boards = List<layout.Board> where it.size <= 20
+type Boards = List<Board> where it.size <= 20
 
 test "any board that has a layout is saved, and reopens as it was calculated" (boards: Boards) {
   with_server(() => {
@@ -715,7 +708,7 @@ test "the most crowded boards are saved, and reopen as they were calculated" {
     for tail_count in 1..=3 {
       for width in 8 * tail_count - 1..=8 * tail_count + 13 {
         for ratio in [layout.Ratio(0.001), 1, 1000] {
-          check_saves_as_calculated(ann, layout.Board { width, tail_count, ratio, min_pin: 4 })
+          check_saves_as_calculated(ann, Board { width, tail_count, ratio, min_pin: 4 })
         }
       }
     }
@@ -728,7 +721,7 @@ test "the most crowded sloped boards are saved, and reopen as they were calculat
     for tail_count in 1..=3 {
       for width in 14 * tail_count - 1..=14 * tail_count + 7 {
         for ratio in [layout.Ratio(0.001), 2.5, 1000] {
-          board = layout.Board { width, tail_count, ratio, min_pin: 4, thickness: 24, slope: 8 }
+          board = Board { width, tail_count, ratio, min_pin: 4, thickness: 24, slope: 8 }
           check_saves_as_calculated(ann, board)
         }
       }
@@ -744,9 +737,9 @@ test "the most crowded boards with a half_pin are saved, and reopen as they were
         needed = 2 * half_pin + 14 * tail_count - 4
         for width in needed - 1..=needed + 2 {
           for ratio in [layout.Ratio(0.001), 2.5, 1000] {
-            square = layout.Board { width, tail_count, ratio, min_pin: 4, half_pin }
-            check_saves_as_calculated(ann, layout.Board { ..square, width: width - 6 * tail_count })
-            check_saves_as_calculated(ann, layout.Board { ..square, thickness: 24, slope: 8 })
+            square = Board { width, tail_count, ratio, min_pin: 4, half_pin }
+            check_saves_as_calculated(ann, Board { ..square, width: width - 6 * tail_count })
+            check_saves_as_calculated(ann, Board { ..square, thickness: 24, slope: 8 })
           }
         }
       }
@@ -923,8 +916,7 @@ test "the sheet that's served is the one that was measured, and a browser will a
   with_server(() => {
     ann = sign_up("ann")
     reply = ann.get("/layouts/{save(ann, "Tool chest", "Sides").int_at("id")}/sheet")
-    joint = layout.lay_out(json.decode<layout.Board>(drawer))
-    expect reply.body == sheet.page("Tool chest", "Sides", joint).into_text()
+    expect reply.body == sheet.page("Tool chest", "Sides", layout.lay_out(drawer)).into_text()
     policy = reply.header("content-security-policy")
     expect not policy.contains("style-src") and not policy.contains("default-src")
 
@@ -1223,7 +1215,7 @@ test "a sloped layout is listed with its slope, and a club's members see it as i
     (ann, bob) = (sign_up("ann"), sign_up("bob"))
     club = start_club(ann, "Guild")
     _ = join(bob, new_code(ann, club))
-    saved = save(ann, "Chest", "Sides", sloped(drawer.replace("384", "640"), "96", "6"))
+    saved = save(ann, "Chest", "Sides", Board { ..drawer, width: 640, thickness: 96, slope: 6 })
     expect saved.int_at("layout.run") == 16 and saved.int_at("layout.baseline.marks.5") == 444
 
     kill()
@@ -1249,8 +1241,9 @@ test "a layout is listed with its half_pin, and a club's members see it as it wa
     (ann, bob) = (sign_up("ann"), sign_up("bob"))
     club = start_club(ann, "Guild")
     _ = join(bob, new_code(ann, club))
-    saved = save(ann, "Desk", "Drawer", with_half_pin(fine_pins, "16"))
-    expect saved.json_at("layout") == ann.post("/calculate", with_half_pin(fine_pins, "16")).body
+    board = Board { width: 256, tail_count: 3, ratio: 14, min_pin: 4, half_pin: 16 }
+    saved = save(ann, "Desk", "Drawer", board)
+    expect saved.json_at("layout") == calculate(ann, board).body
 
     kill()
     start([])
@@ -1759,7 +1752,7 @@ test "no reply to an outsider depends on what's in a layout" {
         owner: ann,
         outsiders,
         () => save(ann, "Desk", "Drawer"),
-        () => save(ann, "Cradle", "Hood", `{"width":373,"tail_count":5,"ratio":2,"min_pin":8}`),
+        () => save(ann, "Cradle", "Hood", Board { ..drawer, width: 373, tail_count: 5, ratio: 2 }),
       )
     ),
   )
@@ -1785,7 +1778,7 @@ fn set_up_club(name: Str) -> Customer {
   code = new_code(organizer, club)
   for person in [member, spare] { _ = join(person, code) }
   for person in [organizer, member] {
-    for (part, board) in [("sides", copy drawer), ("drawer", sloped(drawer, "48", "8"))] {
+    for (part, board) in [("sides", drawer), ("drawer", sloped_drawer)] {
       _ = save(person, "{name}'s chest {part}", "{name}'s {part}", board)
     }
   }
