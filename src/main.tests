@@ -370,14 +370,12 @@ test "when two saves race for a member's last place, only one gets it" {
   with_server(() => {
     ann = sign_up("ann")
     _ = save(ann, "Tool chest", "Sides")
-    with db.Pool = db.new_pool(), db.Db = test_db.of_scene() {
-      db.transaction(tx => tx.execute("""
-        insert into layout
-          (member_id, project, name, width, tail_count, ratio, min_pin, fit, half_pins, tails, pins, marks)
-        select member_id, project, name, width, tail_count, ratio, min_pin, fit, half_pins, tails, pins, marks
-        from layout, generate_series(1, 9998)
-        """))
-    }
+    run_sql("""
+      insert into layout
+        (member_id, project, name, width, tail_count, ratio, min_pin, fit, half_pins, tails, pins, marks)
+      select member_id, project, name, width, tail_count, ratio, min_pin, fit, half_pins, tails, pins, marks
+      from layout, generate_series(1, 9998)
+      """)
 
     statuses = tasks.map_index(2, _ => save(ann, "Tool chest", "Till").status())
     expect statuses.sorted() == [201, 409]
@@ -387,26 +385,51 @@ test "when two saves race for a member's last place, only one gets it" {
 
 // ## The database's rules
 
-// Sends a statement as another program might, and returns why it was refused, if it was.
-fn refusal_of(statement: sql.Statement) -> Text? {
+// Sends a statement as another program might.
+fn run_sql(statement: sql.Statement) {
   with db.Pool = db.new_pool(), db.Db = test_db.of_scene() {
-    _ = db.transaction(tx => tx.execute(statement)) catch e { return "{e}" }
+    _ = db.transaction(tx => tx.execute(statement))
   }
-
-  none
 }
 
-// Adds a row for a board of 40/64 in, with three tails and a minimum pin of 4.
-fn refusal_of_row(half_pins: Str, tails: Str, pins: Str, marks: Str) -> Text? {
-  refusal_of("""
+// Sends a statement that the database has to refuse, and returns its reason.
+fn refusal_of(statement: sql.Statement) -> Text {
+  run_sql(statement) catch e { return "{e}" }
+  panic("the database accepted it")
+}
+
+// A row for a board of 40/64 in, with three tails and a minimum pin of 4. As it stands, it's a
+// right square layout. A list has spaces between its items, and "?" for a null.
+data LayoutRow {
+  half_pins: Text = "2 2",
+  tails: Text = "9 10 9",
+  pins: Text = "4 4",
+  marks: Text = "2 11 15 25 29 38",
+  thickness: Int? = none,
+  slope: Int? = none,
+  run: Int? = none,
+  baseline: Text? = none,
+  half_pin: Int? = none,
+}
+
+// Adds it for each member.
+fn LayoutRow.insert(self) -> sql.Statement {
+  """
     insert into layout
-      (member_id, project, name, width, tail_count, ratio, min_pin, fit, half_pins, tails, pins, marks)
-    select id, 'Desk', 'Drawer', 40, 3, 2, 4, 'as_asked', string_to_array({half_pins}, ' ', '?')::int[],
-      string_to_array({tails}, ' ', '?')::int[], string_to_array({pins}, ' ', '?')::int[],
-      string_to_array({marks}, ' ', '?')::int[]
+      (member_id, project, name, width, tail_count, ratio, min_pin, fit, half_pins, tails, pins, marks,
+        thickness, slope, run, baseline, half_pin)
+    select id, 'Desk', 'Drawer', 40, 3, 2, 4, 'as_asked',
+      string_to_array({@half_pins}, ' ', '?')::int[], string_to_array({@tails}, ' ', '?')::int[],
+      string_to_array({@pins}, ' ', '?')::int[], string_to_array({@marks}, ' ', '?')::int[],
+      {@thickness}::int, {@slope}::int, {@run}::int, {@baseline}::text::jsonb, {@half_pin}::int
     from st_member
-    """)
+    """
 }
+
+const baseline_for_run_of_2: Text =
+  `{"half_pins":[4,4],"tails":[5,6,5],"pins":[8,8],"marks":[4,9,17,23,31,36]}`
+
+const sloped_row = LayoutRow { thickness: 16, slope: 8, run: 2, baseline: baseline_for_run_of_2 }
 
 test "the database refuses a layout that breaks any one rule" {
   with_server(() => {
@@ -432,80 +455,55 @@ test "the database refuses a layout that breaks any one rule" {
       ("2 2", "9 9 9", "4 5", "2 11 15 24 29 38", "new_layout_is_symmetrical"),
       ("2 2", "10 9 9", "4 4", "2 12 16 25 29 38", "new_layout_is_symmetrical"),
     ] {
-      expect (refusal_of_row(half_pins, tails, pins, marks) else "saved").contains(rule)
+      expect refusal_of(LayoutRow { half_pins, tails, pins, marks }.insert()).contains(rule)
     }
 
-    expect refusal_of_row("2 2", "9 10 9", "4 4", "2 11 15 25 29 38") is none
+    run_sql(LayoutRow {}.insert())
     expect test_db.rows("select id from layout").size == 1
   })
 }
-
-// Adds a row for that board whose tails are 9, 10 and 9 at the end, with a slope of 1 in 8.
-fn refusal_of_sloped_row(thickness: Int?, run: Int?, baseline: Text?) -> Text? {
-  refusal_of("""
-    insert into layout
-      (member_id, project, name, width, tail_count, ratio, min_pin, fit, half_pins, tails, pins, marks,
-        thickness, slope, run, baseline)
-    select id, 'Desk', 'Drawer', 40, 3, 2, 4, 'as_asked', array[2, 2], array[9, 10, 9], array[4, 4],
-      array[2, 11, 15, 25, 29, 38], {thickness}::int, 8, {run}::int, {baseline}::text::jsonb
-    from st_member
-    """)
-}
-
-const baseline_for_run_of_2: Text =
-  `{"half_pins":[4,4],"tails":[5,6,5],"pins":[8,8],"marks":[4,9,17,23,31,36]}`
 
 test "the database refuses a sloped layout that breaks any one rule" {
   with_server(() => {
     _ = sign_up("ann")
-    good = baseline_for_run_of_2
     too_thin = `{"half_pins":[5,5],"tails":[3,4,3],"pins":[10,10],"marks":[5,8,18,22,32,35]}`
     square = `{"half_pins":[2,2],"tails":[9,10,9],"pins":[4,4],"marks":[2,11,15,25,29,38]}`
-    for (refusal, rule) in [
-      (refusal_of_sloped_row(none, 2, good), "new_layout_is_sloped_or_square"),
-      (refusal_of_sloped_row(16, none, good), "new_layout_is_sloped_or_square"),
-      (refusal_of_sloped_row(none, none, none), "new_layout_is_sloped_or_square"),
-      (refusal_of_sloped_row(24, 3, too_thin), "new_baseline_can_be_chopped"),
-      (refusal_of_sloped_row(1, 0, square), "new_baseline_can_be_chopped"),
-      (refusal_of_sloped_row(8, 1, good), "new_baseline_follows_the_end"),
+    for (row, rule) in [
+      (LayoutRow { ..sloped_row, thickness: none }, "new_layout_is_sloped_or_square"),
+      (LayoutRow { ..sloped_row, run: none }, "new_layout_is_sloped_or_square"),
+      (LayoutRow { slope: 8 }, "new_layout_is_sloped_or_square"),
+      (
+        LayoutRow { ..sloped_row, thickness: 24, run: 3, baseline: too_thin },
+        "new_baseline_can_be_chopped",
+      ),
+      (
+        LayoutRow { ..sloped_row, thickness: 1, run: 0, baseline: square },
+        "new_baseline_can_be_chopped",
+      ),
+      (LayoutRow { ..sloped_row, thickness: 8, run: 1 }, "new_baseline_follows_the_end"),
     ] {
-      expect (refusal else "saved").contains(rule)
+      expect refusal_of(row.insert()).contains(rule)
     }
 
     for (from, to) in [("4,4", "4,5"), ("5,6,5", "6,5,5"), ("8,8", "8"), ("23", "24"), ("ma", "")] {
-      expect (refusal_of_sloped_row(16, 2, good.replace(from, to)) else "saved").contains(
-        "new_baseline_follows_the_end"
-      )
+      row = LayoutRow { ..sloped_row, baseline: baseline_for_run_of_2.replace(from, to) }
+      expect refusal_of(row.insert()).contains("new_baseline_follows_the_end")
     }
 
-    expect refusal_of_sloped_row(16, 2, none) is not none
-    expect refusal_of_sloped_row(16, 2, good) is none
+    _ = refusal_of(LayoutRow { ..sloped_row, baseline: none }.insert())  // This breaks two rules.
+    run_sql(sloped_row.insert())
     expect test_db.rows("select id from layout").size == 1
   })
-}
-
-// Adds a row for that board whose half-pins are 2.
-fn refusal_of_row_with_half_pin(half_pin: Int) -> Text? {
-  refusal_of("""
-    insert into layout
-      (member_id, project, name, width, tail_count, ratio, min_pin, fit, half_pins, tails, pins, marks,
-        half_pin)
-    select id, 'Desk', 'Drawer', 40, 3, 2, 4, 'as_asked', array[2, 2], array[9, 10, 9], array[4, 4],
-      array[2, 11, 15, 25, 29, 38], {half_pin}::int
-    from st_member
-    """)
 }
 
 test "the database refuses half-pins that aren't the width that was chosen" {
   with_server(() => {
     _ = sign_up("ann")
     for half_pin in [1, 3] {
-      expect (refusal_of_row_with_half_pin(half_pin) else "saved").contains(
-        "new_half_pins_are_as_chosen"
-      )
+      expect refusal_of(LayoutRow { half_pin }.insert()).contains("new_half_pins_are_as_chosen")
     }
 
-    expect refusal_of_row_with_half_pin(2) is none
+    run_sql(LayoutRow { half_pin: 2 }.insert())
     expect test_db.rows("select id from layout").size == 1
   })
 }
@@ -515,7 +513,7 @@ test "a saved run and baseline are never worked out again" {
     ann = sign_up("ann")
 
     // Today this thickness would have a run of 6, and the board would be refused.
-    expect refusal_of_sloped_row(48, 2, baseline_for_run_of_2) is none
+    run_sql(LayoutRow { ..sloped_row, thickness: 48 }.insert())
     reopened = ann.get("/layouts/1")
     expect reopened.int_at("layout.run") == 2
     expect reopened.json_at("layout.baseline") == baseline_for_run_of_2
@@ -540,11 +538,25 @@ test "the database refuses to change a saved layout, even to another that meets 
           marks = array[16, 86, 110, 180, 204, 274, 298, 368]
         """),
     ] {
-      expect (refusal else "changed").contains("layout_never_changes")
+      expect refusal.contains("layout_never_changes")
     }
 
     expect ann.get("/layouts/{saved.int_at("id")}").body == saved.body
   })
+}
+
+// An earlier release, and how many of the migrations it had. New ones only go at the end.
+table Release                 | migrations: Size {
+  first                       | 7
+  before_symmetry             | 14
+  before_slopes               | 16
+  before_half_pin             | 21
+  before_restores_ended_codes | 23
+}
+
+// Starts today's server on a database that `release` left with these rows.
+fn upgrade_from(release: Release, rows: [Sql], scene: fn()) {
+  test_db.run(main, database.Migrations.steps[..release.migrations], inserts: rows, scene)
 }
 
 // The first release made these two layouts, and this one rounds both boards differently.
@@ -562,12 +574,10 @@ const first_release_rows: [Sql] = [
 ]
 
 test "layouts that the first release saved are kept, and never worked out again" {
-  test_db.run(main, database.Migrations.steps[..7], inserts: first_release_rows, () => {
+  upgrade_from(:first, first_release_rows, () => {
     ann = sign_up("ann")
     club = start_club(ann, "Guild")
-    expect refusal_of(
-      "insert into st_seat (tenant, who, role) select id, 'old', 'member' from club"
-    ) is none
+    run_sql("insert into st_seat (tenant, who, role) select id, 'old', 'member' from club")
 
     expect ann.get("{club}/layouts/1").json_at("layout.tails") == "[2,1]"
     expect ann.get("{club}/layouts/2").json_at("layout.half_pins") == "[2,2]"
@@ -593,7 +603,7 @@ const thin_and_lopsided_rows: [Sql] = [
 // This gives a member whose row was inserted the same password as Bo.
 fn log_in_as_inserted(name: Str) -> TestClient {
   _ = sign_up("bo")
-  expect refusal_of("update st_member set stamp = (select max(stamp) from st_member)") is none
+  run_sql("update st_member set stamp = (select max(stamp) from st_member)")
   log_in(name)
 }
 
@@ -604,7 +614,7 @@ fn printed_widths(sheet: Reply) -> Text {
 }
 
 test "layouts that would now be refused or laid out differently reopen, list and print as they were" {
-  test_db.run(main, database.Migrations.steps[..14], inserts: thin_and_lopsided_rows, () => {
+  upgrade_from(:before_symmetry, thin_and_lopsided_rows, () => {
     ann = log_in_as_inserted("ann")
     expect column(ann.get("/layouts"), "name") == ["Lopsided", "Thin"]
 
@@ -631,7 +641,7 @@ const square_rows: [Sql] = [
 ]
 
 test "a layout from before there were slopes lists, reopens and prints as it did" {
-  test_db.run(main, database.Migrations.steps[..16], inserts: square_rows, () => {
+  upgrade_from(:before_slopes, square_rows, () => {
     ann = log_in_as_inserted("ann")
     for prefix in ["", start_club(ann, "Guild")[..]] {
       expect ann.get("{prefix}/layouts").json_at("items.0.board")
@@ -663,7 +673,7 @@ const square_and_sloped_rows: [Sql] = [
 ]
 
 test "layouts from before half-pins could be chosen list, reopen and print as they did" {
-  test_db.run(main, database.Migrations.steps[..21], inserts: square_and_sloped_rows, () => {
+  upgrade_from(:before_half_pin, square_and_sloped_rows, () => {
     ann = log_in_as_inserted("ann")
     for prefix in ["", start_club(ann, "Guild")[..]] {
       listed = ann.get("{prefix}/layouts")
@@ -1498,7 +1508,7 @@ test "wrong passwords are slowed and then refused, by one count for all the rout
 // Starts the server on the data that it has now, marked as README.md has a restored backup marked.
 fn restart_as_restored() {
   kill()
-  expect refusal_of("update st_origin set is_copy = true") is none
+  run_sql("update st_origin set is_copy = true")
   start([])
 }
 
@@ -1535,7 +1545,7 @@ const club_with_code: [Sql] = [
 ]
 
 test "a code from before restores ended them outlasts the upgrade" {
-  test_db.run(main, database.Migrations.steps[..23], inserts: club_with_code, () => {
+  upgrade_from(:before_restores_ended_codes, club_with_code, () => {
     expect join(sign_up("ann"), "old code").text_at("name") == "Guild"
   })
 }
