@@ -8,7 +8,7 @@ import server/db { Schema }
 import server/scenarios { BrowserClient, Reply, TestClient, anonymous, as_user, kill, start }
 import server/test_db
 import server/two_worlds
-import ./layout { Board }
+import ./layout { Board, Layout }
 import ./printout
 import ./sheet
 
@@ -1220,54 +1220,47 @@ test "a club's members can see and print each other's layouts, but not delete th
   })
 }
 
+// Ann saves `board`, and the server crashes. Expects her and a clubmate to find it listed as
+// `listed`, and to reopen and print it as it was calculated. Returns the saved layout and its
+// sheet.
+fn share_with_club(board: Board, listed: Str) -> (Reply, Text) {
+  (ann, bob) = (sign_up("ann"), sign_up("bob"))
+  club = start_club(ann, "Guild")
+  _ = join(bob, new_code(ann, club))
+  saved = save(ann, "Desk", "Drawer", board)
+  expect saved.json_at("layout") == calculate(ann, board).body
+  page = sheet.page("Desk", "Drawer", json.decode<Layout>(saved.json_at("layout"))).into_text()
+
+  kill()
+  start([])
+  for (member, prefix) in [(ann, ""), (bob, club[..])] {
+    expect member.get("{prefix}/layouts").json_at("items.0.board") == listed
+    path = "{prefix}/layouts/{saved.int_at("id")}"
+    expect member.get(path).body == saved.body and member.get("{path}/sheet").body == page
+  }
+
+  (saved, page)
+}
+
 test "a sloped layout is listed with its slope, and a club's members see it as it was saved" {
   with_server(() => {
-    (ann, bob) = (sign_up("ann"), sign_up("bob"))
-    club = start_club(ann, "Guild")
-    _ = join(bob, new_code(ann, club))
-    saved = save(ann, "Chest", "Sides", Board { ..drawer, width: 640, thickness: 96, slope: 6 })
+    (saved, page) = share_with_club(
+      Board { ..drawer, width: 640, thickness: 96, slope: 6 },
+      listed: `{"width":640,"tail_count":4,"ratio":3.000,"min_pin":8,"thickness":96,"slope":6.000}`,
+    )
     expect saved.int_at("layout.run") == 16 and saved.int_at("layout.baseline.marks.5") == 444
-
-    kill()
-    start([])
-    for listed in [ann.get("/layouts"), bob.get("{club}/layouts")] {
-      expect listed.json_at("items.0.board")
-        == `{"width":640,"tail_count":4,"ratio":3.000,"min_pin":8,"thickness":96,"slope":6.000}`
-    }
-
-    path = "/layouts/{saved.int_at("id")}"
-    expect ann.get(path).body == saved.body and bob.get("{club}{path}").body == saved.body
-
-    joint = json.decode<layout.Layout>(saved.json_at("layout"))
-    for page in [ann.get("{path}/sheet"), bob.get("{club}{path}/sheet")] {
-      expect page.body == sheet.page("Chest", "Sides", joint).into_text()
-      expect printout.drawings_of(page.body)[1..].map(it => it.polygons("pin").size) == [4, 2]
-    }
+    expect printout.drawings_of(page)[1..].map(it => it.polygons("pin").size) == [4, 2]
   })
 }
 
 test "a layout is listed with its half_pin, and a club's members see it as it was saved" {
   with_server(() => {
-    (ann, bob) = (sign_up("ann"), sign_up("bob"))
-    club = start_club(ann, "Guild")
-    _ = join(bob, new_code(ann, club))
-    board = Board { width: 256, tail_count: 3, ratio: 14, min_pin: 4, half_pin: 16 }
-    saved = save(ann, "Desk", "Drawer", board)
-    expect saved.json_at("layout") == calculate(ann, board).body
-
-    kill()
-    start([])
-    for (member, prefix) in [(ann, ""), (bob, club[..])] {
-      expect member.get("{prefix}/layouts").json_at("items.0.board")
-        == `{"width":256,"tail_count":3,"ratio":14.000,"min_pin":4,"half_pin":16}`
-
-      path = "{prefix}/layouts/{saved.int_at("id")}"
-      expect member.get(path).body == saved.body
-
-      page = member.get("{path}/sheet").body
-      expect page.contains("<td>Half-pin</td><td>0</td><td>1/4</td>")
-      expect page.contains("<td>Half-pin</td><td>3 3/4</td><td>4</td>")
-    }
+    (_, page) = share_with_club(
+      Board { width: 256, tail_count: 3, ratio: 14, min_pin: 4, half_pin: 16 },
+      listed: `{"width":256,"tail_count":3,"ratio":14.000,"min_pin":4,"half_pin":16}`,
+    )
+    expect page.contains("<td>Half-pin</td><td>0</td><td>1/4</td>")
+    expect page.contains("<td>Half-pin</td><td>3 3/4</td><td>4</td>")
   })
 }
 
