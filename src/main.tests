@@ -11,29 +11,16 @@ import server/two_worlds
 import ./layout { Board, Layout }
 import ./printout
 import ./sheet
+import ./scenes/tools {
+  calculate, column, credentials, crowded, drawer, join, joining_body, log_in, login_form,
+  member_path, new_code, password_body, restart_as_restored, run_sql, save, saving_body, sign_up,
+  sloped_drawer, start_club, usual_password, with_server,
+}
 
 with scenarios
-
-// The test database accepts any client, so its password is empty.
-with Keys, KeyChecks = FakeKeys.with_keys([("DATABASE_URL", "".bytes)])
-
-fn with_server(scene: fn()) { test_db.run(main, database.Migrations.steps, scene) }
+with Keys, KeyChecks = FakeKeys.with_keys(tools.secrets)
 
 // ## Accounts
-
-const usual_password: Str = "sharp chisels only"
-
-fn credentials(name: Str, password: Str = usual_password) -> Text {
-  json.object().put("name", name).put("password", password).finish()
-}
-
-fn sign_up(name: Str) -> TestClient {
-  as_user(name).with_login(anonymous().post("/signup", credentials(name)))
-}
-
-fn log_in(name: Str) -> TestClient {
-  as_user(name).with_login(anonymous().post("/login", credentials(name)))
-}
 
 test "a name can be signed up once, with a password that's hard to guess" {
   with_server(() => {
@@ -70,19 +57,11 @@ test "a new password takes the old one, and ends the other sessions" {
 
 // ## Calculating
 
-const drawer = Board { width: 384, tail_count: 4, ratio: 3, min_pin: 8 }
-const sloped_drawer = Board { ..drawer, thickness: 48, slope: 8 }
-const crowded = Board { width: 128, tail_count: 8, ratio: 3, min_pin: 16 }
-
 // A board with some of its fields written in by hand, for values that a Board can't hold.
 fn with_fields(board: Board, fields: [(Str, Str)]) -> json.Tree {
   var sent = json.parse(json.encode(board)).tree()
   for (name, value) in fields { _ = sent.put(name, json.parse(value).tree()) }
   sent
-}
-
-fn calculate<Sent: Json>(member: TestClient, board: Sent) -> Reply {
-  member.post("/calculate", json.encode(board))
 }
 
 // Sends a board to both routes that take one.
@@ -300,14 +279,6 @@ test "a board that's too narrow is told just the changes that would each make it
 
 // ## Saving
 
-fn saving_body<Sent: Json>(project: Str, name: Str, board: Sent) -> Text {
-  json.object().put("project", project).put("name", name).put("board", board).finish()
-}
-
-fn save(member: TestClient, project: Str, name: Str, board: Board = drawer) -> Reply {
-  member.post("/layouts", saving_body(project, name, board))
-}
-
 test "a saved layout reopens as it was calculated, even after a crash" {
   with_server(() => {
     ann = sign_up("ann")
@@ -384,13 +355,6 @@ test "when two saves race for a member's last place, only one gets it" {
 }
 
 // ## The database's rules
-
-// Sends a statement as another program might.
-fn run_sql(statement: sql.Statement) {
-  with db.Pool = db.new_pool(), db.Db = test_db.of_scene() {
-    _ = db.transaction(tx => tx.execute(statement))
-  }
-}
 
 // Sends a statement that the database has to refuse, and returns its reason.
 fn refusal_of(statement: sql.Statement) -> Text {
@@ -759,11 +723,6 @@ test "the most crowded boards with a half_pin are saved, and reopen as they were
 
 // ## Listing
 
-// Returns one field of each item on a page.
-fn column(page: Reply, field: Str) -> List<Text> {
-  List.filled_by(page.int_at("items.size"), at => page.text_at("items.{at}.{field}"))
-}
-
 test "a member lists their layouts, newest first, by page and by project" {
   with_server(() => {
     ann = sign_up("ann")
@@ -934,8 +893,6 @@ test "the sheet that's served is the one that was measured, and a browser will a
     expect reply.header("cache-control").contains("no-store")
   })
 }
-
-const login_form: Str = "name=ann&password=sharp+chisels+only"
 
 test "a browser that isn't signed in gets a form, which leads to the sheet" {
   with_server(() => {
@@ -1150,25 +1107,6 @@ test "nobody seems signed out while the database is down and their session lives
 
 // ## Clubs
 
-// Returns the new club's path.
-fn start_club(organizer: TestClient, name: Str) -> Text {
-  "/clubs/{organizer.post("/clubs", json.object().put("name", name).finish()).text_at("id")}"
-}
-
-fn password_body(password: Str) -> Text { json.object().put("password", password).finish() }
-
-fn joining_body(code: Str, password: Str) -> Text {
-  json.object().put("code", code).put("password", password).finish()
-}
-
-fn new_code(organizer: TestClient, club: Str) -> Text {
-  organizer.post("{club}/code", password_body(usual_password)).text_at("code")
-}
-
-fn join(member: TestClient, code: Str) -> Reply {
-  member.post("/clubs/join", joining_body(code, usual_password))
-}
-
 test "a member joins a club with its latest code, which only the organizer can make" {
   with_server(() => {
     (ann, bo) = (sign_up("ann"), sign_up("bo"))
@@ -1290,12 +1228,6 @@ test "someone who is in two clubs doesn't open one to the other" {
       expect ann.get(path).status() == 404
     }
   })
-}
-
-fn member_path(asker: TestClient, club: Str, name: Str) -> Text {
-  people = asker.get("{club}/members")
-  at = column(people, "name").find(name) else panic("not in the club")
-  "{club}/members/{people.text_at("items.{at}.id")}"
 }
 
 test "whoever leaves or is removed stops seeing and being seen, and can't come back unasked" {
@@ -1497,13 +1429,6 @@ test "wrong passwords are slowed and then refused, by one count for all the rout
 }
 
 // ## Restoring a backup
-
-// Starts the server on the data that it has now, marked as README.md has a restored backup marked.
-fn restart_as_restored() {
-  kill()
-  run_sql("update st_origin set is_copy = true")
-  start([])
-}
 
 test "a restore ends the backup's sessions and codes, and a restart ends neither" {
   with_server(() => {
