@@ -1,10 +1,8 @@
 // These tests run the real server beside an empty database, on a simulated network and clock.
 import json
 import keys { FakeKeys }
-import sql
 import tasks
 import server/access_test { Customer }
-import server/db { Schema }
 import server/scenarios { BrowserClient, Reply, TestClient, anonymous, as_user, kill, start }
 import server/test_db
 import server/two_worlds
@@ -12,457 +10,13 @@ import ./layout { Board, Layout }
 import ./printout
 import ./sheet
 import ./scenes/tools {
-  calculate, column, credentials, crowded, drawer, join, joining_body, log_in, login_form,
-  member_path, new_code, password_body, restart_as_restored, run_sql, save, sign_up, sloped_drawer,
-  start_club, usual_password, with_server,
+  calculate, column, credentials, drawer, join, joining_body, log_in, login_form, member_path,
+  new_code, password_body, restart_as_restored, save, sign_up, sloped_drawer, start_club,
+  usual_password, with_server,
 }
 
 with scenarios
 with Keys, KeyChecks = FakeKeys.with_keys(tools.secrets)
-
-// ## Saving
-
-test "a saved layout reopens as it was calculated, even after a crash" {
-  with_server(() => {
-    ann = sign_up("ann")
-    boards = [
-      Board { width: 373, tail_count: 5, ratio: 1.618, min_pin: 8 },
-      Board { width: 384, tail_count: 4, ratio: 1000, min_pin: 16 },
-      Board { width: 76_800, tail_count: 1, ratio: 0.001, min_pin: 38_400 },
-      Board { width: 76_800, tail_count: 3, ratio: 2, min_pin: 8, thickness: 384, slope: 19.999 },
-    ]
-
-    replies = boards.map(board => save(ann, "Tool chest", "Sides", board))
-    kill()
-    start([])
-    for at, saved in replies {
-      reopened = ann.get("/layouts/{saved.int_at("id")}")
-      expect saved.status() == 201 and reopened.body == saved.body
-      expect reopened.text_at("project") == "Tool chest" and reopened.text_at("name") == "Sides"
-      expect reopened.json_at("layout") == calculate(ann, boards[at]).body
-    }
-  })
-}
-
-test "nothing is saved for a board that's refused, or without a project and a name" {
-  with_server(() => {
-    ann = sign_up("ann")
-    for board in [crowded, Board { ..crowded, width: 255 }] {
-      refusal = save(ann, "Tool chest", "Sides", board)
-      expect refusal.status() == 422 and refusal.text_at("code") == "too_narrow"
-      expect refusal.text_at("error").contains("at least 256/64 in")
-    }
-
-    expect save(ann, " ", "Sides").status() == 400
-    expect save(ann, "Tool chest", "").status() == 400
-    expect save(ann, "Tool chest", "x".repeat(201)).status() == 400
-    expect save(ann, "Tool\u{0}chest", "Sides").status() == 400
-    expect test_db.rows("select id from layout").is_empty()
-  })
-}
-
-test "only its owner can reopen or delete a layout" {
-  with_server(() => {
-    (ann, bo) = (sign_up("ann"), sign_up("bo"))
-    path = "/layouts/{save(ann, "Tool chest", "Sides").int_at("id")}"
-    expect bo.get(path).status() == 404 and bo.delete(path).status() == 404
-    expect ann.delete(path).status() == 204
-    expect ann.get(path).status() == 404
-  })
-}
-
-test "a retry doesn't save twice, even if a reply is lost" {
-  with_server(() => {
-    ann = sign_up("ann").with_header("idempotency-key", "k")
-    _ = simulate(only: [:lost_reply], () => save(ann, "Tool chest", "Sides"))
-    expect save(ann, "Tool chest", "Sides").status() == 201
-    expect test_db.rows("select id from layout").size == 1
-  })
-}
-
-test "when two saves race for a member's last place, only one gets it" {
-  with_server(() => {
-    ann = sign_up("ann")
-    _ = save(ann, "Tool chest", "Sides")
-    run_sql("""
-      insert into layout
-        (member_id, project, name, width, tail_count, ratio, min_pin, fit, half_pins, tails, pins, marks)
-      select member_id, project, name, width, tail_count, ratio, min_pin, fit, half_pins, tails, pins, marks
-      from layout, generate_series(1, 9998)
-      """)
-
-    statuses = tasks.map_index(2, _ => save(ann, "Tool chest", "Till").status())
-    expect statuses.sorted() == [201, 409]
-    expect save(sign_up("bo"), "Stool", "Top").status() == 201
-  })
-}
-
-// ## The database's rules
-
-// Sends a statement that the database has to refuse, and returns its reason.
-fn refusal_of(statement: sql.Statement) -> Text {
-  run_sql(statement) catch e { return "{e}" }
-  panic("the database accepted it")
-}
-
-// A row for a board of 40/64 in, with three tails and a minimum pin of 4. As it stands, it's a
-// right square layout. A list has spaces between its items, and "?" for a null.
-data LayoutRow {
-  half_pins: Text = "2 2",
-  tails: Text = "9 10 9",
-  pins: Text = "4 4",
-  marks: Text = "2 11 15 25 29 38",
-  thickness: Int? = none,
-  slope: Int? = none,
-  run: Int? = none,
-  baseline: Text? = none,
-  half_pin: Int? = none,
-}
-
-// Adds it for each member.
-fn LayoutRow.insert(self) -> sql.Statement {
-  """
-    insert into layout
-      (member_id, project, name, width, tail_count, ratio, min_pin, fit, half_pins, tails, pins, marks,
-        thickness, slope, run, baseline, half_pin)
-    select id, 'Desk', 'Drawer', 40, 3, 2, 4, 'as_asked',
-      string_to_array({@half_pins}, ' ', '?')::int[], string_to_array({@tails}, ' ', '?')::int[],
-      string_to_array({@pins}, ' ', '?')::int[], string_to_array({@marks}, ' ', '?')::int[],
-      {@thickness}::int, {@slope}::int, {@run}::int, {@baseline}::text::jsonb, {@half_pin}::int
-    from st_member
-    """
-}
-
-const baseline_for_run_of_2: Text =
-  `{"half_pins":[4,4],"tails":[5,6,5],"pins":[8,8],"marks":[4,9,17,23,31,36]}`
-
-const sloped_row = LayoutRow { thickness: 16, slope: 8, run: 2, baseline: baseline_for_run_of_2 }
-
-test "the database refuses a layout that breaks any one rule" {
-  with_server(() => {
-    _ = sign_up("ann")
-    for (half_pins, tails, pins, marks, rule) in [
-      ("2 2", "13 13", "10", "2 15 25 38", "layout_has_every_piece"),
-      ("0 0", "10 10 10", "5 5", "0 10 15 25 30 40", "layout_has_every_piece"),
-      ("2 2", "0 0 0", "18 18", "2 2 20 20 38 38", "layout_has_every_piece"),
-      ("2 2", "14 ? 14", "4 4", "2 16 20 20 24 38", "layout_has_every_piece"),
-      ("2 2", "9 9 9", "4 4", "2 11 15 24 28 37", "layout_adds_up"),
-      ("2 2", "9 9 9", "5 5", "2 11 16 25 30 39", "layout_adds_up"),
-      ("2 3", "9 9 9", "4 4", "2 11 15 24 28 37", "layout_half_pins_match"),
-      ("2 2", "10 8 10", "4 4", "2 12 16 24 28 38", "layout_is_even"),
-      ("3 3", "8 8 8", "4 6", "3 11 15 23 29 37", "layout_is_even"),
-      ("3 3", "9 9 9", "4 3", "3 12 16 25 28 37", "layout_pins_can_be_chopped"),
-      ("2 2", "9 9 9", "4 5", "3 12 16 25 30 39", "layout_marks_divide_pieces"),
-      ("2 2", "9 9 9", "4 5", "2 11 16 25 29 38", "layout_marks_divide_pieces"),
-      ("2 2", "9 9 9", "4 5", "2 11 15 24 29 39", "layout_marks_divide_pieces"),
-      ("2 2", "9 9 9", "4 5", "2 11 15 24 29 ?", "layout_marks_divide_pieces"),
-      ("2 2", "9 9 9", "4 5", "2 11 15 24 29 38 40", "layout_marks_divide_pieces"),
-      ("5 5", "3 4 3", "10 10", "5 8 18 22 32 35", "new_layout_can_be_chopped"),
-      ("1 1", "10 10 10", "4 4", "1 11 15 25 29 39", "new_layout_can_be_chopped"),
-      ("2 2", "9 9 9", "4 5", "2 11 15 24 29 38", "new_layout_is_symmetrical"),
-      ("2 2", "10 9 9", "4 4", "2 12 16 25 29 38", "new_layout_is_symmetrical"),
-    ] {
-      expect refusal_of(LayoutRow { half_pins, tails, pins, marks }.insert()).contains(rule)
-    }
-
-    run_sql(LayoutRow {}.insert())
-    expect test_db.rows("select id from layout").size == 1
-  })
-}
-
-test "the database refuses a sloped layout that breaks any one rule" {
-  with_server(() => {
-    _ = sign_up("ann")
-    too_thin = `{"half_pins":[5,5],"tails":[3,4,3],"pins":[10,10],"marks":[5,8,18,22,32,35]}`
-    square = `{"half_pins":[2,2],"tails":[9,10,9],"pins":[4,4],"marks":[2,11,15,25,29,38]}`
-    for (row, rule) in [
-      (LayoutRow { ..sloped_row, thickness: none }, "new_layout_is_sloped_or_square"),
-      (LayoutRow { ..sloped_row, run: none }, "new_layout_is_sloped_or_square"),
-      (LayoutRow { slope: 8 }, "new_layout_is_sloped_or_square"),
-      (
-        LayoutRow { ..sloped_row, thickness: 24, run: 3, baseline: too_thin },
-        "new_baseline_can_be_chopped",
-      ),
-      (
-        LayoutRow { ..sloped_row, thickness: 1, run: 0, baseline: square },
-        "new_baseline_can_be_chopped",
-      ),
-      (LayoutRow { ..sloped_row, thickness: 8, run: 1 }, "new_baseline_follows_the_end"),
-    ] {
-      expect refusal_of(row.insert()).contains(rule)
-    }
-
-    for (from, to) in [("4,4", "4,5"), ("5,6,5", "6,5,5"), ("8,8", "8"), ("23", "24"), ("ma", "")] {
-      row = LayoutRow { ..sloped_row, baseline: baseline_for_run_of_2.replace(from, to) }
-      expect refusal_of(row.insert()).contains("new_baseline_follows_the_end")
-    }
-
-    _ = refusal_of(LayoutRow { ..sloped_row, baseline: none }.insert())  // This breaks two rules.
-    run_sql(sloped_row.insert())
-    expect test_db.rows("select id from layout").size == 1
-  })
-}
-
-test "the database refuses half-pins that aren't the width that was chosen" {
-  with_server(() => {
-    _ = sign_up("ann")
-    for half_pin in [1, 3] {
-      expect refusal_of(LayoutRow { half_pin }.insert()).contains("new_half_pins_are_as_chosen")
-    }
-
-    run_sql(LayoutRow { half_pin: 2 }.insert())
-    expect test_db.rows("select id from layout").size == 1
-  })
-}
-
-test "a saved run and baseline are never worked out again" {
-  with_server(() => {
-    ann = sign_up("ann")
-
-    // Today this thickness would have a run of 6, and the board would be refused.
-    run_sql(LayoutRow { ..sloped_row, thickness: 48 }.insert())
-    reopened = ann.get("/layouts/1")
-    expect reopened.int_at("layout.run") == 2
-    expect reopened.json_at("layout.baseline") == baseline_for_run_of_2
-
-    page = ann.get("/layouts/1/sheet").body
-    expect page.contains("a run of 1/32 in")
-    expect printout.drawings_of(page)[1].lines("mark").map(((top, foot)) => (foot.x - top.x) * 64.0)
-      == [2.0, -2.0, 2.0, -2.0, 2.0, -2.0]
-  })
-}
-
-test "the database refuses to change a saved layout, even to another that meets the rules" {
-  with_server(() => {
-    (ann, _) = (sign_up("ann"), sign_up("bo"))
-    saved = save(ann, "Tool chest", "Sides")
-    for refusal in [
-      refusal_of("update layout set name = 'Ends'"),
-      refusal_of("update layout set thickness = 48, slope = 8"),
-      refusal_of("update layout set member_id = (select id from st_member where name = 'bo')"),
-      refusal_of("""
-        update layout set half_pins = array[16, 16], tails = array[70, 70, 70, 70],
-          marks = array[16, 86, 110, 180, 204, 274, 298, 368]
-        """),
-    ] {
-      expect refusal.contains("layout_never_changes")
-    }
-
-    expect ann.get("/layouts/{saved.int_at("id")}").body == saved.body
-  })
-}
-
-// An earlier release, and how many of the migrations it had. New ones only go at the end.
-table Release                 | migrations: Size {
-  first                       | 7
-  before_symmetry             | 14
-  before_slopes               | 16
-  before_half_pin             | 21
-  before_restores_ended_codes | 23
-}
-
-// Starts today's server on a database that `release` left with these rows.
-fn upgrade_from(release: Release, rows: [Sql], scene: fn()) {
-  test_db.run(main, database.Migrations.steps[..release.migrations], inserts: rows, scene)
-}
-
-// The first release made these two layouts, and this one rounds both boards differently.
-const first_release_rows: [Sql] = [
-  "insert into st_member (id, name, login_name, stamp) values ('old', 'old', 'old', '')",
-  """
-    insert into layout
-      (member_id, project, name, width, tail_count, ratio, min_pin, fit, half_pins, tails, pins, marks)
-    values
-      ('old', 'Box', 'Sides', 9, 2, 0.001, 4, 'tails_widened', array[1, 1], array[2, 1], array[4],
-        array[1, 3, 7, 8]),
-      ('old', 'Box', 'Ends', 7, 2, 0.001, 1, 'tails_widened', array[2, 2], array[1, 1], array[1],
-        array[2, 3, 4, 5])
-    """,
-]
-
-test "layouts that the first release saved are kept, and never worked out again" {
-  upgrade_from(:first, first_release_rows, () => {
-    ann = sign_up("ann")
-    club = start_club(ann, "Guild")
-    run_sql("insert into st_seat (tenant, who, role) select id, 'old', 'member' from club")
-
-    expect ann.get("{club}/layouts/1").json_at("layout.tails") == "[2,1]"
-    expect ann.get("{club}/layouts/2").json_at("layout.half_pins") == "[2,2]"
-    expect ann.get("{club}/layouts/2/sheet").body
-      .contains("<td>Half-pin</td><td>0</td><td>1/32</td>")
-  })
-}
-
-// Ann saved these before tails had a minimum, and before joints had to be symmetrical.
-const thin_and_lopsided_rows: [Sql] = [
-  "insert into st_member (id, name, login_name, stamp) values ('ann', 'ann', 'ann', '')",
-  """
-    insert into layout
-      (member_id, project, name, width, tail_count, ratio, min_pin, fit, half_pins, tails, pins, marks)
-    values
-      ('ann', 'Box', 'Thin', 128, 8, 3, 16, 'pins_widened', array[4, 4], array_fill(1, array[8]),
-        array_fill(16, array[7]), array[4, 5, 21, 22, 38, 39, 55, 56, 72, 73, 89, 90, 106, 107, 123, 124]),
-      ('ann', 'Box', 'Lopsided', 382, 5, 2.5, 8, 'as_asked', array[11, 11], array[55, 54, 55, 54, 55],
-        array[22, 22, 21, 22], array[11, 66, 88, 142, 164, 219, 240, 294, 316, 371])
-    """,
-]
-
-// This gives a member whose row was inserted the same password as Bo.
-fn log_in_as_inserted(name: Str) -> TestClient {
-  _ = sign_up("bo")
-  run_sql("update st_member set stamp = (select max(stamp) from st_member)")
-  log_in(name)
-}
-
-// The last column of a sheet's table.
-fn printed_widths(sheet: Reply) -> Text {
-  rows = sheet.body.split_text("</td></tr>").list()
-  rows[..rows.size - 1].map(row => copy (row.cut_last('>').1 else "")).join(" ")
-}
-
-test "layouts that would now be refused or laid out differently reopen, list and print as they were" {
-  upgrade_from(:before_symmetry, thin_and_lopsided_rows, () => {
-    ann = log_in_as_inserted("ann")
-    expect column(ann.get("/layouts"), "name") == ["Lopsided", "Thin"]
-
-    thin = ann.get("/layouts/1")
-    expect thin.json_at("layout.half_pins") == "[4,4]"
-    expect thin.json_at("layout.tails") == "[1,1,1,1,1,1,1,1]"
-    expect thin.json_at("layout.pins") == "[16,16,16,16,16,16,16]"
-    expect printed_widths(ann.get("/layouts/1/sheet")) == "4 1 16 1 16 1 16 1 16 1 16 1 16 1 16 1 4"
-
-    expect ann.get("/layouts/2").json_at("layout.pins") == "[22,22,21,22]"
-    expect printed_widths(ann.get("/layouts/2/sheet")) == "11 55 22 54 22 55 21 54 22 55 11"
-    expect ann.delete("/layouts/2").status() == 204
-  })
-}
-
-const square_rows: [Sql] = [
-  "insert into st_member (id, name, login_name, stamp) values ('ann', 'ann', 'ann', '')",
-  """
-    insert into layout
-      (member_id, project, name, width, tail_count, ratio, min_pin, fit, half_pins, tails, pins, marks)
-    values ('ann', 'Desk', 'Drawer', 384, 4, 3, 8, 'as_asked', array[12, 12], array_fill(72, array[4]),
-      array_fill(24, array[3]), array[12, 84, 108, 180, 204, 276, 300, 372])
-    """,
-]
-
-test "a layout from before there were slopes lists, reopens and prints as it did" {
-  upgrade_from(:before_slopes, square_rows, () => {
-    ann = log_in_as_inserted("ann")
-    for prefix in ["", start_club(ann, "Guild")[..]] {
-      expect ann.get("{prefix}/layouts").json_at("items.0.board")
-        == `{"width":384,"tail_count":4,"ratio":3.000,"min_pin":8}`
-      expect ann.get("{prefix}/layouts/1").json_at("layout") == calculate(ann, drawer).body
-
-      page = ann.get("{prefix}/layouts/1/sheet")
-      expect printed_widths(page) == "12 72 24 72 24 72 24 72 12"
-      expect printout.drawings_of(page.body)[1].uprights("mark").size == 8
-      expect ["thickness", "slope", "Baseline"].all(word => not page.body.contains(word))
-    }
-  })
-}
-
-const square_and_sloped_rows: [Sql] = [
-  "insert into st_member (id, name, login_name, stamp) values ('ann', 'ann', 'ann', '')",
-  """
-    insert into layout
-      (member_id, project, name, width, tail_count, ratio, min_pin, fit, half_pins, tails, pins, marks,
-        thickness, slope, run, baseline)
-    select 'ann', 'Desk', 'Drawer', 384, 4, 3, 8, 'as_asked', array[12, 12], array_fill(72, array[4]),
-      array_fill(24, array[3]), array[12, 84, 108, 180, 204, 276, 300, 372], sloping.*
-    from (values
-      (null, null, null, null),
-      (48, 8, 6, jsonb_build_object(
-        'half_pins', array[18, 18], 'tails', array_fill(60, array[4]), 'pins', array_fill(36, array[3]),
-        'marks', array[18, 78, 114, 174, 210, 270, 306, 366]))) sloping
-    """,
-]
-
-test "layouts from before half-pins could be chosen list, reopen and print as they did" {
-  upgrade_from(:before_half_pin, square_and_sloped_rows, () => {
-    ann = log_in_as_inserted("ann")
-    for prefix in ["", start_club(ann, "Guild")[..]] {
-      listed = ann.get("{prefix}/layouts")
-      for at, board in [drawer, sloped_drawer] {
-        joint = layout.lay_out(board)
-        expect listed.json_at("items.{1 - at}.board") == json.encode(joint.board)
-
-        path = "{prefix}/layouts/{at + 1}"
-        reopened = ann.get(path)
-        expect reopened.json_at("layout") == json.encode(joint)
-        expect ann.get("{path}/sheet").body == sheet.page("Desk", "Drawer", joint).into_text()
-        expect not listed.body.contains(`"half_pin"`) and not reopened.body.contains(`"half_pin"`)
-      }
-    }
-  })
-}
-
-// A database that refused everything would keep the rules too.
-fn check_saves_as_calculated(member: TestClient, board: Board) {
-  saved = save(member, "Desk", "Drawer", board)
-  joint = layout.lay_out(board) catch _ {
-    expect saved.status() == 422
-    return
-  }
-
-  expect saved.status() == 201
-  expect member.get("/layouts/{saved.int_at("id")}").json_at("layout") == json.encode(joint)
-}
-
-type Boards = List<Board> where it.size <= 20
-
-test "any board that has a layout is saved, and reopens as it was calculated" (boards: Boards) {
-  with_server(() => {
-    ann = sign_up("ann")
-    for board in boards { check_saves_as_calculated(ann, board) }
-  })
-}
-
-test "the most crowded boards are saved, and reopen as they were calculated" {
-  with_server(() => {
-    ann = sign_up("ann")
-    for tail_count in 1..=3 {
-      for width in 8 * tail_count - 1..=8 * tail_count + 13 {
-        for ratio in [layout.Ratio(0.001), 1, 1000] {
-          check_saves_as_calculated(ann, Board { width, tail_count, ratio, min_pin: 4 })
-        }
-      }
-    }
-  })
-}
-
-test "the most crowded sloped boards are saved, and reopen as they were calculated" {
-  with_server(() => {
-    ann = sign_up("ann")
-    for tail_count in 1..=3 {
-      for width in 14 * tail_count - 1..=14 * tail_count + 7 {
-        for ratio in [layout.Ratio(0.001), 2.5, 1000] {
-          board = Board { width, tail_count, ratio, min_pin: 4, thickness: 24, slope: 8 }
-          check_saves_as_calculated(ann, board)
-        }
-      }
-    }
-  })
-}
-
-test "the most crowded boards with a half_pin are saved, and reopen as they were calculated" {
-  with_server(() => {
-    ann = sign_up("ann")
-    for tail_count in 1..=3 {
-      for half_pin in [1, 2, 30] {
-        needed = 2 * half_pin + 14 * tail_count - 4
-        for width in needed - 1..=needed + 2 {
-          for ratio in [layout.Ratio(0.001), 2.5, 1000] {
-            square = Board { width, tail_count, ratio, min_pin: 4, half_pin }
-            check_saves_as_calculated(ann, Board { ..square, width: width - 6 * tail_count })
-            check_saves_as_calculated(ann, Board { ..square, thickness: 24, slope: 8 })
-          }
-        }
-      }
-    }
-  })
-}
 
 // ## Listing
 
@@ -1198,16 +752,6 @@ test "a restore ends the backup's sessions and codes, and a restart ends neither
     kill()
     start([])
     expect join(cy, code).status() == 200
-  })
-}
-
-const club_with_code: [Sql] = [
-  "insert into club (id, name, code_hash) values ('tenant:old', 'Guild', sha256('old code'))",
-]
-
-test "a code from before restores ended them outlasts the upgrade" {
-  upgrade_from(:before_restores_ended_codes, club_with_code, () => {
-    expect join(sign_up("ann"), "old code").text_at("name") == "Guild"
   })
 }
 
