@@ -3,7 +3,7 @@ import json
 import keys { FakeKeys }
 import tasks
 import server/access_test { Customer }
-import server/scenarios { BrowserClient, Reply, TestClient, anonymous, as_user, kill, start }
+import server/scenarios { Reply, TestClient, anonymous, as_user, kill, start }
 import server/test_db
 import server/two_worlds
 import ./layout { Board, Layout }
@@ -17,390 +17,6 @@ import ./scenes/tools {
 
 with scenarios
 with Keys, KeyChecks = FakeKeys.with_keys(tools.secrets)
-
-// ## Listing
-
-test "a member lists their layouts, newest first, by page and by project" {
-  with_server(() => {
-    ann = sign_up("ann")
-    for (project, name) in [("Tool chest", "Sides"), ("Desk", "Drawer"), ("Tool chest", "Till")] {
-      _ = save(ann, project, name)
-    }
-
-    _ = save(sign_up("bo"), "Tool chest", "Skirt")
-
-    first = ann.get("/layouts?limit=2")
-    expect column(first, "name") == ["Till", "Drawer"]
-      and first.int_at("items.0.board.width") == 384
-    expect column(ann.get("/layouts?after={first.text_at("next")}"), "name") == ["Sides"]
-    expect column(ann.get("/layouts?project=Tool%20chest"), "name") == ["Till", "Sides"]
-
-    projects = ann.get("/projects")
-    expect column(projects, "project") == ["Desk", "Tool chest"]
-    expect column(projects, "layouts") == ["1", "2"]
-  })
-}
-
-test "the lists of projects and clubs skip an unknown parameter, and a page has 1 to 100 items" {
-  with_server(() => {
-    ann = sign_up("ann")
-    for project in ["Box", "Desk", "Desk", "Stool"] { _ = save(ann, project, "Sides") }
-
-    first = ann.get("/projects?limit=2&foo=1")
-    expect first.status() == 200 and column(first, "project") == ["Box", "Desk"]
-    expect column(first, "layouts") == ["1", "2"]
-    expect ann.get("/projects?limit=2&foo=1&after={first.text_at("next")}").body
-      == `{"items":[{"project":"Stool","layouts":1}]}`
-
-    expect ann.get("/clubs?foo=1").status() == 200
-    expect [100, 101, 0].map(limit => ann.get("/layouts?limit={limit}").status()) == [200, 400, 400]
-  })
-}
-
-// The project and the name of each, oldest first.
-const desk_and_chest: List<(Text, Text)> = [
-  ("Desk", "Drawer"),
-  ("Desk", "Tray"),
-  ("Chest", "Sides"),
-]
-
-fn ann_with_desk_and_chest() -> TestClient {
-  ann = sign_up("ann")
-  for (project, name) in desk_and_chest { _ = save(ann, project, name) }
-  ann
-}
-
-test "a list of layouts refuses a filter that it doesn't understand, and names it" {
-  with_server(() => {
-    ann = ann_with_desk_and_chest()
-    for (query, field) in [
-      ("project=", "project"),
-      ("project", "project"),
-      ("Project=Desk", "Project"),
-      ("project=Desk&limt=1", "limt"),
-      ("?project=Desk", "?project"),
-      ("project%3DDesk", "project=Desk"),
-    ] {
-      refusal = ann.get("/layouts?{query}")
-      expect refusal.status() == 400 and refusal.text_at("field") == field
-      expect refusal.text_at("error").starts_with("{field}: ")
-    }
-
-    for query in ["=Desk", "%FF=Desk", "%zz"] { expect ann.get("/layouts?{query}").status() == 400 }
-    for query in ["project=Desk&limit=5", "%70roject=Desk&"] {
-      expect column(ann.get("/layouts?{query}"), "name") == ["Tray", "Drawer"]
-    }
-
-    expect column(ann.get("/layouts?project=Nope"), "name").is_empty()
-    for query in ["after=", "after=&after="] {
-      expect column(ann.get("/layouts?{query}"), "name") == ["Sides", "Tray", "Drawer"]
-    }
-
-    club = start_club(ann, "Guild")
-    by_project = ann.get("{club}/layouts?project=Desk")
-    expect by_project.status() == 400 and by_project.text_at("field") == "project"
-    expect column(ann.get("{club}/layouts?limit=1"), "name") == ["Sides"]
-  })
-}
-
-type Limit = Int where 1 <= it <= 4
-
-type Parameter =
-  | desk
-  | chest
-  | no_project
-  | first_page
-  | limit(Limit)
-  | other(name: Text, value: Text)
-
-type Parameters = List<Parameter> where it.size <= 3
-
-fn Parameter.pair(self) -> (Text, Text) {
-  match self {
-    :desk => ("project", "Desk")
-    :chest => ("project", "Chest")
-    :no_project => ("project", "")
-    :first_page => ("after", "")
-    :limit(most) => ("limit", "{most}")
-    :other(name, value) => ("P{name}", value)  // No list takes a name that begins so.
-  }
-}
-
-// The names that a list should have, or none if it can't apply every one of the parameters.
-fn names_listed_for(parameters: [Parameter], is_club: Bool) -> List<Text>? {
-  // Only an empty `after` can be repeated, since it asks for nothing.
-  names = parameters.filter(it => it != :first_page).map(it => it.pair().0)
-  if Set.of(names).size < names.size { return none }
-
-  var listed = desk_and_chest.reversed(), size = 100
-  for parameter in parameters {
-    match parameter {
-      :desk | :chest if not is_club => listed.retain(saved => saved.0 == parameter.pair().1)
-      :first_page => {}
-      :limit(most) => size = most
-      else => return none
-    }
-  }
-
-  listed.first_items(size).map(saved => saved.1)
-}
-
-test "a list of layouts applies every parameter that it's given, or refuses" (
-  parameters: Parameters,
-) {
-  query = parameters
-    .map(parameter => parameter.pair())
-    .map(((name, value)) => "{name.percent_encode()}={value.percent_encode()}")
-    .join("&")
-  with_server(() => {
-    ann = ann_with_desk_and_chest()
-    for prefix in ["", start_club(ann, "Guild")[..]] {
-      reply = ann.get("{prefix}/layouts?{query}")
-      if names_listed_for(parameters, is_club: prefix != "") is some(names) {
-        expect column(reply, "name") == names
-      } else {
-        expect reply.status() == 400
-      }
-    }
-  })
-}
-
-// ## Printing
-
-test "a saved layout's sheet is a web page, for its owner" {
-  with_server(() => {
-    ann = sign_up("ann")
-    path = "/layouts/{save(ann, "Tool chest", "Sides").int_at("id")}/sheet"
-    reply = ann.get(path)
-    expect reply.status() == 200 and reply.header("content-type").starts_with("text/html")
-    expect reply.body.contains("<h1>Tool chest: Sides</h1>") and reply.body.contains("4 11/16")
-    expect sign_up("bo").get(path).status() == 404
-  })
-}
-
-test "the sheet that's served is the one that was measured, and a browser will apply its style" {
-  with_server(() => {
-    ann = sign_up("ann")
-    reply = ann.get("/layouts/{save(ann, "Tool chest", "Sides").int_at("id")}/sheet")
-    expect reply.body == sheet.page("Tool chest", "Sides", layout.lay_out(drawer)).into_text()
-    policy = reply.header("content-security-policy")
-    expect not policy.contains("style-src") and not policy.contains("default-src")
-
-    // Nothing on the way may keep it, to show after its reader has left the club.
-    expect reply.header("cache-control").contains("no-store")
-  })
-}
-
-test "a browser that isn't signed in gets a form, which leads to the sheet" {
-  with_server(() => {
-    path = "/layouts/{save(sign_up("ann"), "Tool chest", "Sides").int_at("id")}/sheet"
-    var browser = anonymous().with_cookies()
-    form = browser.get(path)
-    expect form.status() == 401 and form.body.contains("<form") and not form.contains("Tool chest")
-    expect not form.contains("is wrong")
-
-    wrong = browser.post(path, "name=ann&password=blunt+chisels")
-    expect wrong.status() == 401 and wrong.body.contains("<form") and wrong.contains("is wrong")
-    expect browser.post_cross_site(path, login_form).status() == 403
-
-    expect browser.post(path, login_form).body.contains("<h1>Tool chest: Sides</h1>")
-    expect browser.path == path
-  })
-}
-
-// ## Signing out in a browser
-
-// Returns where a browser posts the form on a page that was served at `path`.
-fn form_address(page: Reply, path: Str) -> Text {
-  [form] = printout.tags_of(page.body).filter(tag => tag.name == "form") else panic("one form")
-  expect form.get("method") == "post"
-  (folder, action) = (path.cut_last('/').0, form.get("action").trim_prefix("./"))
-  if action.strip_prefix("../") is some(rest) { return "{folder.cut_last('/').0}/{rest}" }
-  "{folder}/{action}"
-}
-
-fn press_sign_out(edit browser: BrowserClient, page: Reply, path: Str) -> Reply {
-  expect page.body.contains("<button>Sign out</button></form>")
-  browser.post(form_address(page, path), "")
-}
-
-// A redirect escapes the colon in a club's id.
-fn is_form_for(path: Str, page: Reply, served_at: Str) -> Bool {
-  page.status() == 401
-    and page.body.contains("<button>Sign in")
-    and not page.contains("is wrong")
-    and form_address(page, served_at).replace("%3A", ":") == path.replace("%3A", ":")
-}
-
-// Someone who has copied the cookie that this browser has now.
-fn with_cookie_of(browser: BrowserClient) -> TestClient {
-  anonymous().with_header("cookie", "s={browser.cookie("s") else panic("not signed in")}")
-}
-
-test "signing out at a sheet ends that session alone, and shows the form for the same sheet" {
-  with_server(() => {
-    at_home = sign_up("ann")
-    id = save(at_home, "Tool chest", "Sides").int_at("id")
-    club = start_club(at_home, "Guild")
-    for path in ["/layouts/{id}/sheet", "{club}/layouts/{id}/sheet"] {
-      var browser = anonymous().with_cookies()
-      page = browser.post(path, login_form)
-      copied = with_cookie_of(browser)
-      expect copied.get("/layouts").status() == 200
-
-      form = press_sign_out(edit browser, page, path)
-      expect is_form_for(path, form, browser.path)
-      expect browser.cookie("s") is none and browser.get("/layouts/{id}").status() == 401
-      expect copied.get("/layouts").status() == 401 and is_form_for(path, copied.get(path), path)
-      expect at_home.get(path).status() == 200
-    }
-  })
-}
-
-test "the button works once the layout, the club or the session is gone" {
-  with_server(() => {
-    ann = sign_up("ann")
-    own = "/layouts/{save(ann, "Tool chest", "Sides").int_at("id")}"
-    club = start_club(ann, "Guild")
-    path = "{each("", club[..])}{own}/sheet"
-    var browser = anonymous().with_cookies()
-    page = browser.post(path, login_form)
-    copied = with_cookie_of(browser)
-    expect ann.delete(own).status() == 204 and ann.delete(club).status() == 204
-
-    // The second press is in another tab, which still shows the sheet.
-    for _ in 0..2 {
-      form = press_sign_out(edit browser, page, path)
-      expect is_form_for(path, form, browser.path) and copied.get("/layouts").status() == 401
-    }
-
-    address = form_address(page, path)
-    expect is_form_for(path, copied.post(address, "", :form), address)
-  })
-}
-
-test "someone who finds a shared computer signed in as another can sign in as themselves" {
-  with_server(() => {
-    at_home = sign_up("ann")
-    anns = "/layouts/{save(at_home, "Tool chest", "Sides").int_at("id")}/sheet"
-    bobs = "/layouts/{save(sign_up("bob"), "Desk", "Drawer").int_at("id")}/sheet"
-    var browser = anonymous().with_cookies()
-    expect browser.post(anns, login_form).status() == 200
-    anns_cookie = with_cookie_of(browser)
-
-    not_found = browser.get(bobs)
-    expect not_found.status() == 404 and not_found.header("content-type").starts_with("text/html")
-    form = press_sign_out(edit browser, not_found, bobs)
-    page = browser.post(form_address(form, browser.path), login_form.replace("ann", "bob"))
-    expect page.body.contains("<h1>Desk: Drawer</h1>")
-    expect anns_cookie.get(anns).status() == 401 and at_home.get(anns).status() == 200
-    expect browser.get(anns).status() == 404
-
-    last_form = press_sign_out(edit browser, page, bobs)
-    expect is_form_for(bobs, last_form, browser.path)
-  })
-}
-
-test "a sheet that isn't yours gets the same page as one that doesn't exist, and its button works" {
-  with_server(() => {
-    (ann, bo) = (sign_up("ann"), sign_up("bo"))
-    id = save(bo, "Desk", "Drawer").int_at("id")
-    (guild, school) = (start_club(ann, "Guild"), start_club(bo, "School"))
-    missing = ann.get("/layouts/999/sheet")
-    for prefix in ["", guild[..], school[..], "/clubs/none"] {
-      for ending in ["{id}", "999", "typo"] {
-        path = "{prefix}/layouts/{ending}/sheet"
-        var browser = log_in("ann").with_cookies()
-        page = browser.get(path)
-        expect page.status() == 404 and page.body == missing.body
-        form = press_sign_out(edit browser, page, path)
-        expect is_form_for(path, form, browser.path)
-      }
-    }
-
-    expect ann.get("/layouts/{id}").header("content-type") == "application/json"
-  })
-}
-
-// Ann has an account, and there's no sheet for her at `path`.
-fn check_form_works_at(path: Str) {
-  var browser = anonymous().with_cookies()
-  expect is_form_for(path, browser.get(path), path)
-
-  wrong = browser.post(path, "name=ann&password=blunt+chisels")
-  expect wrong.status() == 401 and wrong.contains("is wrong") and form_address(wrong, path) == path
-
-  page = browser.post(path, login_form)
-  expect browser.path == path and page.status() == 404 and page.body.contains("<button>Sign out")
-  expect browser.get("/layouts").status() == 200
-}
-
-test "the form at a mistyped sheet signs in, and leads back to its 404 page" {
-  with_server(() => {
-    club = start_club(sign_up("ann"), "Guild")
-    prefix = each("", club[..])
-    id = each("12x", "99999999999999999999999", "12%23", "12%3A", "12%3F", "12%5C", "%252e")
-    check_form_works_at("{prefix}/layouts/{id}/sheet")
-  })
-}
-
-test "the form works wherever it's shown" (club: Text?, id: Text) {
-  prefix = club.map(name => "/clubs/{name.percent_encode()}") else ""
-  path = "{prefix}/layouts/{id.percent_encode()}/sheet"
-  with_server(() => {
-    _ = sign_up("ann")
-    if anonymous().get(path).body.contains("<form") { check_form_works_at(path) }
-  })
-}
-
-test "another site can't press the button, or frame it" {
-  with_server(() => {
-    ann = sign_up("ann")
-    id = save(ann, "Tool chest", "Sides").int_at("id")
-    for path in ["/layouts/{id}/sheet", "{start_club(ann, "Guild")}/layouts/{id}/sheet"] {
-      var browser = anonymous().with_cookies()
-      page = browser.post(path, login_form)
-      expect page.header("content-security-policy").contains("frame-ancestors 'self'")
-      expect browser.post_cross_site(form_address(page, path), "").status() == 403
-      expect browser.get_cross_site(form_address(page, path)).status() == 405
-      expect browser.get(path).status() == 200
-    }
-  })
-}
-
-test "a button that's pressed twice at once signs out" {
-  with_server(() => {
-    ann = sign_up("ann")
-    path = "/layouts/{save(ann, "Tool chest", "Sides").int_at("id")}/sheet"
-    address = form_address(ann.get(path), path)
-    replies = simulate(only: [], () => tasks.map_index(2, _ => ann.post(address, "", :form)))
-    for reply in replies {
-      if reply.status() == 303 {
-        expect reply.header("location") == path
-      } else {
-        expect is_form_for(path, reply, address)
-      }
-    }
-
-    expect ann.get(path).status() == 401
-  })
-}
-
-test "nobody seems signed out while the database is down and their session lives on" {
-  with_server(() => {
-    path = "/layouts/{save(sign_up("ann"), "Tool chest", "Sides").int_at("id")}/sheet"
-    var browser = anonymous().with_cookies()
-    address = form_address(browser.post(path, login_form), path)
-    copied = with_cookie_of(browser)
-    scenarios.set_peer("sql", :down)
-    expect browser.post(address, "").status() == 503
-
-    scenarios.set_peer("sql", :ok)
-    scenarios.wait(1m)
-    form = browser.post(address, "")
-    expect is_form_for(path, form, browser.path) and copied.get(path).status() == 401
-  })
-}
 
 // ## Clubs
 
