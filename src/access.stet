@@ -14,7 +14,7 @@ import server/row_ids
 import server/tables { Admits, OfTenant }
 import server/verbs
 import ./layout { Layout }
-import ./layouts { Saved }
+import ./layout_routes { Saved }
 
 // ## Layouts
 

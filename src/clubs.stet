@@ -12,8 +12,9 @@ import server/row_ids { Id }
 import server/verbs { Verbs }
 import ./access { ClubMember, ClubPath, Clubs, InClub }
 import ./accounts
+import ./inputs { Name, Paging }
 import ./layout { Board }
-import ./layouts { Name, Paging, Saved }
+import ./layout_routes { Saved }
 
 pub fn add_routes(edit router: http.Router<Text>) {
   router.change("POST /clubs", start)
@@ -136,7 +137,7 @@ fn list_layouts(
   request: Request,
   paging: Paging,
 ) -> Page<SharedSummary> {
-  layouts.refuse_other_parameters(request, ["after", "limit"])
+  inputs.refuse_other_parameters(request, ["after", "limit"])
   summaries: sql.Rows<SharedSummary> = """
     select saved.*, person.name as saved_by from {access.club_layouts<OwnedSummary>(caller)} saved
     join {access.club_members(caller)} person on person.id = saved.member_id

@@ -18,7 +18,7 @@ import ./access
 import ./accounts
 import ./clubs
 import ./database
-import ./layouts
+import ./layout_routes
 import ./sign_in_page
 
 // ## Who can reach a layout
@@ -84,7 +84,7 @@ spec fn gave_password(id: Str) -> Bool {
 
 fn add_routes(edit router: http.Router<Text>) {
   accounts.add_routes(edit router)
-  layouts.add_routes(edit router)
+  layout_routes.add_routes(edit router)
   clubs.add_routes(edit router)
   sign_in_page.add_routes(edit router)
   router.health("/healthz", () => true)
