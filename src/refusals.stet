@@ -1,5 +1,5 @@
 // Tells a member why their board has no layout, and what would help.
-import error
+import error { Sentence }
 import ./layout { Board, HalfPinTooSmall, Layout, Remedy, TooNarrow }
 
 pub fn lay_out_or_refuse(board: Board) -> Layout {
@@ -16,35 +16,46 @@ pub fn lay_out_or_refuse(board: Board) -> Layout {
   }
 }
 
-fn reason(board: Board, needed: Int) -> error.Sentence {
-  if board.half_pin is some(half_pin) {
-    if board.slope is not none {
-      return "Between half-pins of {half_pin}/64 in, every piece needs the minimum of {board.min_pin}/64 in, even where the slope narrows the tails. That takes a board of at least {needed}/64 in, and this one is {board.width}/64 in."
-    }
-
-    return "Between half-pins of {half_pin}/64 in, every piece needs the minimum of {board.min_pin}/64 in. That takes a board of at least {needed}/64 in, and this one is {board.width}/64 in."
+fn reason(board: Board, needed: Int) -> Sentence {
+  is_plain = board.half_pin is none and board.slope is none
+  that: Sentence = if is_plain and board.tail_count > 1 {
+    "With {board.tail_count} tails that"
+  } else {
+    "That"
   }
 
-  if board.slope is not none {
-    return "The slope narrows the tails, which still need the minimum of {board.min_pin}/64 in at the baseline. That takes a board of at least {needed}/64 in, and this one is {board.width}/64 in."
-  }
-
-  if board.tail_count == 1 {
-    return "A tail needs the minimum of {board.min_pin}/64 in too, and each half-pin half of it. That takes a board of at least {needed}/64 in, and this one is {board.width}/64 in."
-  }
-
-  "Tails need the minimum of {board.min_pin}/64 in too, like the full pins, and each half-pin half of it. With {board.tail_count} tails that takes a board of at least {needed}/64 in, and this one is {board.width}/64 in."
+  "{what_needs_room(board)} {that} takes a board of at least {needed}/64 in, and this one is {board.width}/64 in."
 }
 
-fn advice(board: Board) -> error.Sentence {
-  match Remedy.all.filter(remedy => board.fits_with(remedy)).map(remedy => wording(remedy)) {
-    [] => "Use a wider board."
-    [a] => "Use {a}."
-    [a, b] => "Use {a} or {b}."
-    [a, b, c] => "Use {a}, {b}, or {c}."
-    [a, b, c, d] => "Use {a}, {b}, {c}, or {d}."
-    else => panic("there are only four remedies")
+fn what_needs_room(board: Board) -> Sentence {
+  minimum: Sentence = "the minimum of {board.min_pin}/64 in"
+  match (board.half_pin, board.slope) {
+    (some(half_pin), some(_)) => "Between half-pins of {half_pin}/64 in, every piece needs {minimum}, even where the slope narrows the tails."
+    (some(half_pin), none) => "Between half-pins of {half_pin}/64 in, every piece needs {minimum}."
+    (none, some(_)) => "The slope narrows the tails, which still need {minimum} at the baseline."
+    (none, none) if board.tail_count == 1 =>
+      "A tail needs {minimum} too, and each half-pin half of it."
+    (none, none) => "Tails need {minimum} too, like the full pins, and each half-pin half of it."
   }
+}
+
+fn advice(board: Board) -> Sentence {
+  changes = Remedy.all.filter(remedy => board.fits_with(remedy)).map(remedy => wording(remedy))
+  if changes.is_empty() { "Use a wider board." } else { "Use {one_of(changes)}." }
+}
+
+// Writes "a", "a or b", or "a, b, or c".
+fn one_of(choices: [Literal]) -> Sentence {
+  require not choices.is_empty()
+
+  before_last: Literal = if choices.size == 2 { " or " } else { ", or " }
+  var listed: Sentence = "{choices[0]}"
+  for at in 1..choices.size {
+    separator: Literal = if at == choices.size - 1 { before_last } else { ", " }
+    listed = "{listed}{separator}{choices[at]}"
+  }
+
+  listed
 }
 
 table wording(remedy: Remedy) -> Literal {
