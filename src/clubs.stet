@@ -1,5 +1,6 @@
 // The routes for woodworking clubs.
 import error
+import format
 import json { Json }
 import sql { Row }
 import server/account { Password }
@@ -13,8 +14,7 @@ import server/verbs { Verbs }
 import ./access { ClubMember, ClubPath, Clubs, InClub }
 import ./accounts
 import ./inputs { Name, Paging }
-import ./layout { Board }
-import ./layout_routes { Saved }
+import ./layout_routes { Details, Saved, Summary }
 
 pub fn add_routes(edit router: http.Router<Text>) {
   router.change("POST /clubs", start)
@@ -113,23 +113,9 @@ fn remove_member(caller: InClub, edit tx: Tx, id: Str) {
 
 // ## The members' layouts
 
-data OwnedSummary is Row {
-  id: Int,
-  member_id: Text,
-  project: Text,
-  name: Text,
-  saved_at: Moment,
-  board: Board,
-}
-
-data SharedSummary is Json, Row {
-  id: Int,
-  saved_by: Text,
-  project: Text,
-  name: Text,
-  saved_at: Moment,
-  board: Board,
-}
+// A layout's row has its owner's id, and the list shows their name in its place.
+data OwnedSummary is Row { member_id: Text, summary: Summary }
+data SharedSummary is Json, Row { id: Int, saved_by: Text, details: format.Flat<Details> }
 
 fn list_layouts(
   caller: InClub,

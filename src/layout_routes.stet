@@ -1,5 +1,6 @@
 // The routes that work out a member's layouts, save them and reopen them.
 import error
+import format
 import json { Json }
 import sql { Row }
 import server/db { Page, Tx }
@@ -67,7 +68,10 @@ fn save(member: SignedIn<Text>, edit tx: Tx, new: NewLayout) -> Created<Saved> {
 data Filter { project: Name? = none }
 Filter is http.Query { null_is_none = false }  // An empty project is refused, like a blank one.
 
-data Summary is Json, Row { id: Int, project: Text, name: Text, saved_at: Moment, board: Board }
+// What a list says of a layout. The id is kept apart from the rest, since a club's list has who
+// saved it between the two.
+pub data Summary is Json, Row { id: Int, details: format.Flat<Details> }
+pub data Details is Json, Row { project: Text, name: Text, saved_at: Moment, board: Board }
 
 fn list(
   member: SignedIn<Text>,

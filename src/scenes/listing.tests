@@ -82,6 +82,19 @@ test "a member lists their layouts, newest first, by page and by project" {
   })
 }
 
+test "a list has each layout's board but not its widths, and a club's says who saved it" {
+  with_server(() => {
+    ann = sign_up("ann")
+    saved = save(ann, "Desk", "Drawer")
+    details = `"project":"Desk","name":"Drawer","saved_at":WHEN,"board":BOARD}`
+      .replace("WHEN", saved.json_at("saved_at"))
+      .replace("BOARD", saved.json_at("layout.board"))
+    expect ann.get("/layouts").json_at("items.0") == `{"id":1,` + details
+    expect ann.get("{start_club(ann, "Guild")}/layouts").json_at("items.0")
+      == `{"id":1,"saved_by":"ann",` + details
+  })
+}
+
 test "the lists of projects and clubs skip an unknown parameter, and a page has 1 to 100 items" {
   with_server(() => {
     ann = sign_up("ann")
