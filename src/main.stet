@@ -18,8 +18,9 @@ import ./access
 import ./accounts
 import ./clubs
 import ./database
+import ./error_replies
 import ./layout_routes
-import ./sign_in_page
+import ./sign_in_and_out
 
 // ## Who can reach a layout
 // These claims cover every route, including any that's added later.
@@ -86,7 +87,7 @@ fn add_routes(edit router: http.Router<Text>) {
   accounts.add_routes(edit router)
   layout_routes.add_routes(edit router)
   clubs.add_routes(edit router)
-  sign_in_page.add_routes(edit router)
+  sign_in_and_out.add_routes(edit router)
   router.health("/healthz", () => true)
 }
 
@@ -107,9 +108,7 @@ fn main() {
 
   cores.each(config.core_count(port), _ => {
     with Db = opened, session.Sessions = session_sql.in_db() {
-      http.serve(
-        host, port, http_config, accounts.identify, sign_in_page.respond_to_error, add_routes,
-      )
+      http.serve(host, port, http_config, accounts.identify, error_replies.respond, add_routes)
     }
   })
 }

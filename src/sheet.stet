@@ -4,9 +4,8 @@ import decimal
 import markup
 import ./inches { sixty_fourths_per_inch }
 import ./layout { Layout, Sloping, Thickness }
-import ./sign_in_page
-
-const style: Html = embed "style.html"
+import ./sign_in_and_out { sign_out_button }
+import ./web_page
 
 // A wide board is drawn in strips. With its padding, one fits upright on both Letter and A4, so a
 // browser has no cause to shrink the page.
@@ -37,13 +36,8 @@ pub fn page(project: Str, name: Str, joint: Layout) -> Html {
     ("", strips.map(strip => strip.square(joint.end().marks, pieces)), table_of(pieces))
   }
 
-  """
-    <!doctype html>
-    <html lang="en">
-    <meta charset="utf-8">
-    <title>{project}: {name}</title>
-    {style}
-    {sign_in_page.sign_out_button}
+  content: Html = """
+    {sign_out_button}
     <h1>{project}: {name}</h1>
     <p>A board of {inches.text(board.width)} in with {board.tail_count.with_noun("tail", "tails")}.
     The ratio asked for is {board.ratio.text().without_trailing_zeros()}:1, and the smallest pin {inches.text(board.min_pin)} in.
@@ -52,8 +46,8 @@ pub fn page(project: Str, name: Str, joint: Layout) -> Html {
     {scale_check()}
     {figures}
     {widths}
-    </html>
     """
+  web_page.of("{project}: {name}", content)
 }
 
 fn warning(joint: Layout) -> Html {
