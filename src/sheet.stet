@@ -14,17 +14,10 @@ import ./web_page
 
 pub fn page(project: Str, name: Str, joint: Layout) -> Html {
   board = joint.board
-  pieces = pieces_of(joint.end().marks, board.width)
-  strips = strips_of(board.width)
-  (note, figures, widths): (Html, List<Html>, Html) = if joint.sloping() is some(sloping) {
-    at_baseline = pieces_of(sloping.baseline.marks, board.width)
-    (
-      slope_note(sloping),
-      strips.map(strip => strip.sloped(pieces, at_baseline, sloping.thickness)),
-      sloped_table(pieces, at_baseline),
-    )
+  figures = if joint.sloping() is some(sloping) {
+    sloped_figures(joint, sloping)
   } else {
-    ("", strips.map(strip => strip.square(joint.end().marks, pieces)), table_of(pieces))
+    square_figures(joint)
   }
 
   content: Html = """
@@ -33,10 +26,10 @@ pub fn page(project: Str, name: Str, joint: Layout) -> Html {
     <p>A board of {inches.text(board.width)} in with {board.tail_count.with_noun("tail", "tails")}.
     The ratio asked for is {board.ratio.text().without_trailing_zeros()}:1, and the smallest pin {inches.text(board.min_pin)} in.
     Pins are shaded, and are the waste on the tail board. Marks are in inches from the left edge.</p>
-    {note}{warning(joint)}
+    {slope_note(joint)}{warning(joint)}
     {scale_check()}
     {figures}
-    {widths}
+    {table_of(joint)}
     """
   web_page.of("{project}: {name}", content)
 }
@@ -49,7 +42,8 @@ fn warning(joint: Layout) -> Html {
   }
 }
 
-fn slope_note(sloping: Sloping) -> Html {
+fn slope_note(joint: Layout) -> Html {
+  sloping = joint.sloping() else return ""
   """
     <p>The pin board's thickness is {inches.text(sloping.thickness)} in, so the baseline is that far from the end.
     The slope asked for is 1 in {sloping.slope.text().without_trailing_zeros()}, which gives each side of a tail a run of {inches.text(sloping.run)} in.
@@ -76,36 +70,41 @@ fn pieces_of(marks: [Length], board_width: Size) -> List<Piece> {
   })
 }
 
+fn Piece.width(self) -> Int { @to - @from }
+
+// ## The table
+
+const square_headings: Html = "<tr><th>Piece</th><th>From (in)</th><th>To (in)</th><th>Width (in)</th><th>Width (64ths)</th></tr>"
+
+const sloped_headings: Html = """
+  <tr><th></th><th colspan='3'>At the end (in)</th><th colspan='3'>At the baseline (in)</th></tr>
+  <tr><th>Piece</th><th>From</th><th>To</th><th>Width</th><th>From</th><th>To</th><th>Width</th></tr>
+  """
+
+// Each row has a piece at the end. A square joint's goes on to its width in sixty-fourths, and a
+// sloped joint's to the piece at the baseline. The page has no room for both.
+fn table_of(joint: Layout) -> Html {
+  width = joint.board.width
+  at_baseline = joint.sloping().map(sloping => pieces_of(sloping.baseline.marks, width))
+  var rows = List<Html>()
+  for at, piece in pieces_of(joint.end().marks, width) {
+    rest: Html = if at_baseline is some(below) {
+      below[at].cells()
+    } else {
+      "<td>{piece.width()}</td>"
+    }
+
+    rows.push("<tr><td>{piece.kind.title}</td>{piece.cells()}{rest}</tr>")
+  }
+
+  """
+    <table>
+    <thead>{if at_baseline is none { square_headings } else { sloped_headings }}</thead>
+    <tbody>{rows}</tbody>
+    </table>
+    """
+}
+
 fn Piece.cells(self) -> Html {
-  "<td>{inches.text(@from)}</td><td>{inches.text(@to)}</td><td>{inches.text(@to - @from)}</td>"
-}
-
-fn table_of(pieces: [Piece]) -> Html {
-  var rows = List<Html>()
-  for piece in pieces {
-    rows.push("<tr><td>{piece.kind.title}</td>{piece.cells()}<td>{piece.to - piece.from}</td></tr>")
-  }
-
-  """
-    <table>
-    <thead><tr><th>Piece</th><th>From (in)</th><th>To (in)</th><th>Width (in)</th><th>Width (64ths)</th></tr></thead>
-    <tbody>{rows}</tbody>
-    </table>
-    """
-}
-
-// The page has no room for the widths in sixty-fourths too.
-fn sloped_table(at_end: [Piece], at_baseline: [Piece]) -> Html {
-  var rows = List<Html>()
-  for at, piece in at_end {
-    rows.push("<tr><td>{piece.kind.title}</td>{piece.cells()}{at_baseline[at].cells()}</tr>")
-  }
-
-  """
-    <table>
-    <thead><tr><th></th><th colspan='3'>At the end (in)</th><th colspan='3'>At the baseline (in)</th></tr>
-    <tr><th>Piece</th><th>From</th><th>To</th><th>Width</th><th>From</th><th>To</th><th>Width</th></tr></thead>
-    <tbody>{rows}</tbody>
-    </table>
-    """
+  "<td>{inches.text(@from)}</td><td>{inches.text(@to)}</td><td>{inches.text(@width())}</td>"
 }

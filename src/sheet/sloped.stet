@@ -4,6 +4,13 @@ part of sheet
 // Above a sloped strip's end and below its baseline, this has room for labels and the line's name.
 const sloped_margin = 60
 
+fn sloped_figures(joint: Layout, sloping: Sloping) -> List<Html> {
+  width = joint.board.width
+  at_end = pieces_of(joint.end().marks, width)
+  at_baseline = pieces_of(sloping.baseline.marks, width)
+  strips_of(width).map(strip => strip.sloped(at_end, at_baseline, sloping.thickness))
+}
+
 // A piece's side, from its x at the end to its x at the baseline, which is `depth` below.
 data Side { at_end: Size, at_baseline: Size, depth: Thickness }
 

@@ -6,6 +6,11 @@ const square_top = 48
 const square_bottom = 96
 const square_height = 144
 
+fn square_figures(joint: Layout) -> List<Html> {
+  pieces = pieces_of(joint.end().marks, joint.board.width)
+  strips_of(joint.board.width).map(strip => strip.square(joint.end().marks, pieces))
+}
+
 fn Strip.square(self, marks: [Length], pieces: [Piece]) -> Html {
   var shapes = List<Html>()
   for piece in pieces {
