@@ -18,16 +18,13 @@ fn has_square_label(marks: [Int], index: Size) -> Bool {
   index < 2 or marks[index] - marks[index - 2] >= label_size
 }
 
-// Labels each mark that's clear of the last label. That may be on the strip before this one, since
-// they'll be joined.
-fn Strip.labels(self, pieces: [Piece], line_y: Int, is_above: Bool) -> List<Html> {
-  var labels = List<Html>(), clear_from = 0
-  for piece in pieces[1..] {
-    mark = piece.from
-    if mark < clear_from { continue }
-    clear_from = mark + label_size
-    if @start <= mark <= @end { labels.push(label(mark, line_y, is_above)) }
+// These are chosen along the whole board, since its strips will be joined.
+fn marks_with_sloped_labels(marks: [Length]) -> List<Length> {
+  var labeled = List<Length>()
+  for mark in marks {
+    if labeled.last() is some(last) and mark - last < label_size { continue }
+    labeled.push(mark)
   }
 
-  labels
+  labeled
 }
