@@ -88,13 +88,13 @@ fn table_of(joint: Layout) -> Html {
   at_baseline = joint.sloping().map(sloping => pieces_of(sloping.baseline.marks, width))
   var rows = List<Html>()
   for at, piece in pieces_of(joint.end().marks, width) {
-    rest: Html = if at_baseline is some(below) {
-      below[at].cells()
-    } else {
-      "<td>{piece.width()}</td>"
-    }
-
-    rows.push("<tr><td>{piece.kind.title}</td>{piece.cells()}{rest}</tr>")
+    rows.push(
+      if at_baseline is some(below) {
+        "<tr><td>{piece.kind.title}</td>{piece.cells()}{below[at].cells()}</tr>"
+      } else {
+        "<tr><td>{piece.kind.title}</td>{piece.cells()}<td>{piece.width()}</td></tr>"
+      }
+    )
   }
 
   """

@@ -14,8 +14,9 @@ fn square_figures(joint: Layout) -> List<Html> {
 fn Strip.square(self, marks: [Length], pieces: [Piece]) -> Html {
   var shapes = List<Html>()
   for piece in pieces {
+    if piece.to <= @start { continue }
+    if piece.from >= @end { break }
     (from, to) = (max(piece.from, @start), min(piece.to, @end))
-    if from >= to { continue }
     shapes.push(
       "<rect class='{piece.kind.class}' x='{from}' y='{square_top}' width='{to - from}' height='{square_bottom - square_top}'/>"
     )
@@ -23,7 +24,8 @@ fn Strip.square(self, marks: [Length], pieces: [Piece]) -> Html {
 
   shapes.append(@frame(square_top, square_bottom))
   for index, mark in marks {
-    if not (@start <= mark <= @end) { continue }
+    if mark < @start { continue }
+    if mark > @end { break }
     shapes.push(upright_line("mark", mark, square_top - 4, square_bottom + 4))
     if has_square_label(marks, index) {
       is_above = index % 2 == 0
