@@ -108,6 +108,9 @@ proof fn whole_board_keeps_ratio(board: Board) {
   whole_board_leaves_room(board)
 
   prove parts(board) == count * divisor
+  prove count * board.min_pin * divisor <= pin_share(board)
+  prove pin_share(board) <= (board.width - board.least_for_tails()) * divisor
+  prove all_pins == pin_share(board) / divisor
   prove all_pins * divisor <= pin_share(board) < (all_pins + 1) * divisor
   prove pin >= board.min_pin and board.width - all_pins >= board.least_for_tails()
   prove pin * parts(board) <= pin_share(board) <= (pin + 1) * parts(board)
