@@ -110,8 +110,6 @@ proof fn least_total_spreads(total: Int, count: Int, least: Int, extra: Int) {
 proof fn sum_is_at_least(widths: [Length], least: Int) {
   require widths.all(width => width >= least)
   claim widths.sum() >= widths.size * least
-
-  sum_bounds(widths, width => width, least, max_length)
 }
 
 // What `lay_out` claims of a joint's end.

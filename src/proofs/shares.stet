@@ -105,13 +105,11 @@ proof fn whole_board_keeps_ratio(board: Board) {
   pin = all_pins / count
   rough = board.rough_shares(all_pins)
   with_room = board.make_room_for_tails(rough)
-  whole_board_leaves_room(board)
 
   prove parts(board) == count * divisor
   prove count * board.min_pin * divisor <= pin_share(board)
   prove pin_share(board) <= (board.width - board.least_for_tails()) * divisor
   prove all_pins == pin_share(board) / divisor
-  prove all_pins * divisor <= pin_share(board) < (all_pins + 1) * divisor
   prove pin >= board.min_pin and board.width - all_pins >= board.least_for_tails()
   prove pin * parts(board) <= pin_share(board) <= (pin + 1) * parts(board)
 
@@ -120,8 +118,6 @@ proof fn whole_board_keeps_ratio(board: Board) {
   prove if gave_way {
     all_pins % count == 0 and pin % 2 == 1 and board.width - all_pins == board.least_for_tails()
   }
-
-  prove if gave_way { pin * parts(board) == pin_share(board) }
 
   prove pin - 1 <= 2 * shares.half_pin <= pin + 1
   prove is_within_one(shares.half_pin, half_pin_share(board), parts(board))
@@ -194,8 +190,11 @@ proof fn chosen_half_pins_keep_ratio(board: Board, half_pin: Length) {
   prove count * tail_share(board) + (count - 1) * pin_share(board) == wood(board) * divisor
   prove is_within_one(shares.tails, count * tail_share(board), divisor)
   prove is_within_one(shares.pins, (count - 1) * pin_share(board), divisor)
+
+  // Each total is within one of its exact value, so each of its pieces is too.
   near_total_spreads_well(shares.tails, count, tail_share(board), divisor)
   if count > 1 {
+    // The same goes for the full pins, if there are any.
     near_total_spreads_well(shares.pins, count - 1, pin_share(board), divisor)
   }
 
