@@ -116,14 +116,14 @@ pub proof fn slope_keeps_square_widths(board: Board, square: Board) {
 spec fn wood(board: Board) -> Int { board.width - 2 * (board.half_pin else 0) }
 
 spec fn parts(board: Board) -> Int {
-  board.tail_count * (board.ratio.units + pin_parts)
-    - if board.half_pin is none { 0 } else { pin_parts }
+  board.tail_count * (board.ratio.units + thousandths_in_one)
+    - if board.half_pin is none { 0 } else { thousandths_in_one }
 }
 
 // A piece's exact width is its share divided by `parts`.
 spec fn tail_share(board: Board) -> Int { wood(board) * board.ratio.units }
-spec fn pin_share(board: Board) -> Int { wood(board) * pin_parts }
-spec fn half_pin_share(board: Board) -> Int { wood(board) * (pin_parts / 2) }
+spec fn pin_share(board: Board) -> Int { wood(board) * thousandths_in_one }
+spec fn half_pin_share(board: Board) -> Int { wood(board) * (thousandths_in_one / 2) }
 
 // The ratio gives way exactly when the exact width of a pin, or of a tail, is too small. A single
 // tail between chosen half-pins has no pin beside it.
